@@ -1,0 +1,28 @@
+// The board of pegs inside the toaster, which the wire is bent around.
+
+pub const columns = 12
+pub const rows = 8
+
+pub type Column = Int where 0 <= it < columns
+pub type Row = Int where 0 <= it < rows
+pub data Peg { column: Column, row: Row }
+
+pub fn Peg.new(column: Column, row: Row) -> Peg { Peg { column, row } }
+
+// This is none if it would be off the board.
+pub fn Peg.moved(self, across: Int, down: Int) -> Peg? {
+  Peg(try Column.of(@column + across), try Row.of(@row + down))
+}
+
+// How many steps it takes to reach another peg, where a step may be diagonal.
+pub fn Peg.steps_to(self, other: Peg) -> Int {
+  max((@column - other.column).abs(), (@row - other.row).abs())
+}
+
+// Pegs are named like the cells of a spreadsheet, from A1 at the top left to L8.
+pub fn Peg.name(self) -> Text { "{Char(u8(Int('A') + @column))}{@row + 1}" }
+
+pub fn Peg.from_name(name: Str) -> Peg? {
+  [letter, digit] = name.bytes else return none
+  Peg(0, 0).moved(Int(letter) - Int('A'), Int(digit) - Int('1'))
+}

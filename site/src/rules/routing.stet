@@ -1,0 +1,56 @@
+// The ways to shape a wire. Each lays one span at a time, so none can break the wire's rules.
+import ./peg { Peg }
+import ./wire { Wire }
+
+// Leads the tip straight to a peg. This is none if anything is in the way.
+pub fn led_to(take wire: Wire, target: Peg) -> Wire? {
+  from = copy wire.tip()
+  steps = from.steps_to(target)
+  for step in 1..=steps {
+    across = share(target.column - from.column, step, steps)
+    down = share(target.row - from.row, step, steps)
+    if not wire.extend(try from.moved(across, down)) { return none }
+  }
+
+  wire
+}
+
+// The part of a distance that's covered after some of its steps, to the nearest peg.
+fn share(distance: Int, step: Int, steps: Int) -> Int {
+  (2 * distance * step + steps).floor_div(2 * steps)
+}
+
+fn led_through(take wire: Wire, stops: [Peg]) -> Wire? {
+  var led = wire
+  for stop in stops { led = try led_to(led, stop) }
+  led
+}
+
+// Pulls the wire from the peg at `position` over to `target`, and leaves both its ends in place.
+// A longer pull drags more of the wire along, unless that would make it touch itself.
+pub fn bent(wire: Wire, position: Int, target: Peg) -> Wire? {
+  require 0 < position < wire.pegs.size - 1
+
+  distance = wire.pegs[position].steps_to(target)
+  if distance == 0 { return wire }
+  for slack in reverse 1..=distance {
+    if bent_with_slack(wire, position, target, slack) is some(found) { return found }
+  }
+
+  bent_with_slack(wire, position, target, distance + 1)
+}
+
+fn bent_with_slack(wire: Wire, position: Int, target: Peg, slack: Int) -> Wire? {
+  head = try led_to(wire.up_to(max(position - slack, 0)), target)
+  led_through(head, wire.pegs[min(position + slack, wire.pegs.size - 1)..])
+}
+
+// A route is written as the names of its pegs, as in "A4 B4 C5".
+pub fn route_of(wire: Wire) -> Text { wire.pegs.map(peg => peg.name()).join(" ") }
+
+// Lays a wire along a written route, which may leave out the pegs of a straight run.
+pub fn led_along(take wire: Wire, route: Str) -> Wire? {
+  var stops = List<Peg>()
+  for name in route.split(' ') { stops.push(try Peg.from_name(name)) }
+  led_through(wire, stops)
+}
