@@ -1,7 +1,13 @@
 // The board of pegs inside the toaster, which the wire is bent around.
+import ./point { Point, point }
 
 pub const columns = 12
 pub const rows = 8
+
+// This many patches of cloth lie between one peg and the next.
+pub const pitch = 4
+pub const patches_across = columns * pitch
+pub const patches_down = rows * pitch
 
 pub type Column = Int where 0 <= it < columns
 pub type Row = Int where 0 <= it < rows
@@ -18,6 +24,8 @@ pub fn Peg.moved(self, across: Int, down: Int) -> Peg? {
 pub fn Peg.steps_to(self, other: Peg) -> Int {
   max((@column - other.column).abs(), (@row - other.row).abs())
 }
+
+pub fn Peg.center(self) -> Point { point(F64(@column) + 0.5, F64(@row) + 0.5) * F64(pitch) }
 
 // Pegs are named like the cells of a spreadsheet, from A1 at the top left to L8.
 pub fn Peg.name(self) -> Text { "{Char(u8(Int('A') + @column))}{@row + 1}" }
