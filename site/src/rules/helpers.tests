@@ -1,5 +1,7 @@
 import ./peg { Peg }
+import ./point { point }
 import ./routing
+import ./sock { Fabric, Sock, knit }
 import ./wire { Wire }
 
 pub fn peg_at(name: Str) -> Peg { Peg.from_name(name) else panic("there's no such peg") }
@@ -7,4 +9,10 @@ pub fn peg_at(name: Str) -> Peg { Peg.from_name(name) else panic("there's no suc
 // A wire for terminals at A4 and L4.
 pub fn wire_along(route: Str) -> Wire {
   routing.led_along(Wire(peg_at("A4"), peg_at("L4")), route) else panic("the route is blocked")
+}
+
+// A sock whose leg lies along row 4, and whose foot points down from H4.
+pub fn plain_sock(fabric: Fabric = :cotton) -> Sock {
+  pieces = knit([point(10, 14), point(30, 14)], point(30, 24), 4)
+  Sock { name: "Plain sock", fabric, yarn: :mint, pieces }
 }
