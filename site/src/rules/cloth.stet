@@ -1,0 +1,63 @@
+// A sock as a grid of patches, which pass heat to one another.
+import ./heat { Ember, Radiance, radiance_at }
+import ./patch { Patch, may_become }
+import ./peg { patches_across, patches_down }
+import ./point { point }
+import ./sock { Sock }
+
+// Each second, neighbors even out one part in this many of the difference in their heat.
+const conduction_seconds = 9
+
+// A stitch holds the positions of two patches that are side by side.
+pub type Cloth {
+  pub readonly patches: List<Patch> = [],
+  radiances: List<Radiance> = [],
+  stitches: List<(Int, Int)> = [],
+}
+
+// A soaked, cold sock that hangs in front of these embers.
+pub fn Cloth.new(sock: Sock, embers: [Ember]) -> Cloth {
+  var cloth = Cloth {}, positions = Map<(Int, Int), Int>()
+  for y in 0..patches_down {
+    for x in 0..patches_across {
+      center = point(F64(x) + 0.5, F64(y) + 0.5)
+      part = sock.part_at(center) else continue
+      position = cloth.patches.size
+      positions[(x, y)] = position
+      cloth.patches.push(Patch(center, part, sock.drops_in(part)))
+      cloth.radiances.push(radiance_at(center, embers))
+      for neighbor in [(x - 1, y), (x, y - 1)] {
+        if positions.get(neighbor) is some(other) { cloth.stitches.push((other, position)) }
+      }
+    }
+  }
+
+  cloth
+}
+
+pub fn Cloth.moisture(self) -> Int { @patches.sum(patch => patch.moisture) }
+
+// The heat that each patch is about to gain from its neighbors, or lose to them.
+fn Cloth.conduction(self) -> List<Int> {
+  var gains = List.filled(@patches.size, 0)
+  for (a, b) in @stitches {
+    flow = (@patches[a].heat - @patches[b].heat) / conduction_seconds
+    gains[a] -= flow
+    gains[b] += flow
+  }
+
+  gains
+}
+
+pub spec fn keeps_patch_rules(before: Cloth, after: Cloth) -> Bool {
+  after.patches.size == before.patches.size
+    and every i in 0..after.patches.size { may_become(before.patches[i], after.patches[i]) }
+}
+
+// Heats every patch for a second.
+pub fn Cloth.warm(edit self) {
+  claim keeps_patch_rules(old self, self)
+
+  gains = @conduction()
+  for i in 0..@patches.size { @patches[i].warm(@radiances[i], gains[i]) }
+}

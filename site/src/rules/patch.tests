@@ -1,0 +1,19 @@
+import ./point { point }
+
+const blaze = Radiance { warmth: 40_000, glare: 100 }
+
+test "a patch doesn't scorch in the second that it dries, however hot it gets" {
+  var patch = Patch(point(0, 0), :toe, 3)
+  patch.warm(blaze, 0)
+  expect (patch.moisture, patch.scorch, patch.heat) == (0, 0, 37_000)
+  patch.warm(blaze, 0)
+  expect patch.scorch > 0
+}
+
+test "water leaves only above the boiling point, and takes its heat along" {
+  var patch = Patch(point(0, 0), :heel, 50)
+  patch.warm(Radiance { warmth: 8000, glare: 0 }, 0)
+  expect patch.moisture == 50
+  patch.warm(Radiance { warmth: 2000, glare: 0 }, 600)
+  expect (patch.moisture, patch.heat) == (48, 8500)
+}

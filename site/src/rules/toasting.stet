@@ -1,0 +1,45 @@
+// One go in the toaster, from when the lever goes down until the socks pop up.
+import ./cloth { Cloth, keeps_patch_rules }
+import ./heat
+import ./sock { Sock }
+import ./wire { Wire }
+
+pub const timer_seconds = 180
+
+pub type Toasting {
+  pub readonly wire: Wire,
+  pub readonly cloths: List<Cloth>,
+  pub readonly seconds: Int = 0,
+}
+  // Nothing is ever toasted by a wire that doesn't join both terminals.
+  claim @wire.is_joined()
+  claim 0 <= @seconds <= timer_seconds
+
+pub fn start(wire: Wire, rated_cm: Int, socks: [Sock]) -> Toasting? {
+  claim (result is not none) == wire.is_joined()
+
+  if not wire.is_joined() { return none }
+  embers = heat.embers_of(wire, rated_cm)
+  Toasting { wire, cloths: socks.map(sock => Cloth(sock, embers)) }
+}
+
+// The socks pop up as soon as the last drop has gone, or else when the timer runs out.
+pub fn Toasting.has_popped(self) -> Bool {
+  @seconds == timer_seconds or @cloths.all(cloth => cloth.moisture() == 0)
+}
+
+pub fn Toasting.tick(edit self) {
+  claim @cloths.size == old @cloths.size
+  claim every i in 0..@cloths.size { keeps_patch_rules((old @cloths)[i], @cloths[i]) }
+  claim if old @has_popped() { identical(self, old self) } else { @seconds == old @seconds + 1 }
+
+  if @has_popped() { return }
+  for edit cloth in @cloths { cloth.warm() }
+  @seconds += 1
+}
+
+pub fn Toasting.finish(edit self) {
+  claim @has_popped()
+
+  while not @has_popped() { @tick() }
+}

@@ -1,0 +1,68 @@
+// Judges each sock by its worst patch, and awards stars to the load.
+import ./cloth { Cloth }
+import ./patch { Patch }
+import ./toasting { Toasting }
+
+const soggy_drops = 10
+pub const burnt_scorch = 100
+
+// These run from the best to the worst.
+pub table Grade | label: Str | is_wearable: Bool {
+  toasty        | "Toasty"   | true
+  damp          | "Damp"     | true
+  singed        | "Singed"   | true
+  soggy         | "Soggy"    | false
+  burnt         | "Burnt"    | false
+}
+
+pub type Stars = Int where 0 <= it <= 3
+
+pub fn grade_of(patch: Patch) -> Grade {
+  if patch.scorch >= burnt_scorch { return :burnt }
+  if patch.moisture >= soggy_drops { return :soggy }
+  if patch.scorch > 0 { return :singed }
+  if patch.moisture > 0 { :damp } else { :toasty }
+}
+
+// Within a grade, the patch with more water or more scorch is the worse.
+fn badness(patch: Patch) -> (Int, Int) { (Int(grade_of(patch)), patch.moisture + patch.scorch) }
+
+pub fn worst_patch(cloth: Cloth) -> Patch? {
+  claim (result is none) == cloth.patches.is_empty()
+  claim if result is some(worst) {
+    cloth.patches.any(patch => identical(patch, worst))
+      and every patch in cloth.patches { badness(patch) <= badness(worst) }
+  }
+
+  cloth.patches.max_by(badness)
+}
+
+pub fn verdict_on(cloth: Cloth) -> Grade {
+  // No patch is worse than the verdict, and some patch is as bad.
+  claim every patch in cloth.patches { Int(grade_of(patch)) <= Int(result) }
+  claim cloth.patches.is_empty() or any patch in cloth.patches { grade_of(patch) == result }
+
+  grade_of(worst_patch(cloth) else return :toasty)
+}
+
+spec fn is_flawless(toasting: Toasting) -> Bool {
+  every cloth in toasting.cloths {
+    every patch in cloth.patches { patch.moisture == 0 and patch.scorch == 0 }
+  }
+}
+
+// One star is for socks that can be worn, two for perfect ones, and three for meeting par as well.
+pub fn stars_for(toasting: Toasting, par_seconds: Int) -> Stars {
+  // One wet or marked patch always costs the second star, and nothing else does.
+  claim (result >= 2) == is_flawless(toasting)
+  claim (result == 3) == (is_flawless(toasting) and toasting.seconds <= par_seconds)
+  claim (result == 0) == any cloth in toasting.cloths {
+    any patch in cloth.patches {
+      patch.moisture >= soggy_drops or patch.scorch >= burnt_scorch
+    }
+  }
+
+  if toasting.cloths.any(cloth => not verdict_on(cloth).is_wearable) { return 0 }
+  if toasting.cloths.any(cloth => verdict_on(cloth) != :toasty) { return 1 }
+  if toasting.seconds <= par_seconds { 3 } else { 2 }
+}
