@@ -6,7 +6,7 @@ import ./point { point }
 import ./sock { Sock }
 
 // Each second, neighbors even out one part in this many of the difference in their heat.
-const conduction_seconds = 9
+const conduction_seconds = 5
 
 // A stitch holds the positions of two patches that are side by side.
 pub type Cloth {

@@ -6,10 +6,10 @@ import ./wire { Wire, span_cm }
 const hottest_percent = 400
 
 // How far warmth and glare reach from the wire, in patches.
-const warmth_reach = 8.0
+const warmth_reach = 10.0
 const glare_reach = 2.0
 
-const warmth_per_cm = 20.0
+const warmth_per_cm = 15.0
 const glare_per_cm = 40.0
 const samples_per_span = 4
 
@@ -37,8 +37,8 @@ pub proof fn longer_is_never_hotter(rated_cm: Int, shorter_cm: Int, longer_cm: I
 // A close turn gives off as much heat as this many more centimeters of wire would.
 pub table Turn | extra_cm: Int {
   gentle       | 0
-  square       | 3
-  hairpin      | 7
+  square       | 2
+  hairpin      | 5
 }
 
 fn turn_at(before: Peg, corner: Peg, after: Peg) -> Turn {

@@ -28,5 +28,5 @@ test "warmth reaches the next row of pegs, and glare doesn't" {
   expect radiance_on("F4", "L4").glare > 0
   expect radiance_on("F5", "L4").warmth > 0 and radiance_on("F5", "L4").glare == 0
   expect radiance_on("F3", "L4") == radiance_on("F5", "L4")
-  expect radiance_on("F6", "L4") == Radiance { warmth: 0, glare: 0 }
+  expect radiance_on("F7", "L4") == Radiance { warmth: 0, glare: 0 }
 }

@@ -3,14 +3,14 @@ import ./heat { Radiance }
 import ./point { Point }
 import ./sock { Part }
 
-// Heat is counted in hundredths of a degree above the temperature of the room.
-pub const boiling_heat = 8000
-const scorching_heat = 19_000
+// A patch that's as cool as the room has a heat of 0.
+pub const boiling_heat = 4000
+const scorching_heat = 31_000
 const heat_per_drop = 1000
 
 // Each second, a patch loses one part in this many of its heat to the air.
 const cooling_seconds = 80
-const exposure_per_scorch = 200_000
+const exposure_per_scorch = 150_000
 
 pub type Patch {
   pub readonly center: Point,

@@ -12,8 +12,8 @@ test "a patch doesn't scorch in the second that it dries, however hot it gets" {
 
 test "water leaves only above the boiling point, and takes its heat along" {
   var patch = Patch(point(0, 0), :heel, 50)
-  patch.warm(Radiance { warmth: 8000, glare: 0 }, 0)
+  patch.warm(Radiance { warmth: 4000, glare: 0 }, 0)
   expect patch.moisture == 50
   patch.warm(Radiance { warmth: 2000, glare: 0 }, 600)
-  expect (patch.moisture, patch.heat) == (48, 8500)
+  expect (patch.moisture, patch.heat) == (48, 4550)
 }

@@ -21,6 +21,8 @@ test "a hot wire pops the sock up early, with the route printed on it" {
   expect toasting.seconds < 180 and toasting.cloths[0].moisture() == 0
   for patch in toasting.cloths[0].patches {
     // Along the leg, the wire is 14 patches from the top.
-    if patch.center.x < 24.0 { expect (patch.scorch > 0) == (12.0 < patch.center.y < 16.0) }
+    is_by_wire = 12.0 < patch.center.y < 16.0
+    if patch.center.x < 22.0 { expect patch.scorch == 0 or is_by_wire }
+    if 22.0 < patch.center.x < 28.0 { expect (patch.scorch > 0) == is_by_wire }
   }
 }

@@ -19,7 +19,7 @@ test "a sock with a dry toe is still soggy if its heel is" {
 }
 
 test "a burn is worse than a wet heel" {
-  cloth = toasted(130)
+  cloth = toasted(115)
   expect cloth.patches.any(patch => grade_of(patch) == :soggy)
   expect verdict_on(cloth) == :burnt
 }
