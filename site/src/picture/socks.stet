@@ -1,0 +1,66 @@
+// Draws a sock with one knitted stitch for each patch, so what shows is what was simulated.
+import browser
+import math { tau }
+import ../rules/cloth { Cloth }
+import ../rules/patch { Patch }
+import ../rules/point { Point, heading }
+import ../rules/sock { Sock }
+import ./layout { from_board, patch_size }
+import ./strokes { Pen, fill, ink, stroke }
+import ./yarn
+
+pub fn draw(pen: Pen, sock: Sock, cloth: Cloth) {
+  trace_outline(pen, sock)
+  stroke(pen, "#1d1626", 10)
+  pen.save()
+  pen.clip()
+  stitches = cloth.patches.map(patch => (from_board(patch.center), yarn.color_of(patch, sock.yarn)))
+
+  // The outline is smooth and the grid isn't, so these larger squares fill the slivers between.
+  for (center, color) in stitches {
+    pen.fill_style = color
+    pen.fill_rect(center.x - 22.0, center.y - 22.0, 44, 44)
+  }
+
+  for (center, color) in stitches {
+    trace_stitch(pen, center)
+    fill(pen, color)
+    stroke(pen, "#2d243826", 1.2)
+  }
+
+  pen.restore()
+}
+
+// Every piece is traced clockwise, so that together they fill as one shape.
+fn trace_outline(pen: Pen, sock: Sock) {
+  pen.begin_path()
+  for piece in sock.pieces {
+    match piece.shape {
+      :disc(center, radius) => add_disc(pen, from_board(center), radius * patch_size)
+      :band(from, to, radius) =>
+        add_band(pen, from_board(from), from_board(to), radius * patch_size)
+    }
+  }
+}
+
+fn add_disc(pen: Pen, center: Point, radius: F64) {
+  pen.move_to(center.x + radius, center.y)
+  pen.arc(center.x, center.y, radius, 0, tau)
+}
+
+fn add_band(pen: Pen, from: Point, to: Point, radius: F64) {
+  side = heading(from, to).perpendicular() * radius
+  pen.move_to(from.x - side.x, from.y - side.y)
+  for corner in [to - side, to + side, from + side] { pen.line_to(corner.x, corner.y) }
+  pen.close_path()
+}
+
+// A stitch is a V with a seam down its middle, and it nests in the one below.
+const stitch_corners: List<(F64, F64)> = [
+  (0, 11), (0, -5), (8, -11), (8, 5), (0, 11), (-8, 5), (-8, -11), (0, -5),
+]
+
+fn trace_stitch(pen: Pen, center: Point) {
+  pen.begin_path()
+  for (x, y) in stitch_corners { pen.line_to(center.x + x, center.y + y) }
+}

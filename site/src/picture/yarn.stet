@@ -1,0 +1,52 @@
+// The color of a patch: its yarn, turned blue by water and brown by scorch.
+import ../rules/patch { Patch }
+import ../rules/sock { Yarn }
+import ../rules/verdict { burnt_scorch }
+import ./tint { Tint }
+
+table tints_of(yarn: Yarn) -> (Tint, Tint) {
+  :candy => (Tint(0xfff3e8), Tint(0xff8896))
+  :lemon => (Tint(0xfff1b0), Tint(0xffc233))
+  :mint  => (Tint(0xf0ffe3), Tint(0x84dc8a))
+  :lilac => (Tint(0xffeaff), Tint(0xe7a0f2))
+  :peach => (Tint(0xffeedd), Tint(0xffab85))
+  :snow  => (Tint(0xfffdf5), Tint(0xd9d3c0))
+}
+
+const darning = Tint(0xff6f7d)
+const water = Tint(0x2f6fc0)
+const toast = Tint(0xa85a1c)
+const charcoal = Tint(0x26130c)
+
+fn dry_tint(patch: Patch, yarn: Yarn) -> Tint {
+  (ground, accent) = tints_of(yarn)
+  (x, y) = (patch.center.x.to_int_clamped(), patch.center.y.to_int_clamped())
+  match patch.part {
+    :leg | :foot => if is_in_pattern(yarn, x, y) { ground.mix(accent, 0.7) } else { ground }
+    :cuff | :heel | :toe => accent
+    :darn | :bobble => darning
+  }
+}
+
+fn is_in_pattern(yarn: Yarn, x: Int, y: Int) -> Bool {
+  match yarn {
+    :candy => (x + y) % 6 < 2
+    :lemon => y % 4 < 2
+    :mint => (y + (x % 4 - 2).abs()) % 4 == 0
+    :lilac => (x + y) % 6 == 0 or (x - y).floor_mod(6) == 0
+    :peach => x % 2 == 0 and y % 2 == 0
+    :snow => x % 3 == 0
+  }
+}
+
+// The first drop and the first bit of scorch each make a visible step, since either spoils a sock.
+pub fn color_of(patch: Patch, yarn: Yarn) -> Text {
+  var tint = dry_tint(patch, yarn)
+  if patch.moisture > 0 { tint = tint.mix(water, 0.25 + F64(patch.moisture) / 190.0) }
+  if patch.scorch > 0 {
+    burn = (F64(patch.scorch) / F64(burnt_scorch)).sqrt()
+    tint = tint.mix(toast, 0.3 + 0.7 * burn).mix(charcoal, (burn - 0.8) / 2.0)
+  }
+
+  tint.css()
+}
