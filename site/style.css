@@ -48,6 +48,56 @@ canvas {
   user-select: none;
 }
 
+canvas.aiming {
+  cursor: pointer;
+}
+
+.panel {
+  grid-area: panel;
+  display: flex;
+  flex-direction: column;
+  gap: 0.75rem;
+}
+
+/* There's always room for two lines, so that the buttons stay put while a wire is drawn. */
+.advice {
+  min-height: 2lh;
+  font-size: 1.05rem;
+  font-weight: 700;
+  line-height: 1.3;
+}
+
+.readings,
+.tools {
+  display: flex;
+  gap: 0.4rem;
+}
+
+.readings > div {
+  flex: 1;
+  padding: 0.35rem 0.5rem;
+  border-radius: var(--radius);
+  background: #f1dfba;
+  text-align: center;
+}
+
+.readings dt {
+  color: #65566b;
+  font-size: 0.8rem;
+}
+
+.readings dd {
+  margin: 0;
+  font-size: 1.2rem;
+  font-weight: 800;
+  font-variant-numeric: tabular-nums;
+}
+
+.tools button {
+  flex: 1;
+  padding-inline: 0.4rem;
+}
+
 @media (max-aspect-ratio: 6 / 5), (max-width: 640px) {
   main {
     grid-template: "header" "stage" "panel" / minmax(0, 48rem);

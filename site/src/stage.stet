@@ -3,13 +3,56 @@ import browser
 import ./game
 import ./picture/layout
 import ./picture/scene { Scene }
+import ./rules/gesture
+import ./rules/peg { Peg, nearest_peg }
+import ./rules/point { Point, point }
+
+// Where the pointer is in the picture, and which pointer began the latest drag.
+var pointer: Point? = none
+var dragging_id = 0
+
+live aim = peg_in_aim()
+
+fn peg_in_aim() -> Peg? {
+  place = layout.to_board(try @pointer)
+  if game.is_dragging { nearest_peg(place) } else { gesture.peg_under(game.wire, place) }
+}
+
+fn place_of(event: PointerEvent) -> Point { point(event.x, event.y) * (layout.width / event.width) }
+
+fn is_part_of_drag(event: PointerEvent) -> Bool { game.is_dragging and event.id == @dragging_id }
+
+fn press(event: PointerEvent) {
+  if event.button != 0 or (game.is_dragging and event.id != @dragging_id) { return }
+  @dragging_id = event.id
+  @pointer = place_of(event)
+  game.begin_drag(layout.to_board(place_of(event)))
+}
+
+fn move(event: PointerEvent) {
+  if game.is_dragging and event.id != @dragging_id { return }
+  @pointer = place_of(event)
+  if game.is_dragging { game.continue_drag(layout.to_board(place_of(event))) }
+}
+
+fn paint(pen: CanvasRenderingContext2D, time: F64) {
+  scene.draw(pen, Scene {
+    load: game.load,
+    cloths: game.wet_cloths,
+    wire: game.wire,
+    heat_percent: game.heat_percent,
+    aim: @aim,
+    is_blocked: game.is_dragging and game.is_blocked,
+    time,
+  })
+}
 
 fn animate(canvas: HTMLCanvasElement) {
   pen = canvas.get_context("2d") else return
   loop {
     now = await Window.next_frame()
     fit_to_screen(canvas)
-    scene.draw(pen, Scene { load: game.load, cloths: game.wet_cloths, time: now / 1000.0 })
+    paint(pen, now / 1000.0)
   }
 }
 
@@ -22,5 +65,15 @@ fn fit_to_screen(canvas: HTMLCanvasElement) {
 }
 
 pub view Stage() {
-  <canvas role="img" aria-label="The toaster" on.mount={await animate(element)}></canvas>
+  <canvas
+    role="img"
+    aria-label="The toaster"
+    class.aiming={@aim is not none}
+    on.mount={await animate(element)}
+    on.pointerdown={press(event)}
+    on.pointermove={move(event)}
+    on.pointerup={if is_part_of_drag(event) { game.finish_drag() }}
+    on.pointercancel={if is_part_of_drag(event) { game.cancel_drag() }}
+    on.pointerleave={@pointer = none}
+  ></canvas>
 }

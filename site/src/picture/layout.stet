@@ -22,3 +22,5 @@ pub const board = Area(72, 164, patch_size * F64(patches_across), patch_size * F
 
 // Where a place on the board is in the picture.
 pub fn from_board(place: Point) -> Point { point(board.x, board.y) + place * patch_size }
+
+pub fn to_board(place: Point) -> Point { (place - point(board.x, board.y)) / patch_size }

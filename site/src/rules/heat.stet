@@ -34,6 +34,8 @@ pub proof fn longer_is_never_hotter(rated_cm: Int, shorter_cm: Int, longer_cm: I
   claim heat_percent(rated_cm, longer_cm) <= heat_percent(rated_cm, shorter_cm)
 }
 
+pub fn celsius(percent: Int) -> Int { 20 + 2 * percent }
+
 // A close turn gives off as much heat as this many more centimeters of wire would.
 pub table Turn | extra_cm: Int {
   gentle       | 0

@@ -6,9 +6,10 @@ import ./wire { Wire }
 
 pub fn peg_at(name: Str) -> Peg { Peg.from_name(name) else panic("there's no such peg") }
 
-// A wire for terminals at A4 and L4.
+// A wire that starts at a terminal at A4. The other terminal is at L4.
 pub fn wire_along(route: Str) -> Wire {
-  routing.led_along(Wire(peg_at("A4"), peg_at("L4")), route) else panic("the route is blocked")
+  routing.led_along(Wire(peg_at("A4"), peg_at("L4")), "A4 {route}")
+    else panic("the route is blocked")
 }
 
 // A sock whose leg lies along row 4, and whose foot points down from H4.

@@ -30,7 +30,8 @@ test "every hint earns two stars, and every par can be met" {
 
 test "no load can be dried by going straight from one terminal to the other" {
   owner = each(Owner.all)
-  expect stars_along(owner, load_of(owner).finish.name()) == some(0)
+  load = load_of(owner)
+  expect stars_along(owner, "{load.start.name()} {load.finish.name()}") == some(0)
 }
 
 test "every sock has a heel and a toe, and no two socks overlap" {

@@ -27,6 +27,12 @@ pub fn Peg.steps_to(self, other: Peg) -> Int {
 
 pub fn Peg.center(self) -> Point { point(F64(@column) + 0.5, F64(@row) + 0.5) * F64(pitch) }
 
+// This is none for a place that's off the board.
+pub fn nearest_peg(place: Point) -> Peg? {
+  cell = place / F64(pitch)
+  Peg(0, 0).moved(try cell.x.floor().to_int(), try cell.y.floor().to_int())
+}
+
 // Pegs are named like the cells of a spreadsheet, from A1 at the top left to L8.
 pub fn Peg.name(self) -> Text { "{Char(u8(Int('A') + @column))}{@row + 1}" }
 

@@ -20,6 +20,19 @@ fn share(distance: Int, step: Int, steps: Int) -> Int {
   (2 * distance * step + steps).floor_div(2 * steps)
 }
 
+// Follows a hand to a peg. One that goes back the way that it came takes up the wire again.
+pub fn drawn_to(wire: Wire, target: Peg) -> Wire? {
+  position = wire.pegs.find(target) else return led_to(wire, target)
+  shorter = wire.up_to(position)
+  is_retracing = position >= wire.pegs.size - 3 or led_to(shorter, wire.tip()) == some(wire)
+  if is_retracing { shorter } else { none }
+}
+
+// Until a span has been laid, a wire can begin at either terminal.
+pub fn begun_at(wire: Wire, first: Peg) -> Wire {
+  if wire.pegs.size == 1 and first == wire.finish { Wire(wire.finish, wire.start) } else { wire }
+}
+
 fn led_through(take wire: Wire, stops: [Peg]) -> Wire? {
   var led = wire
   for stop in stops { led = try led_to(led, stop) }
@@ -49,8 +62,8 @@ fn bent_with_slack(wire: Wire, position: Int, target: Peg, slack: Int) -> Wire? 
 pub fn route_of(wire: Wire) -> Text { wire.pegs.map(peg => peg.name()).join(" ") }
 
 // Lays a wire along a written route, which may leave out the pegs of a straight run.
-pub fn led_along(take wire: Wire, route: Str) -> Wire? {
+pub fn led_along(wire: Wire, route: Str) -> Wire? {
   var stops = List<Peg>()
   for name in route.split(' ') { stops.push(try Peg.from_name(name)) }
-  led_through(wire, stops)
+  led_through(begun_at(wire, try stops.first()), stops)
 }

@@ -1,0 +1,52 @@
+// The steps that page tests take, as a player would.
+import test_tabs { BrowserTab, TestColor, css, open_tab, wait }
+
+pub fn canvas() -> Text { css("canvas") }
+
+// A small window and few frames keep the tests quick.
+pub fn open_game(address: Str = "/") -> BrowserTab {
+  tab = open_tab(address)
+  tab.resize(960, 700)
+  tab.set_frame_rate(4)
+  tab
+}
+
+// The picture is 1000 units wide, and peg A1 is at (104, 196), with 64 units to the next.
+pub fn peg_place(peg: Str) -> (F64, F64) {
+  (104.0 + 64.0 * F64(peg[0] - 'A'), 196.0 + 64.0 * F64(peg[1] - '1'))
+}
+
+pub fn on_canvas(tab: BrowserTab, place: (F64, F64)) -> (F64, F64) {
+  scale = tab.bounding_box(canvas()).width / 1000.0
+  (place.0 * scale, place.1 * scale)
+}
+
+pub fn point_at(tab: BrowserTab, place: (F64, F64)) {
+  (x, y) = on_canvas(tab, place)
+  tab.point_at(canvas(), x, y)
+}
+
+// Presses on a route's first peg and drags through the rest, without letting go.
+pub fn hold(tab: BrowserTab, route: Str) {
+  point_at(tab, peg_place(route))
+  tab.pointer_down()
+  for peg in route.split(' ') { point_at(tab, peg_place(peg)) }
+}
+
+pub fn drag(tab: BrowserTab, route: Str) {
+  hold(tab, route)
+  tab.pointer_up()
+}
+
+// The color at a place in the next frame.
+pub fn color_at(tab: BrowserTab, place: (F64, F64)) -> TestColor {
+  wait(250ms)
+  (x, y) = on_canvas(tab, place)
+  tab.color_at(canvas(), x, y)
+}
+
+pub fn readings(tab: BrowserTab) -> List<Text> { tab.texts(css(".readings dd")) }
+
+pub fn length(tab: BrowserTab) -> Text { readings(tab)[0] }
+
+pub fn says(tab: BrowserTab, words: Str) -> Bool { tab.has_text(css(".advice"), words) }

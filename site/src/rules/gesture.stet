@@ -1,0 +1,78 @@
+// What a press and a drag do to the wire. Dragging its end draws, dragging its middle bends it, and
+// clicking its middle snips it.
+import ./peg { Peg, nearest_peg, pitch }
+import ./point { Point, distance }
+import ./routing
+import ./wire { Wire }
+
+// A drag catches a peg only from this close, which leaves room to slip by on a diagonal.
+const catch_distance = 0.45 * F64(pitch)
+
+// This is just enough to pick up a joined wire by the middle of a diagonal span.
+const grab_distance = 0.75 * F64(pitch)
+
+// A press on the middle counts as a click until the pointer has gone this far.
+const click_distance = 0.2 * F64(pitch)
+
+type Grip = end | pinched(position: Int) | pulled(position: Int)
+
+// `is_blocked` says that the wire couldn't follow the pointer without touching itself.
+pub type Gesture {
+  pub readonly wire: Wire,
+  pub readonly is_blocked: Bool = false,
+  before: Wire,
+  origin: Point,
+  grip: Grip = :end,
+}
+
+// The peg that a press here would act on.
+pub fn peg_under(wire: Wire, place: Point) -> Peg? {
+  if not wire.is_joined() { return nearest_peg(place) }
+  closest = try wire.pegs.min_by(peg => distance(peg.center(), place))
+  if distance(closest.center(), place) <= grab_distance { closest } else { none }
+}
+
+pub fn press(wire: Wire, place: Point) -> Gesture? {
+  peg = try peg_under(wire, place)
+  var gesture = Gesture { before: wire, wire: routing.begun_at(wire, peg), origin: place }
+  match gesture.wire.pegs.find(peg) {
+    none => gesture.draw_to(peg)
+    some(position) => if peg != gesture.wire.tip() { gesture.grip = :pinched(position) }
+  }
+
+  gesture
+}
+
+pub fn Gesture.drag(edit self, place: Point) {
+  if @grip is :pinched(position) and distance(place, @origin) > click_distance {
+    // A drag from the first terminal starts a new wire.
+    if position == 0 { @wire = @wire.up_to(0) }
+    @grip = if position == 0 { :end } else { :pulled(position) }
+  }
+
+  target = nearest_peg(place) else return
+  if distance(target.center(), place) > catch_distance { return }
+  match @grip {
+    :end => @draw_to(target)
+    :pulled(position) => @become(routing.bent(@before, position, target))
+    :pinched(_) => return
+  }
+}
+
+// The wire that's left when the pointer lets go.
+pub fn Gesture.released(self) -> Wire {
+  if @grip is :pinched(position) { @wire.up_to(position) } else { @wire }
+}
+
+fn Gesture.draw_to(edit self, target: Peg) {
+  drawn = routing.drawn_to(@wire, target)
+
+  // A hand often overshoots the second terminal, and that's no mistake.
+  if drawn is none and @wire.is_joined() { return }
+  @become(drawn)
+}
+
+fn Gesture.become(edit self, proposed: Wire?) {
+  @is_blocked = proposed is none
+  if proposed is some(wire) { @wire = wire }
+}

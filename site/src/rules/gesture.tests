@@ -1,0 +1,50 @@
+import ./helpers { peg_at, wire_along }
+import ./point { point }
+
+// Presses on the first of some pegs, and drags through the rest.
+fn dragged(route: Str, stops: [Str]) -> Gesture {
+  var gesture = press(wire_along(route), peg_at(stops[0]).center()) else panic("nothing to press")
+  for stop in stops { gesture.drag(peg_at(stop).center()) }
+  gesture
+}
+
+fn route_after(route: Str, stops: [Str]) -> Text {
+  routing.route_of(dragged(route, stops).released())
+}
+
+test "a quick drag fills in the pegs that it skips, going forward or back" {
+  expect route_after("A4", ["A4", "D4"]) == "A4 B4 C4 D4"
+  expect route_after("L4", ["L4", "B4"]) == "A4 B4"
+}
+
+test "a wobbly diagonal doesn't catch the pegs beside it" {
+  var gesture = dragged("A4", ["A4"])
+  for step in 0..=20 { gesture.drag(point(2.6, 13.4) + point(0.2, 0.2) * F64(step)) }
+  expect routing.route_of(gesture.released()) == "A4 B5"
+}
+
+test "a wire can start at either terminal" {
+  expect route_after("A4", ["L4", "J4"]) == "L4 K4 J4"
+  expect dragged("A4", ["L4", "A4"]).released().is_joined()
+}
+
+test "a drag is blocked while it's across the wire, and then carries on" {
+  expect dragged("E4 E2 B2", ["B2", each("B4", "B6")]).is_blocked
+  expect dragged("E4 E2 B2", ["B2", "B4"]).released() == wire_along("E4 E2 B2")
+  expect not dragged("E4 E2 B2", ["B2", "B6", "B1"]).is_blocked
+}
+
+test "overshooting the second terminal changes nothing" {
+  gesture = dragged("A4", ["A4", "L4", "L5"])
+  expect gesture.released() == wire_along("L4") and not gesture.is_blocked
+}
+
+test "a click on the wire snips it, but a pull that comes back doesn't" {
+  expect route_after("L4", ["C4"]) == "A4 B4 C4"
+  expect route_after("E4", ["C4", "C3"]) == "A4 B4 C3 D4 E4"
+  expect route_after("E4", ["C4", "C3", "C4"]) == "A4 B4 C4 D4 E4"
+}
+
+expect route_after("L4", ["A4", "A2"]) == "A4 A3 A2"
+expect press(wire_along("L4"), peg_at("C1").center()) is none
+expect press(wire_along("A4"), point(-1, 5)) is none
