@@ -75,7 +75,7 @@ canvas.aiming {
 
 .readings > div {
   flex: 1;
-  padding: 0.35rem 0.5rem;
+  padding: 0.35rem 0.2rem;
   border-radius: var(--radius);
   background: #f1dfba;
   text-align: center;
@@ -93,7 +93,23 @@ canvas.aiming {
   font-variant-numeric: tabular-nums;
 }
 
+button.big {
+  min-height: 3.1rem;
+  border: 3px solid var(--ink);
+  box-shadow: 0 4px 0 var(--ink);
+  font-size: 1.25rem;
+  font-weight: 800;
+}
+
+button.big:active {
+  box-shadow: 0 1px 0 var(--ink);
+  translate: 0 3px;
+}
+
 .tools button {
+  border: 2px solid var(--ink);
+  background: var(--paper);
+  font-weight: 700;
   flex: 1;
   padding-inline: 0.4rem;
 }

@@ -5,7 +5,11 @@ import ./rules/gesture { Gesture }
 import ./rules/heat
 import ./rules/loads { Owner, load_of }
 import ./rules/point { Point }
+import ./rules/toasting { Phase, Toasting }
 import ./rules/wire { Wire }
+
+// This many of the toaster's seconds pass in each real one.
+const toaster_speed = 30.0
 
 pub var owner = Owner.pip
 
@@ -17,16 +21,32 @@ var history = undo.History<Wire>()
 // Whether the last thing that was asked of the wire would have made it touch itself.
 pub var is_blocked = false
 
+// This is none while the player is working on the wire.
+var batch: Toasting? = none
+
+pub live phase = match @batch {
+  none => Phase.wiring
+  some(batch) => if batch.has_popped() { Phase.popped } else { Phase.toasting }
+}
+
 pub live load = load_of(@owner)
-pub live wet_cloths = @load.socks.map(sock => Cloth(sock, []))
+live wet_cloths = @load.socks.map(sock => Cloth(sock, []))
+pub live cloths = @batch?.cloths else @wet_cloths
+pub live seconds = @batch?.seconds else 0
+
+// This rounds up, so that it says 0 only when the last drop has gone.
+pub live water_percent =
+  (100 * @cloths.sum(Cloth.moisture)).ceil_div(@wet_cloths.sum(Cloth.moisture))
+
 pub live wire = @drag?.wire else @laid_wire
 pub live heat_percent = heat.heat_percent(@load.rated_cm, @wire.length_cm())
 pub live is_dragging = @drag is not none
-pub live can_undo = @history.can_undo()
-pub live can_redo = @history.can_redo()
-pub live can_clear = @wire.pegs.size > 1
+pub live can_undo = @phase == :wiring and @history.can_undo()
+pub live can_redo = @phase == :wiring and @history.can_redo()
+pub live can_clear = @phase == :wiring and @wire.pegs.size > 1
 
 pub fn begin_drag(place: Point) {
+  if @phase != :wiring { return }
   @drag = gesture.press(@laid_wire, place)
   @is_blocked = @drag?.is_blocked else false
 }
@@ -52,14 +72,56 @@ fn lay(new_wire: Wire) {
   @history.change(edit @laid_wire, it => it = new_wire)
 }
 
-pub fn clear() { lay(@load.bare_wire()) }
+pub fn clear() {
+  if @can_clear { lay(@load.bare_wire()) }
+}
 
 pub fn undo_change() {
+  if not @can_undo { return }
   cancel_drag()
   @history.undo(edit @laid_wire)
 }
 
 pub fn redo_change() {
+  if not @can_redo { return }
   cancel_drag()
   @history.redo(edit @laid_wire)
+}
+
+pub fn push_lever() {
+  if @phase != :wiring { return }
+  finish_drag()
+  @is_blocked = false
+  @batch = toasting.start(@laid_wire, @load.rated_cm, @load.socks)
+}
+
+task keep_toasting {
+  run while @phase == :toasting
+
+  var last_frame = await Window.next_frame(), seconds_due = 0.0
+  loop {
+    now = await Window.next_frame()
+
+    // A hidden tab gets no frames, so a long gap counts as a short one.
+    seconds_due += toaster_speed * min(now - last_frame, 250.0) / 1000.0
+    last_frame = now
+    toast_until(seconds_due.to_int_clamped())
+  }
+}
+
+fn toast_until(second: Int) {
+  if edit @batch is some(batch) {
+    while not batch.has_popped() and batch.seconds < second { batch.tick() }
+  }
+}
+
+pub fn rewire() { @batch = none }
+
+// Moves on from this phase to the next.
+pub fn advance() {
+  match @phase {
+    :wiring => push_lever()
+    :toasting => toast_until(toasting.timer_seconds)
+    :popped => rewire()
+  }
 }

@@ -2,19 +2,25 @@
 import icons { Icon }
 import ./game
 import ./rules/heat
+import ./words { clock }
 
-live advice = if game.is_blocked {
-  "The wire can't touch itself. Find another way round."
-} else if game.wire.is_joined() {
-  "Joined! Drag the wire to bend it, or click it to snip it."
-} else if game.wire.pegs.size == 1 {
-  "Drag a wire from + to −, past every bit of sock."
-} else {
-  "Keep going, from the loose end to the other terminal."
+live advice = match game.phase {
+  :toasting => "Toasting… The socks pop up when they're dry, or at 3:00."
+  :popped => "Ding!"
+  :wiring if game.is_blocked => "The wire can't touch itself. Find another way round."
+  :wiring if game.wire.is_joined() => "Joined! Drag the wire to bend it, or click it to snip it."
+  :wiring if game.wire.pegs.size == 1 => "Drag a wire from + to −, past every bit of sock."
+  :wiring => "Keep going, from the loose end to the other terminal."
 }
 
 pub view Workbench() {
   <p role="status" class="advice" class.danger={game.is_blocked}>{@advice}</p>
+  <Readings/>
+  <MainButton/>
+  <Tools/>
+}
+
+view Readings() {
   <dl class="readings">
     <div><dt>"Wire"</dt><dd>"{game.wire.length_cm()} cm"</dd></div>
     <div>
@@ -23,7 +29,28 @@ pub view Workbench() {
         if game.wire.is_joined() { "{heat.celsius(game.heat_percent)} °C" } else { "Off" }
       </dd>
     </div>
+    <div><dt>"Water"</dt><dd>"{game.water_percent}%"</dd></div>
+    <div><dt>"Time"</dt><dd>{clock(game.seconds)}</dd></div>
   </dl>
+}
+
+// This is one button throughout, so that it keeps the focus from one phase to the next. A double
+// click counts once, or it would skip a phase.
+view MainButton() {
+  <button
+    class="primary big"
+    disabled={not game.wire.is_joined()}
+    on.click={if event.click_count <= 1 { game.advance() }}
+  >
+    match game.phase {
+      :wiring => "Toast!"
+      :toasting => "Skip to the pop"
+      :popped => "Rewire"
+    }
+  </button>
+}
+
+view Tools() {
   <div class="tools">
     <button disabled={not game.can_undo} on.click={game.undo_change()}>
       <Icon name={icons.undo_2}/>"Undo"

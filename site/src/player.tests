@@ -50,3 +50,17 @@ pub fn readings(tab: BrowserTab) -> List<Text> { tab.texts(css(".readings dd")) 
 pub fn length(tab: BrowserTab) -> Text { readings(tab)[0] }
 
 pub fn says(tab: BrowserTab, words: Str) -> Bool { tab.has_text(css(".advice"), words) }
+
+pub fn click_lever(tab: BrowserTab) {
+  point_at(tab, (917, 520))
+  tab.pointer_down()
+  tab.pointer_up()
+}
+
+// Draws a wire, toasts with it, and waits until the socks are in the air.
+pub fn toast(tab: BrowserTab, route: Str) {
+  drag(tab, route)
+  tab.click("Toast!")
+  tab.click("Skip to the pop")
+  wait(1s)
+}

@@ -7,13 +7,20 @@ import ./rules/gesture
 import ./rules/peg { Peg, nearest_peg }
 import ./rules/point { Point, point }
 
+const pop_ms = 700.0
+
 // Where the pointer is in the picture, and which pointer began the latest drag.
 var pointer: Point? = none
 var dragging_id = 0
 
+// How far the socks have popped up, from 0 to 1.
+var lift = 0.0
+
 live aim = peg_in_aim()
+live is_on_lever = game.phase == :wiring and @pointer is some(place) and layout.lever.has(place)
 
 fn peg_in_aim() -> Peg? {
+  if game.phase != :wiring { return none }
   place = layout.to_board(try @pointer)
   if game.is_dragging { nearest_peg(place) } else { gesture.peg_under(game.wire, place) }
 }
@@ -26,7 +33,16 @@ fn press(event: PointerEvent) {
   if event.button != 0 or (game.is_dragging and event.id != @dragging_id) { return }
   @dragging_id = event.id
   @pointer = place_of(event)
-  game.begin_drag(layout.to_board(place_of(event)))
+  if game.phase == :popped {
+    game.rewire()
+  } else if @lift > 0.0 {
+    // The camera is still moving, so nothing is where it seems to be.
+    return
+  } else if layout.lever.has(place_of(event)) {
+    game.push_lever()
+  } else {
+    game.begin_drag(layout.to_board(place_of(event)))
+  }
 }
 
 fn move(event: PointerEvent) {
@@ -38,19 +54,26 @@ fn move(event: PointerEvent) {
 fn paint(pen: CanvasRenderingContext2D, time: F64) {
   scene.draw(pen, Scene {
     load: game.load,
-    cloths: game.wet_cloths,
+    cloths: game.cloths,
     wire: game.wire,
     heat_percent: game.heat_percent,
+    phase: game.phase,
+    seconds: game.seconds,
     aim: @aim,
     is_blocked: game.is_dragging and game.is_blocked,
+    lift: @lift,
     time,
   })
 }
 
 fn animate(canvas: HTMLCanvasElement) {
   pen = canvas.get_context("2d") else return
+  var last_frame = 0.0
   loop {
     now = await Window.next_frame()
+    step = (now - last_frame) / pop_ms
+    last_frame = now
+    @lift = (if game.phase == :popped { @lift + step } else { @lift - step }).clamp(0.0, 1.0)
     fit_to_screen(canvas)
     paint(pen, now / 1000.0)
   }
@@ -68,7 +91,7 @@ pub view Stage() {
   <canvas
     role="img"
     aria-label="The toaster"
-    class.aiming={@aim is not none}
+    class.aiming={@aim is not none or @is_on_lever}
     on.mount={await animate(element)}
     on.pointerdown={press(event)}
     on.pointermove={move(event)}

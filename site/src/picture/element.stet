@@ -31,8 +31,11 @@ pub fn glow_of(heat_percent: Int) -> Tint {
 pub fn draw_wire(pen: Pen, wire: Wire, heat_percent: Int, power: F64) {
   glow = glow_of(heat_percent)
   trace_line(pen, wire.pegs.map(place_of))
-  pen.global_alpha = (0.05 + 0.07 * power) * F64(heat_percent + 100) / 300.0
-  for width in [26.0, 44.0, 70.0] { stroke(pen, "#ff7a26", width * (1.0 + 0.5 * power)) }
+  pen.global_alpha = (0.025 + 0.03 * power) * F64(heat_percent + 100) / 300.0
+  for width in [18.0, 27.0, 38.0, 52.0, 68.0] {
+    stroke(pen, "#ff7a26", width * (1.0 + 0.5 * power))
+  }
+
   pen.global_alpha = 1
   for (peg, turn) in heat.hot_spots(wire) {
     draw_hot_spot(pen, place_of(peg), 18.0 + 6.0 * F64(turn.extra_cm))

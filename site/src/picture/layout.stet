@@ -16,8 +16,15 @@ pub fn Area.grown(self, by: F64) -> Area {
   Area(@x - by, @y - by, @width + 2.0 * by, @height + 2.0 * by)
 }
 
+pub fn Area.center(self) -> Point { point(@x + @width / 2.0, @y + @height / 2.0) }
+
+pub fn Area.has(self, place: Point) -> Bool {
+  @x <= place.x <= @x + @width and @y <= place.y <= @y + @height
+}
+
 pub const patch_size = 16.0
 pub const toaster = Area(26, 36, 948, 708)
+pub const lever = Area(872, 474, 90, 216)
 pub const board = Area(72, 164, patch_size * F64(patches_across), patch_size * F64(patches_down))
 
 // Where a place on the board is in the picture.

@@ -6,13 +6,13 @@ import ./strokes {
   Pen, cream, fill, ink, inked, scatter, stroke, trace_box, trace_circle, trace_line, write,
 }
 
-const pane = Area(-230, -440, 1460, 860)
+const pane = Area(-440, -900, 1880, 1320)
 
 pub fn draw(pen: Pen, time: F64) {
-  trace_box(pen, Area(-500, -700, 2000, 1600), 0)
+  trace_box(pen, Area(-600, -900, 2200, 1800), 0)
   fill(pen, "#f0dcb8")
   draw_window(pen, time)
-  trace_box(pen, Area(-500, desk_top, 2000, 200), 0)
+  trace_box(pen, Area(-600, desk_top, 2200, 200), 0)
   inked(pen, "#c98d55")
   draw_mug(pen)
   draw_plant(pen)
@@ -30,7 +30,7 @@ fn draw_window(pen: Pen, time: F64) {
   pen.fill()
   pen.save()
   pen.clip()
-  for i in 0..12 { draw_tower(pen, i) }
+  for i in 0..16 { draw_tower(pen, i) }
   draw_rain(pen, time)
   pen.restore()
 }
@@ -50,9 +50,9 @@ fn draw_tower(pen: Pen, number: Int) {
 
 fn draw_rain(pen: Pen, time: F64) {
   pen.begin_path()
-  for i in 0..110 {
-    fallen = (scatter(i) + time * (0.7 + 0.5 * scatter(i + 200))).floor_mod(1.0) * pane.height
-    x = pane.x + scatter(i + 400) * (pane.width + 170.0) - fallen * 0.2
+  for i in 0..170 {
+    fallen = (scatter(i) + time * (0.5 + 0.4 * scatter(i + 200))).floor_mod(1.0) * pane.height
+    x = pane.x + scatter(i + 400) * (pane.width + 270.0) - fallen * 0.2
     pen.move_to(x, pane.y + fallen)
     pen.line_to(x - 7.0, pane.y + fallen + 35.0)
   }

@@ -3,41 +3,101 @@ import browser
 import ../rules/cloth { Cloth }
 import ../rules/loads { Load }
 import ../rules/peg { Peg }
+import ../rules/point { Point, point }
+import ../rules/toasting { Phase }
 import ../rules/wire { Wire }
+import ./controls
 import ./element
-import ./layout
+import ./layout { board }
 import ./office
-import ./strokes { Pen }
 import ./socks
+import ./steam
+import ./strokes { Pen, fill, trace_box }
 import ./toaster
 
-// All that one frame shows. `time` is in seconds, and moves only what's there for decoration.
+// When the socks pop, the camera pulls back from the toaster, and they fly up and toward it.
+const popped_zoom = 0.48
+const popped_rise = 830.0
+const popped_growth = 1.62
+
+// All that one frame shows. `lift` runs from 0, with the socks in the toaster, to 1, with them in
+// the air. `time` is in seconds, and moves only what's there for decoration.
 pub data Scene {
   load: read Load,
   cloths: [Cloth],
   wire: read Wire,
   heat_percent: Int,
+  phase: Phase,
+  seconds: Int,
   aim: Peg?,
   is_blocked: Bool,
+  lift: F64,
   time: F64,
 }
 
 pub fn draw(pen: Pen, scene: Scene) {
-  scale = F64(pen.canvas.width) / layout.width
   pen.reset_transform()
-  pen.scale(scale, scale)
   pen.line_cap = :round
   pen.line_join = :round
+  zoom(pen, point(0, 0), F64(pen.canvas.width) / layout.width)
+  pull_back = scene.lift * (2.0 - scene.lift)
+  zoom(pen, point(layout.width / 2.0, layout.height), 1.0 + (popped_zoom - 1.0) * pull_back)
+
   office.draw(pen, scene.time)
+  if scene.lift > 0.0 { draw_socks(pen, scene) }
   toaster.draw(pen)
-  for i, sock in scene.load.socks { socks.draw(pen, sock, scene.cloths[i]) }
-  draw_element(pen, scene)
+  draw_controls(pen, scene)
+  draw_inside(pen, scene)
 }
 
-fn draw_element(pen: Pen, scene: Scene) {
+fn zoom(pen: Pen, center: Point, scale: F64) {
+  pen.transform(scale, 0, 0, scale, center.x * (1.0 - scale), center.y * (1.0 - scale))
+}
+
+// This runs from 0 to 1, and overshoots a little on the way, as a spring would.
+fn springy(progress: F64) -> F64 {
+  left = 1.0 - progress
+  1.0 - 2.7 * left * left * left + 1.7 * left * left
+}
+
+fn draw_socks(pen: Pen, scene: Scene) {
+  pen.save()
+  bob = 9.0 * scene.lift * (scene.time * 1.6).sin()
+  pen.translate(44.0 * scene.lift, bob - popped_rise * springy(scene.lift))
+  zoom(pen, board.center(), 1.0 + (popped_growth - 1.0) * scene.lift * scene.lift)
+  for i, cloth in scene.cloths {
+    if scene.phase == :wiring { steam.draw_drips(pen, cloth, scene.time) }
+    socks.draw(pen, scene.load.socks[i], cloth)
+    steam.draw(pen, cloth, scene.time)
+  }
+
+  pen.restore()
+}
+
+fn draw_controls(pen: Pen, scene: Scene) {
+  is_joined = scene.wire.is_joined()
+  controls.draw_timer(pen, scene.seconds, scene.load.par_seconds)
+  controls.draw_thermometer(pen, if is_joined { scene.heat_percent } else { 0 })
+  controls.draw_lever(
+    pen,
+    is_joined and scene.phase == :wiring,
+    scene.phase == :toasting,
+    scene.time,
+  )
+}
+
+// What shows through the toaster's window.
+fn draw_inside(pen: Pen, scene: Scene) {
+  power = if scene.phase == :toasting { min(F64(scene.seconds) / 15.0, 1.0) } else { 0.0 }
+  pen.save()
+  trace_box(pen, board.grown(6), 23)
+  fill(pen, "rgb(190 50 20 / {(0.4 * power).to_fixed(2)})")
+  pen.clip()
+  if scene.lift < 1.0 { draw_socks(pen, scene) }
   element.draw_pegs(pen)
-  element.draw_wire(pen, scene.wire, scene.heat_percent, 0)
+  element.draw_wire(pen, scene.wire, scene.heat_percent, power)
   element.draw_terminals(pen, scene.load.start, scene.load.finish)
   if not scene.wire.is_joined() { element.draw_loose_end(pen, scene.wire, scene.time) }
   if scene.aim is some(target) { element.draw_aim(pen, target, scene.is_blocked) }
+  pen.restore()
 }

@@ -3,7 +3,7 @@ import ./peg { Peg }
 import ./point { Point }
 import ./wire { Wire, span_cm }
 
-const hottest_percent = 400
+pub const hottest_percent = 400
 
 // How far warmth and glare reach from the wire, in patches.
 const warmth_reach = 10.0

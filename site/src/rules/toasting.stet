@@ -6,6 +6,8 @@ import ./wire { Wire }
 
 pub const timer_seconds = 180
 
+pub type Phase = wiring | toasting | popped
+
 pub type Toasting {
   pub readonly wire: Wire,
   pub readonly cloths: List<Cloth>,
