@@ -1,10 +1,11 @@
 import ./panel { Workbench }
+import ./report { Report }
 import ./stage { Stage }
 
 view Page() {
   <main>
     <header><h1>"The Office Sock Dryer"</h1></header>
     <Stage/>
-    <div class="panel"><Workbench/></div>
+    <div class="panel"><Workbench/><Report/></div>
   </main>
 }

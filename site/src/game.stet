@@ -6,6 +6,7 @@ import ./rules/heat
 import ./rules/loads { Owner, load_of }
 import ./rules/point { Point }
 import ./rules/toasting { Phase, Toasting }
+import ./rules/verdict
 import ./rules/wire { Wire }
 
 // This many of the toaster's seconds pass in each real one.
@@ -24,6 +25,9 @@ pub var is_blocked = false
 // This is none while the player is working on the wire.
 var batch: Toasting? = none
 
+// The latest batch to pop up, which is kept until the lever goes down again.
+pub var last_try: Toasting? = none
+
 pub live phase = match @batch {
   none => Phase.wiring
   some(batch) => if batch.has_popped() { Phase.popped } else { Phase.toasting }
@@ -32,6 +36,7 @@ pub live phase = match @batch {
 pub live load = load_of(@owner)
 live wet_cloths = @load.socks.map(sock => Cloth(sock, []))
 pub live cloths = @batch?.cloths else @wet_cloths
+pub live flaws = @last_try.map(verdict.flaws_in) else []
 pub live seconds = @batch?.seconds else 0
 
 // This rounds up, so that it says 0 only when the last drop has gone.
@@ -93,6 +98,7 @@ pub fn push_lever() {
   finish_drag()
   @is_blocked = false
   @batch = toasting.start(@laid_wire, @load.rated_cm, @load.socks)
+  if @batch is not none { @last_try = none }
 }
 
 task keep_toasting {
@@ -113,6 +119,8 @@ fn toast_until(second: Int) {
   if edit @batch is some(batch) {
     while not batch.has_popped() and batch.seconds < second { batch.tick() }
   }
+
+  if @phase == :popped { @last_try = @batch }
 }
 
 pub fn rewire() { @batch = none }

@@ -5,20 +5,20 @@ with test_tabs
 
 test "the lever does nothing until the wire is joined" {
   tab = open_game()
-  player.drag(tab, "A2 E2 E6 K6")
+  player.drag(tab, "C1 J1")
   player.click_lever(tab)
   expect tab.is_disabled("Toast!") and says(tab, "Keep going")
-  player.drag(tab, "L6")
+  player.drag(tab, "J2")
   player.click_lever(tab)
   expect says(tab, "Toasting")
 }
 
 test "the water only goes down, the wire is locked, and the sock pops up when it's dry" {
   tab = open_game()
-  player.drag(tab, "A2 E2 E6 L6")
+  player.drag(tab, player.steady_route)
   tab.click("Toast!")
   player.drag(tab, "E3")
-  expect length(tab) == "75 cm" and tab.is_disabled("Undo") and tab.is_disabled("Clear")
+  expect length(tab) == "90 cm" and tab.is_disabled("Undo") and tab.is_disabled("Clear")
   var water = 100
   for _ in 0..5 {
     wait(1s)
@@ -28,28 +28,28 @@ test "the water only goes down, the wire is locked, and the sock pops up when it
   }
 
   wait(1500ms)
-  expect readings(tab) == ["75 cm", "514 °C", "0%", "2:48"] and tab.is_visible("Rewire")
+  expect readings(tab) == ["90 cm", "450 °C", "0%", "2:49"] and tab.is_visible("Rewire")
 }
 
 test "rewiring keeps the wire, and starts on a fresh load" {
   tab = open_game()
-  toast(tab, "A2 L6")
+  toast(tab, "C1 J2")
   expect readings(tab)[3] == "3:00"
   tab.click("Rewire")
-  expect readings(tab) == ["63 cm", "720 °C", "100%", "0:00"]
+  expect readings(tab) == ["37 cm", "820 °C", "100%", "0:00"]
 }
 
 test "a double click on the popped socks goes back to the wire without snipping it" {
   tab = open_game()
-  toast(tab, "A2 E2 E6 L6")
+  toast(tab, player.steady_route)
   player.drag(tab, "E3")
   player.drag(tab, "E3")
-  expect says(tab, "Joined!") and length(tab) == "75 cm"
+  expect says(tab, "Joined!") and length(tab) == "90 cm"
 }
 
 test "a double click on Toast doesn't skip the toasting" {
   tab = open_game()
-  player.drag(tab, "A2 L6")
+  player.drag(tab, "C1 J2")
   tab.double_click("Toast!")
   expect says(tab, "Toasting")
 }

@@ -1,6 +1,10 @@
 // The steps that page tests take, as a player would.
 import test_tabs { BrowserTab, TestColor, css, open_tab, wait }
 
+// These dry Pip's sock perfectly, and the second does it within par.
+pub const steady_route = "C1 E1 E7 J7 J2"
+pub const quick_route = "C1 D1 E2 F2 E3 F3 E4 E6 D6 E7 F6 F7 G6 H7 H6 I6 I5 J4 J2"
+
 pub fn canvas() -> Text { css("canvas") }
 
 // A small window and few frames keep the tests quick.
@@ -62,5 +66,12 @@ pub fn toast(tab: BrowserTab, route: Str) {
   drag(tab, route)
   tab.click("Toast!")
   tab.click("Skip to the pop")
+  wait(1s)
+}
+
+// Drops the socks back in, and clears the wire.
+pub fn start_over(tab: BrowserTab) {
+  tab.click("Rewire")
+  tab.click("Clear")
   wait(1s)
 }

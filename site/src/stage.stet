@@ -55,6 +55,7 @@ fn paint(pen: CanvasRenderingContext2D, time: F64) {
   scene.draw(pen, Scene {
     load: game.load,
     cloths: game.cloths,
+    flaws: game.flaws,
     wire: game.wire,
     heat_percent: game.heat_percent,
     phase: game.phase,

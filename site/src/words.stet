@@ -1,5 +1,31 @@
 // How the page words things.
+import ./rules/patch { Patch }
+import ./rules/toasting { Toasting }
+import ./rules/verdict { stars_for }
 
 pub fn clock(seconds: Int) -> Text { "{seconds / 60}:{(seconds % 60).zero_pad(2)}" }
 
 expect clock(125) == "2:05"
+
+// What a sock's worst patch shows.
+pub fn finding(worst: Patch) -> Text {
+  if worst.scorch > 0 { return "worst on the {worst.part.label}" }
+  if worst.moisture == 0 { return "dry, without a mark" }
+  "{worst.moisture.with_noun("drop", "drops")} in a {worst.part.label} patch"
+}
+
+pub fn outcome(batch: Toasting, par_seconds: Int) -> Text {
+  is_wet = batch.cloths.any(cloth => cloth.moisture() > 0)
+  match stars_for(batch, par_seconds) {
+    0 => "No stars. {remedy(is_wet, batch.has_scorch())}"
+    1 => "One star. {remedy(is_wet, batch.has_scorch())}"
+    2 => "Two stars: perfectly dry! Do it within {clock(par_seconds)} for the third."
+    else => "Three stars: perfectly dry, and within {clock(par_seconds)}!"
+  }
+}
+
+table remedy(is_wet: Bool, is_scorched: Bool) -> Str {
+  true  | true  => "Move the wire away from the scorch, and toward the wet."
+  true  | false => "Bring the wire nearer the wet, or shorten it to run hotter."
+  false | _     => "Lengthen the wire, or ease it away from the scorch."
+}

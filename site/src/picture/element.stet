@@ -28,8 +28,7 @@ pub fn glow_of(heat_percent: Int) -> Tint {
 }
 
 // `power` runs from 0, while the lever is up, to 1 when the wire is fully lit.
-pub fn draw_wire(pen: Pen, wire: Wire, heat_percent: Int, power: F64) {
-  glow = glow_of(heat_percent)
+pub fn draw_glow(pen: Pen, wire: Wire, heat_percent: Int, power: F64) {
   trace_line(pen, wire.pegs.map(place_of))
   pen.global_alpha = (0.025 + 0.03 * power) * F64(heat_percent + 100) / 300.0
   for width in [18.0, 27.0, 38.0, 52.0, 68.0] {
@@ -40,10 +39,12 @@ pub fn draw_wire(pen: Pen, wire: Wire, heat_percent: Int, power: F64) {
   for (peg, turn) in heat.hot_spots(wire) {
     draw_hot_spot(pen, place_of(peg), 18.0 + 6.0 * F64(turn.extra_cm))
   }
+}
 
+pub fn draw_coil(pen: Pen, wire: Wire, heat_percent: Int, power: F64) {
   trace_line(pen, coil_along(wire))
   stroke(pen, Tint(0x3a1c1c).mix(Tint(0xe8401c), power).css(), 8)
-  stroke(pen, glow.mix(Tint(0xffffd0), 0.5 * power).css(), 3.5)
+  stroke(pen, glow_of(heat_percent).mix(Tint(0xffffd0), 0.5 * power).css(), 3.5)
 }
 
 // The wire zigzags along each span, as a real element does.

@@ -2,6 +2,7 @@
 import browser
 import ../rules/cloth { Cloth }
 import ../rules/loads { Load }
+import ../rules/patch { Patch }
 import ../rules/peg { Peg }
 import ../rules/point { Point, point }
 import ../rules/toasting { Phase }
@@ -9,6 +10,7 @@ import ../rules/wire { Wire }
 import ./controls
 import ./element
 import ./layout { board }
+import ./marks
 import ./office
 import ./socks
 import ./steam
@@ -20,11 +22,13 @@ const popped_zoom = 0.48
 const popped_rise = 830.0
 const popped_growth = 1.62
 
-// All that one frame shows. `lift` runs from 0, with the socks in the toaster, to 1, with them in
-// the air. `time` is in seconds, and moves only what's there for decoration.
+// All that one frame shows. `flaws` are from the last try. `lift` runs from 0, with the socks in
+// the toaster, to 1, with them in the air. `time` is in seconds, and moves only what's there for
+// decoration.
 pub data Scene {
   load: read Load,
   cloths: [Cloth],
+  flaws: [Patch],
   wire: read Wire,
   heat_percent: Int,
   phase: Phase,
@@ -71,6 +75,10 @@ fn draw_socks(pen: Pen, scene: Scene) {
     steam.draw(pen, cloth, scene.time)
   }
 
+  if scene.phase == :popped {
+    for cloth in scene.cloths { marks.draw_verdict(pen, cloth, scene.time) }
+  }
+
   pen.restore()
 }
 
@@ -95,7 +103,12 @@ fn draw_inside(pen: Pen, scene: Scene) {
   pen.clip()
   if scene.lift < 1.0 { draw_socks(pen, scene) }
   element.draw_pegs(pen)
-  element.draw_wire(pen, scene.wire, scene.heat_percent, power)
+  element.draw_glow(pen, scene.wire, scene.heat_percent, power)
+  if scene.lift == 0.0 {
+    for patch in scene.flaws { marks.draw_flaw(pen, patch) }
+  }
+
+  element.draw_coil(pen, scene.wire, scene.heat_percent, power)
   element.draw_terminals(pen, scene.load.start, scene.load.finish)
   if not scene.wire.is_joined() { element.draw_loose_end(pen, scene.wire, scene.time) }
   if scene.aim is some(target) { element.draw_aim(pen, target, scene.is_blocked) }

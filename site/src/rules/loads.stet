@@ -34,14 +34,14 @@ pub fn load_of(owner: Owner) -> Load {
 }
 
 fn lone_sock() -> Load {
-  pieces = knit([point(19, 4), point(19, 22)], point(33, 23), 4.2)
+  pieces = knit([point(20, 4), point(20, 23)], point(33, 24), 4)
   Load {
     socks: [Sock { name: "Only sock", fabric: :cotton, yarn: :candy, pieces }],
-    start: Peg(0, 1),
-    finish: Peg(11, 5),
-    rated_cm: 118,
-    par_seconds: 155,
-    hint: "E2 E6 L6",
+    start: Peg(2, 0),
+    finish: Peg(9, 1),
+    rated_cm: 132,
+    par_seconds: 130,
+    hint: "C1 E1 E7 J7 J2",
   }
 }
 
@@ -55,9 +55,9 @@ fn sensible_pair() -> Load {
     ],
     start: Peg(0, 7),
     finish: Peg(11, 7),
-    rated_cm: 178,
-    par_seconds: 125,
-    hint: "B7 E7 E2 H2 H7 K7 L8",
+    rated_cm: 168,
+    par_seconds: 155,
+    hint: "A8 C6 E6 E1 H1 H7 L7 L8",
   }
 }
 
@@ -76,8 +76,8 @@ fn booties() -> Load {
     start: Peg(5, 7),
     finish: Peg(6, 7),
     rated_cm: 188,
-    par_seconds: 155,
-    hint: "E7 C7 C2 J2 J8 G8",
+    par_seconds: 150,
+    hint: "F8 C8 C2 J2 J8 G8",
   }
 }
 
@@ -92,8 +92,8 @@ fn odd_pair() -> Load {
     start: Peg(0, 0),
     finish: Peg(11, 7),
     rated_cm: 208,
-    par_seconds: 140,
-    hint: "B1 D3 C4 C6 B7 F7 F2 J2 J8 L8",
+    par_seconds: 150,
+    hint: "A1 C1 C6 B6 C7 D6 D2 H2 H4 E7 F7 J3 J8 L8",
   }
 }
 
@@ -114,8 +114,8 @@ fn football_sock() -> Load {
     start: Peg(0, 7),
     finish: Peg(3, 7),
     rated_cm: 222,
-    par_seconds: 130,
-    hint: "B8 B2 E2 E6 I2 I3 K3 K6 H6 F8 D8",
+    par_seconds: 140,
+    hint: "A8 B7 B2 F2 F5 H5 I4 I1 J2 J7 D7 D8",
   }
 }
 
@@ -131,7 +131,7 @@ fn toe_sock() -> Load {
     finish: Peg(0, 7),
     rated_cm: 196,
     par_seconds: 135,
-    hint: "C1 C6 E6 H3 J5 G8 A8",
+    hint: "A1 C3 C2 F5 H5 H2 K2 K7 E7 D6 C7 C5 A7 A8",
   }
 }
 
@@ -149,7 +149,7 @@ fn darned_pair() -> Load {
     finish: Peg(6, 4),
     rated_cm: 244,
     par_seconds: 155,
-    hint: "F3 E2 L2 K3 K5 H8 B8 B3 E6 G6 G5",
+    hint: "F4 E3 E2 L2 K3 K7 A7 B6 B4 C3 E5 G5",
   }
 }
 
@@ -164,7 +164,7 @@ fn elf_stocking() -> Load {
     start: Peg(0, 3),
     finish: Peg(11, 7),
     rated_cm: 250,
-    par_seconds: 150,
-    hint: "A5 D8 D3 C2 F2 F7 I7 I2 L5 L8",
+    par_seconds: 155,
+    hint: "A4 D1 D4 B6 C6 C7 D6 E7 E2 H2 H6 G7 I7 I2 L5 L8",
   }
 }

@@ -4,14 +4,14 @@ import ./toasting
 import ./verdict { stars_for }
 
 table route_within_par(owner: Owner) -> Str {
-  :pip     => "F2 E3 E5 F6 E6 F7 G7 H6 L6"
-  :marge   => "B7 C7 D6 E6 D5 D4 E3 E2 F3 G3 H2 H3 I4 I5 H6 I6 K8 L8"
-  :biscuit => "D8 D7 B7 C6 C3 D3 D2 G2 H3 I2 I3 K5 K6 J7 J6 H8 G8"
-  :dev     => "C1 C2 D2 C3 D4 B6 C6 D7 D6 E7 F7 F6 G5 G3 J3 I4 J5 J7 K8 L8"
-  :noor    => "A7 B7 B3 C3 D2 D3 E3 F4 G3 H3 H1 J3 K3 H6 H7 G6 F6 E7 D6 D8"
-  :sunny   => "C3 C2 D3 E3 F4 H4 I3 I2 J3 J6 I6 H7 G6 E6 D5 C6 C5 B6 B7 A8"
-  :otto    => "F3 E2 F2 F1 G2 I2 J1 K2 J2 J3 K4 J4 J5 H7 H8 G7 F7 E8 C8 B7 C7 B6 B5 A4 C4 D5 G5"
-  :boss    => "B5 C5 C6 D7 C7 D8 F6 D4 D3 C2 D1 D2 J2 I3 J3 J5 I6 G6 H7 I7 J8 L8"
+  :pip     => "C1 D1 E2 F2 E3 F3 E4 E6 D6 E7 F6 F7 G6 H7 H6 I6 I5 J4 J2"
+  :marge   => "A8 C6 D7 D6 E6 E4 D3 E3 E2 F3 G3 H2 H3 I3 F6 H6 I7 I6 J7 K7 L8"
+  :biscuit => "F8 E8 D7 C8 C7 B6 C6 C3 D3 D2 E3 H3 I2 I3 J3 J7 K6 K7 J8 G8"
+  :dev     => "A1 C1 C2 D2 E3 C3 D4 B6 C6 C7 D6 D7 F7 G6 F6 G5 G3 H3 I2 J3 I3 I4 J5 J7 K7 K8 L8"
+  :noor    => "A8 C6 B6 B5 A4 B3 C3 C2 D2 D3 H3 H1 I2 I3 K3 I5 I6 H6 G7 G6 F6 E5 E7 D8"
+  :sunny   => "A1 B2 B3 C2 D2 C3 G3 H4 H3 I2 K4 K5 I7 I6 G6 F5 F6 E6 D5 C6 C5 B6 C7 B7 A8"
+  :otto    => "F4 E3 E1 F2 H2 H1 I1 J2 K1 K5 J5 I6 I7 H6 G7 C7 B8 B3 D5 D6 F6 G5"
+  :boss    => "A4 B5 B6 C6 C8 D7 E7 D6 D3 C2 D2 D1 E1 F2 F5 G6 G7 I5 I3 H2 I1 I2 K4 K7 L8"
 }
 
 fn stars_along(owner: Owner, route: Str) -> Int? {

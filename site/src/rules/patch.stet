@@ -5,12 +5,15 @@ import ./sock { Part }
 
 // A patch that's as cool as the room has a heat of 0.
 pub const boiling_heat = 4000
-const scorching_heat = 31_000
+const scorching_heat = 44_000
 const heat_per_drop = 1000
+
+// Glare makes the surface hotter than the cloth beneath it.
+const heat_per_glare = 50
+const exposure_per_scorch = 150_000
 
 // Each second, a patch loses one part in this many of its heat to the air.
 const cooling_seconds = 80
-const exposure_per_scorch = 150_000
 
 pub type Patch {
   pub readonly center: Point,
@@ -45,7 +48,8 @@ pub fn Patch.warm(edit self, radiance: Radiance, conducted: Int) {
     @moisture -= drops
     @heat -= drops * heat_per_drop
   } else {
-    exposure = max(@heat - scorching_heat, 0) * radiance.glare
+    surface_heat = @heat + heat_per_glare * radiance.glare
+    exposure = max(surface_heat - scorching_heat, 0) * radiance.glare
     if exposure > 0 { @scorch += exposure / exposure_per_scorch }
   }
 }

@@ -30,6 +30,10 @@ pub fn Toasting.has_popped(self) -> Bool {
   @seconds == timer_seconds or @cloths.all(cloth => cloth.moisture() == 0)
 }
 
+pub fn Toasting.has_scorch(self) -> Bool {
+  @cloths.any(cloth => cloth.patches.any(patch => patch.scorch > 0))
+}
+
 pub fn Toasting.tick(edit self) {
   claim @cloths.size == old @cloths.size
   claim every i in 0..@cloths.size { keeps_patch_rules((old @cloths)[i], @cloths[i]) }

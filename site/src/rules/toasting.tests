@@ -21,8 +21,6 @@ test "a hot wire pops the sock up early, with the route printed on it" {
   expect toasting.seconds < 180 and toasting.cloths[0].moisture() == 0
   for patch in toasting.cloths[0].patches {
     // Along the leg, the wire is 14 patches from the top.
-    is_by_wire = 12.0 < patch.center.y < 16.0
-    if patch.center.x < 22.0 { expect patch.scorch == 0 or is_by_wire }
-    if 22.0 < patch.center.x < 28.0 { expect (patch.scorch > 0) == is_by_wire }
+    if patch.center.x < 28.0 { expect (patch.scorch > 0) == (13.0 < patch.center.y < 15.0) }
   }
 }

@@ -45,6 +45,10 @@ pub fn verdict_on(cloth: Cloth) -> Grade {
   grade_of(worst_patch(cloth) else return :toasty)
 }
 
+pub fn flaws_in(toasting: Toasting) -> List<Patch> {
+  toasting.cloths.flat_map(cloth => cloth.patches.filter(patch => grade_of(patch) != :toasty))
+}
+
 spec fn is_flawless(toasting: Toasting) -> Bool {
   every cloth in toasting.cloths {
     every patch in cloth.patches { patch.moisture == 0 and patch.scorch == 0 }

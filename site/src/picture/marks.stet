@@ -1,0 +1,74 @@
+// Marks that point out what went wrong with a sock.
+import browser
+import ../rules/cloth { Cloth }
+import ../rules/patch { Patch }
+import ../rules/point { Point, heading, point }
+import ../rules/verdict { grade_of, worst_patch }
+import ./layout { board, from_board }
+import ./steam { draw_drop }
+import ./strokes {
+  Pen, cream, fill, ink, inked, scatter, stroke, trace_box, trace_circle, trace_line, write,
+}
+
+// A drop is for a patch that stayed wet, and a cross for one that scorched.
+pub fn draw_flaw(pen: Pen, patch: Patch) {
+  center = from_board(patch.center)
+  size = if grade_of(patch).is_wearable { 3.2 } else { 4.6 }
+  if patch.moisture > 0 { draw_drop(pen, center + point(0, 2), size) }
+  if patch.scorch > 0 {
+    trace_line(pen, [center - point(size, size), center + point(size, size)])
+    pen.move_to(center.x - size, center.y + size)
+    pen.line_to(center.x + size, center.y - size)
+    stroke(pen, cream, 6)
+    stroke(pen, "#4a1c08", 3.5)
+  }
+}
+
+// Tags a sock's worst patch, or makes a perfect sock sparkle.
+pub fn draw_verdict(pen: Pen, cloth: Cloth, time: F64) {
+  worst = worst_patch(cloth) else return
+  if grade_of(worst) == :toasty { return draw_sparkles(pen, cloth, time) }
+  for patch in cloth.patches {
+    if patch.moisture > 0 { draw_flaw(pen, patch) }
+  }
+
+  spot = from_board(worst.center)
+  tag = place_for_tag(spot, cloth)
+  trace_circle(pen, spot, 14)
+  edge = spot + heading(spot, tag) * 14.0
+  pen.move_to(edge.x, edge.y)
+  pen.line_to(tag.x, tag.y)
+  stroke(pen, ink, 8)
+  stroke(pen, cream, 3.5)
+  trace_box(pen, layout.Area(tag.x - 58.0, tag.y - 21.0, 116, 42), 12)
+  inked(pen, if worst.scorch > 0 { "#ffc79a" } else { "#c4e0ff" }, width: 4)
+  write(pen, grade_of(worst).label, tag, 24, ink)
+}
+
+// Of some places around a spot, this is the one where a tag hides the least cloth.
+fn place_for_tag(spot: Point, cloth: Cloth) -> Point {
+  y = max(spot.y - 30.0, board.y + 30.0)
+  places = [-110.0, 110.0, -160.0, 160.0].map(across => point(spot.x + across, y))
+  best = places.min_by(place => cloth.patches.count(patch => {
+    gap = (from_board(patch.center) - place).abs()
+    gap.x < 66.0 and gap.y < 29.0
+  }))
+
+  best else spot
+}
+
+fn draw_sparkles(pen: Pen, cloth: Cloth, time: F64) {
+  for i, patch in cloth.patches {
+    if scatter(i + 50) < 0.965 { continue }
+    center = from_board(patch.center)
+    var arm = point(0, 24.0 * max((time * 2.5 + F64(i)).sin(), 0.0))
+    trace_line(pen, [center + arm])
+    for _ in 0..4 {
+      arm = arm.perpendicular()
+      pen.quadratic_curve_to(center.x, center.y, center.x + arm.x, center.y + arm.y)
+    }
+
+    stroke(pen, "#f0a500", arm.length() / 6.0)
+    fill(pen, "#fffbe0")
+  }
+}

@@ -1,0 +1,39 @@
+.report h2 {
+  margin-bottom: 0.3rem;
+  color: #65566b;
+  font-size: 0.85rem;
+}
+
+.report ul {
+  display: grid;
+  gap: 0.25rem;
+  margin: 0;
+  padding: 0;
+}
+
+.report li {
+  display: grid;
+  grid-template-columns: 4.2rem 1fr;
+  gap: 0.5rem;
+  align-items: center;
+  font-size: 0.9rem;
+  line-height: 1.3;
+}
+
+.grade {
+  border: 2px solid var(--ink);
+  border-radius: 8px;
+  background: #c2e8a8;
+  font-weight: 700;
+  text-align: center;
+}
+
+.grade-damp,
+.grade-soggy {
+  background: #c4e0ff;
+}
+
+.grade-singed,
+.grade-burnt {
+  background: #ffc79a;
+}

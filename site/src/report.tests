@@ -1,0 +1,39 @@
+import test_tabs { BrowserTab, css, wait }
+import ./player { color_at, open_game, says, toast }
+
+with test_tabs
+
+fn verdicts(tab: BrowserTab) -> List<Text> { tab.texts(css(".grade, .finding")) }
+
+test "a perfect sock earns two stars, or three within par" {
+  tab = open_game()
+  expect verdicts(tab).is_empty()
+  toast(tab, player.steady_route)
+  expect verdicts(tab) == ["Toasty", "Only sock: dry, without a mark"]
+  expect says(tab, "Two stars") and says(tab, "2:10")
+  player.start_over(tab)
+  toast(tab, player.quick_route)
+  expect says(tab, "Three stars")
+}
+
+test "a wire that cuts the corner leaves the heel wet, which is marked for the next try" {
+  tab = open_game()
+  heel = (352.0, 574.0)
+  expect color_at(tab, heel).r > 100
+  toast(tab, "C1 F1 F4 H6 L6 L2 J2")
+  expect verdicts(tab) == ["Soggy", "Only sock: 56 drops in a heel patch"]
+  expect says(tab, "No stars")
+  tab.click("Rewire")
+  wait(1s)
+  expect color_at(tab, heel).r < 50 and color_at(tab, heel).b > 220
+}
+
+test "a short wire prints its route on the sock" {
+  tab = open_game()
+  toast(tab, "C1 C3 J3 J2")
+  expect verdicts(tab) == ["Burnt", "Only sock: worst on the leg"]
+
+  // Once it has popped up, the leg is near x = 440, and row 3 crossed it near y = 146.
+  expect color_at(tab, (440, 146)).r < 130 and color_at(tab, (440, 146)).b < 60
+  expect color_at(tab, (440, each(105.0, 190.0))).r > 200
+}
