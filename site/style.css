@@ -38,7 +38,7 @@ h1 {
   letter-spacing: -0.03em;
 }
 
-canvas {
+#toaster {
   grid-area: stage;
   width: 100%;
   aspect-ratio: 5 / 4;
@@ -48,7 +48,7 @@ canvas {
   user-select: none;
 }
 
-canvas.aiming {
+#toaster.aiming {
   cursor: pointer;
 }
 
@@ -68,6 +68,7 @@ canvas.aiming {
 }
 
 .readings,
+.main-buttons,
 .tools {
   display: flex;
   gap: 0.4rem;
@@ -94,11 +95,16 @@ canvas.aiming {
 }
 
 button.big {
+  flex: 1;
   min-height: 3.1rem;
   border: 3px solid var(--ink);
   box-shadow: 0 4px 0 var(--ink);
   font-size: 1.25rem;
   font-weight: 800;
+}
+
+button.next {
+  background: #84dc8a;
 }
 
 button.big:active {

@@ -1,4 +1,5 @@
 import ./panel { Workbench }
+import ./queue { Queue }
 import ./report { Report }
 import ./stage { Stage }
 
@@ -6,6 +7,6 @@ view Page() {
   <main>
     <header><h1>"The Office Sock Dryer"</h1></header>
     <Stage/>
-    <div class="panel"><Workbench/><Report/></div>
+    <div class="panel"><Queue><Workbench/><Report/></Queue></div>
   </main>
 }

@@ -1,5 +1,6 @@
 // The state of the game, and everything that a player can do to it.
 import extra/undo
+import ./cast { Mood }
 import ./rules/cloth { Cloth }
 import ./rules/gesture { Gesture }
 import ./rules/heat
@@ -37,6 +38,8 @@ pub live load = load_of(@owner)
 live wet_cloths = @load.socks.map(sock => Cloth(sock, []))
 pub live cloths = @batch?.cloths else @wet_cloths
 pub live flaws = @last_try.map(verdict.flaws_in) else []
+pub live mood = @batch.map(cast.mood_about) else Mood.hopeful
+pub live next_owner = Owner.all.get(Int(@owner) + 1)
 pub live seconds = @batch?.seconds else 0
 
 // This rounds up, so that it says 0 only when the last drop has gone.
@@ -49,6 +52,17 @@ pub live is_dragging = @drag is not none
 pub live can_undo = @phase == :wiring and @history.can_undo()
 pub live can_redo = @phase == :wiring and @history.can_redo()
 pub live can_clear = @phase == :wiring and @wire.pegs.size > 1
+
+// Puts another colleague's socks in the toaster.
+pub fn serve(next: Owner) {
+  if next == @owner { return }
+  cancel_drag()
+  @owner = next
+  @batch = none
+  @last_try = none
+  @history.clear()
+  @laid_wire = @load.bare_wire()
+}
 
 pub fn begin_drag(place: Point) {
   if @phase != :wiring { return }

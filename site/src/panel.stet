@@ -16,7 +16,12 @@ live advice = match game.phase {
 pub view Workbench() {
   <p role="status" class="advice" class.danger={game.is_blocked}>{@advice}</p>
   <Readings/>
-  <MainButton/>
+  <div class="main-buttons">
+    <MainButton/>
+    if game.mood == :delighted and game.next_owner is some(next) {
+      <button class="big next" on.click={game.serve(next)}>"Next socks"</button>
+    }
+  </div>
   <Tools/>
 }
 

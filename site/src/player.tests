@@ -5,7 +5,7 @@ import test_tabs { BrowserTab, TestColor, css, open_tab, wait }
 pub const steady_route = "C1 E1 E7 J7 J2"
 pub const quick_route = "C1 D1 E2 F2 E3 F3 E4 E6 D6 E7 F6 F7 G6 H7 H6 I6 I5 J4 J2"
 
-pub fn canvas() -> Text { css("canvas") }
+pub fn canvas() -> Text { css("#toaster") }
 
 // A small window and few frames keep the tests quick.
 pub fn open_game(address: Str = "/") -> BrowserTab {

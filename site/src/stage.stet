@@ -53,6 +53,8 @@ fn move(event: PointerEvent) {
 
 fn paint(pen: CanvasRenderingContext2D, time: F64) {
   scene.draw(pen, Scene {
+    owner: game.owner,
+    mood: game.mood,
     load: game.load,
     cloths: game.cloths,
     flaws: game.flaws,
@@ -60,6 +62,7 @@ fn paint(pen: CanvasRenderingContext2D, time: F64) {
     heat_percent: game.heat_percent,
     phase: game.phase,
     seconds: game.seconds,
+    pointer: @pointer,
     aim: @aim,
     is_blocked: game.is_dragging and game.is_blocked,
     lift: @lift,
@@ -90,6 +93,7 @@ fn fit_to_screen(canvas: HTMLCanvasElement) {
 
 pub view Stage() {
   <canvas
+    id="toaster"
     role="img"
     aria-label="The toaster"
     class.aiming={@aim is not none or @is_on_lever}

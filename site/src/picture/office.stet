@@ -14,8 +14,8 @@ pub fn draw(pen: Pen, time: F64) {
   draw_window(pen, time)
   trace_box(pen, Area(-600, desk_top, 2200, 200), 0)
   inked(pen, "#c98d55")
-  draw_mug(pen)
   draw_plant(pen)
+  draw_mug(pen)
 }
 
 fn draw_window(pen: Pen, time: F64) {
@@ -61,13 +61,13 @@ fn draw_rain(pen: Pen, time: F64) {
 }
 
 fn draw_mug(pen: Pen) {
-  trace_circle(pen, point(-228, 672), 42)
+  trace_circle(pen, point(1452, 672), 42)
   stroke(pen, ink, 28)
   stroke(pen, "#f2695c", 17)
-  trace_box(pen, Area(-224, 590, 160, 172), 22)
+  trace_box(pen, Area(1288, 590, 160, 172), 22)
   inked(pen, "#f2695c")
-  write(pen, "I ♥", point(-144, 650), 34, cream)
-  write(pen, "DRY", point(-144, 694), 38, cream)
+  write(pen, "I ♥", point(1368, 650), 34, cream)
+  write(pen, "DRY", point(1368, 694), 38, cream)
 }
 
 fn draw_plant(pen: Pen) {

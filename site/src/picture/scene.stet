@@ -1,14 +1,17 @@
 // Puts the whole picture together.
 import browser
+import ../cast { Mood }
 import ../rules/cloth { Cloth }
-import ../rules/loads { Load }
+import ../rules/loads { Load, Owner }
 import ../rules/patch { Patch }
 import ../rules/peg { Peg }
-import ../rules/point { Point, point }
+import ../rules/point { Point, heading, point }
 import ../rules/toasting { Phase }
 import ../rules/wire { Wire }
+import ./colleague
 import ./controls
 import ./element
+import ./face
 import ./layout { board }
 import ./marks
 import ./office
@@ -26,6 +29,8 @@ const popped_growth = 1.62
 // the toaster, to 1, with them in the air. `time` is in seconds, and moves only what's there for
 // decoration.
 pub data Scene {
+  owner: Owner,
+  mood: Mood,
   load: read Load,
   cloths: [Cloth],
   flaws: [Patch],
@@ -33,6 +38,7 @@ pub data Scene {
   heat_percent: Int,
   phase: Phase,
   seconds: Int,
+  pointer: Point?,
   aim: Peg?,
   is_blocked: Bool,
   lift: F64,
@@ -48,8 +54,13 @@ pub fn draw(pen: Pen, scene: Scene) {
   zoom(pen, point(layout.width / 2.0, layout.height), 1.0 + (popped_zoom - 1.0) * pull_back)
 
   office.draw(pen, scene.time)
-  if scene.lift > 0.0 { draw_socks(pen, scene) }
+  if scene.lift > 0.0 {
+    draw_owner(pen, scene)
+    draw_socks(pen, scene)
+  }
+
   toaster.draw(pen)
+  draw_toaster_face(pen, scene)
   draw_controls(pen, scene)
   draw_inside(pen, scene)
 }
@@ -79,6 +90,28 @@ fn draw_socks(pen: Pen, scene: Scene) {
     for cloth in scene.cloths { marks.draw_verdict(pen, cloth, scene.time) }
   }
 
+  pen.restore()
+}
+
+fn draw_owner(pen: Pen, scene: Scene) {
+  bounce = if scene.mood == :delighted { 0.3 * (scene.time * 5.0).sin().abs() } else { 0.0 }
+  pen.save()
+  pen.translate(-250, layout.desk_top)
+  pen.scale(5.6, 5.6 + bounce)
+  pen.translate(0, -colleague.bottom)
+  colleague.draw(pen, scene.owner, scene.mood, point(0.7, -0.7))
+  pen.restore()
+}
+
+// The toaster watches its socks when they're in the air, and otherwise the pointer or the wire.
+fn draw_toaster_face(pen: Pen, scene: Scene) {
+  center = point(board.center().x, 94)
+  watched = scene.pointer else layout.from_board(scene.wire.tip().center())
+  gaze = heading(center, watched).mix(point(0, -1), scene.lift)
+  pen.save()
+  pen.translate(center.x, center.y)
+  pen.scale(4.2, 4.2)
+  face.draw(pen, scene.mood, gaze, eye_spacing: 21, mouth_y: 3)
   pen.restore()
 }
 

@@ -14,7 +14,7 @@ table tints_of(yarn: Yarn) -> (Tint, Tint) {
 }
 
 const darning = Tint(0xff6f7d)
-const water = Tint(0x2f6fc0)
+const water = Tint(0x2f7df5)
 const toast = Tint(0xa85a1c)
 const charcoal = Tint(0x26130c)
 
@@ -42,7 +42,7 @@ fn is_in_pattern(yarn: Yarn, x: Int, y: Int) -> Bool {
 // The first drop and the first bit of scorch each make a visible step, since either spoils a sock.
 pub fn color_of(patch: Patch, yarn: Yarn) -> Text {
   var tint = dry_tint(patch, yarn)
-  if patch.moisture > 0 { tint = tint.mix(water, 0.25 + F64(patch.moisture) / 190.0) }
+  if patch.moisture > 0 { tint = tint.mix(water, 0.3 + F64(patch.moisture) / 150.0) }
   if patch.scorch > 0 {
     burn = (F64(patch.scorch) / F64(burnt_scorch)).sqrt()
     tint = tint.mix(toast, 0.3 + 0.7 * burn).mix(charcoal, (burn - 0.8) / 2.0)

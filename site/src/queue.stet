@@ -1,0 +1,50 @@
+// The colleagues who are waiting for the toaster, and the one whose turn it is.
+import browser
+import widgets/tabs
+import ./cast { Mood, name_of, remark }
+import ./game
+import ./picture/colleague
+import ./rules/loads { Owner }
+import ./rules/point { point }
+
+pub view Queue(children: view()) {
+  <tabs.Tabs
+    id="queue"
+    class="queue"
+    aria-label="Whose socks"
+    items={Owner.all}
+    selected={game.owner}
+    on.select={game.serve(value)}
+  >
+    view label(owner) {
+      <Portrait owner={owner} mood={:glum}/>
+      <span class="sr-only">{name_of(owner)}</span>
+    }
+  </tabs.Tabs>
+  <tabs.Panel id="queue" class="turn">
+    <div class="speaker">
+      <Portrait owner={game.owner} mood={game.mood}/>
+      <div><h2>{name_of(game.owner)}</h2><p>{remark(game.owner, game.mood)}</p></div>
+    </div>
+    children()
+  </tabs.Panel>
+}
+
+view Portrait(owner: Owner, mood: Mood) {
+  <canvas
+    class="portrait"
+    width="160"
+    height="160"
+    aria-hidden="true"
+    key="{owner.name} {mood.name}"
+    on.mount={paint(element, owner, mood)}
+  ></canvas>
+}
+
+fn paint(canvas: HTMLCanvasElement, owner: Owner, mood: Mood) {
+  pen = canvas.get_context("2d") else return
+  pen.translate(80, 82)
+  pen.scale(1.75, 1.75)
+  pen.line_cap = :round
+  colleague.draw(pen, owner, mood, point(-0.4, 0))
+}

@@ -1,0 +1,32 @@
+import test_tabs { wait }
+import ./player { drag, open_game, readings, says, start_over, steady_route, toast }
+
+with test_tabs
+
+test "Pip reacts to a wet sock, a burnt one and a dry one, and only then makes way" {
+  tab = open_game()
+  toast(tab, "C1 L1 L2 J2")
+  expect tab.is_visible("It still squelches. But thanks for the opportunity.")
+  expect not tab.is_visible("Next socks")
+  start_over(tab)
+  toast(tab, "C1 C3 J3 J2")
+  expect tab.is_visible("That was half of all the socks I own!")
+  start_over(tab)
+  toast(tab, steady_route)
+  expect tab.is_visible("One warm foot! This is the best job I've ever had.")
+  tab.click("Next socks")
+  expect tab.is_visible("Two socks, equally wet. I expect them to balance.")
+  expect not tab.is_visible("Toasty")
+}
+
+test "changing colleagues in the middle of toasting leaves nothing behind" {
+  tab = open_game()
+  drag(tab, steady_route)
+  tab.click("Toast!")
+  wait(1s)
+  tab.click("Pip, the intern")
+  expect says(tab, "Toasting")
+  tab.click("Dev, from IT")
+  wait(1s)
+  expect readings(tab) == ["0 cm", "Off", "100%", "0:00"] and tab.is_disabled("Undo")
+}
