@@ -32,6 +32,11 @@ main > header {
   grid-area: header;
 }
 
+h1,
+p {
+  margin: 0;
+}
+
 h1 {
   font-size: 1.7rem;
   font-weight: 800;
@@ -72,6 +77,7 @@ h1 {
 .tools {
   display: flex;
   gap: 0.4rem;
+  margin: 0;
 }
 
 .readings > div {
@@ -118,6 +124,15 @@ button.big:active {
   font-weight: 700;
   flex: 1;
   padding-inline: 0.4rem;
+}
+
+.goal {
+  display: flex;
+  flex-wrap: wrap;
+  align-items: baseline;
+  justify-content: space-between;
+  color: #65566b;
+  font-size: 0.85rem;
 }
 
 @media (max-aspect-ratio: 6 / 5), (max-width: 640px) {

@@ -1,11 +1,13 @@
 // The state of the game, and everything that a player can do to it.
 import extra/undo
 import ./cast { Mood }
+import ./logbook
 import ./rules/cloth { Cloth }
 import ./rules/gesture { Gesture }
 import ./rules/heat
 import ./rules/loads { Owner, load_of }
 import ./rules/point { Point }
+import ./rules/routing
 import ./rules/toasting { Phase, Toasting }
 import ./rules/verdict
 import ./rules/wire { Wire }
@@ -13,10 +15,10 @@ import ./rules/wire { Wire }
 // This many of the toaster's seconds pass in each real one.
 const toaster_speed = 30.0
 
-pub var owner = Owner.pip
+pub var owner = logbook.last_served
 
 // A drag works on a wire of its own, which replaces `laid_wire` only when the pointer lets go.
-var laid_wire = load_of(:pip).bare_wire()
+var laid_wire = logbook.wire_for(logbook.last_served)
 var drag: Gesture? = none
 var history = undo.History<Wire>()
 
@@ -38,6 +40,7 @@ pub live load = load_of(@owner)
 live wet_cloths = @load.socks.map(sock => Cloth(sock, []))
 pub live cloths = @batch?.cloths else @wet_cloths
 pub live flaws = @last_try.map(verdict.flaws_in) else []
+pub live stars = @last_try.map(it => verdict.stars_for(it, @load.par_seconds)) else 0
 pub live mood = @batch.map(cast.mood_about) else Mood.hopeful
 pub live next_owner = Owner.all.get(Int(@owner) + 1)
 pub live seconds = @batch?.seconds else 0
@@ -61,8 +64,11 @@ pub fn serve(next: Owner) {
   @batch = none
   @last_try = none
   @history.clear()
-  @laid_wire = @load.bare_wire()
+  @laid_wire = logbook.wire_for(next)
+  save_wire()
 }
+
+fn save_wire() { logbook.note_wire(@owner, @laid_wire) }
 
 pub fn begin_drag(place: Point) {
   if @phase != :wiring { return }
@@ -89,6 +95,13 @@ pub fn cancel_drag() {
 fn lay(new_wire: Wire) {
   cancel_drag()
   @history.change(edit @laid_wire, it => it = new_wire)
+  save_wire()
+}
+
+pub fn lay_route(route: Str) {
+  found = routing.led_along(@load.bare_wire(), route) else return
+  rewire()
+  lay(found)
 }
 
 pub fn clear() {
@@ -99,12 +112,14 @@ pub fn undo_change() {
   if not @can_undo { return }
   cancel_drag()
   @history.undo(edit @laid_wire)
+  save_wire()
 }
 
 pub fn redo_change() {
   if not @can_redo { return }
   cancel_drag()
   @history.redo(edit @laid_wire)
+  save_wire()
 }
 
 pub fn push_lever() {
@@ -134,7 +149,10 @@ fn toast_until(second: Int) {
     while not batch.has_popped() and batch.seconds < second { batch.tick() }
   }
 
-  if @phase == :popped { @last_try = @batch }
+  if @batch is some(batch) and batch.has_popped() {
+    @last_try = batch
+    logbook.note_result(@owner, batch)
+  }
 }
 
 pub fn rewire() { @batch = none }

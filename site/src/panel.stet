@@ -1,6 +1,7 @@
 // The words and buttons beside the toaster.
 import icons { Icon }
 import ./game
+import ./logbook
 import ./rules/heat
 import ./words { clock }
 
@@ -23,6 +24,7 @@ pub view Workbench() {
     }
   </div>
   <Tools/>
+  <Goal/>
 }
 
 view Readings() {
@@ -67,4 +69,15 @@ view Tools() {
       <Icon name={icons.eraser}/>"Clear"
     </button>
   </div>
+}
+
+view Goal() {
+  <p class="goal">
+    <span>"Three stars: perfect by {clock(game.load.par_seconds)}"</span>
+    if logbook.saved.best(game.owner) is some(best) and best.stars >= 2 {
+      <button class="link" on.click={game.lay_route(best.route)}>
+        "Restore my best ({clock(best.seconds)})"
+      </button>
+    }
+  </p>
 }

@@ -75,3 +75,5 @@ pub fn start_over(tab: BrowserTab) {
   tab.click("Clear")
   wait(1s)
 }
+
+pub fn serve(tab: BrowserTab, name: Str) { tab.click(css("[role=tab]", showing: name)) }

@@ -63,3 +63,23 @@
   font-style: italic;
   line-height: 1.3;
 }
+
+.stars {
+  color: #d3c3a3;
+  font-size: 0.75rem;
+  line-height: 1.2;
+}
+
+.won {
+  color: #d97400;
+}
+
+.finale {
+  padding: 0.5rem 0.7rem;
+  border: 2px solid var(--ink);
+  border-radius: 16px;
+  background: #ffd75e;
+  font-weight: 700;
+  line-height: 1.3;
+  text-align: center;
+}

@@ -3,6 +3,7 @@ import browser
 import widgets/tabs
 import ./cast { Mood, name_of, remark }
 import ./game
+import ./logbook
 import ./picture/colleague
 import ./rules/loads { Owner }
 import ./rules/point { point }
@@ -17,10 +18,15 @@ pub view Queue(children: view()) {
     on.select={game.serve(value)}
   >
     view label(owner) {
-      <Portrait owner={owner} mood={:glum}/>
-      <span class="sr-only">{name_of(owner)}</span>
+      stars = logbook.saved.stars(owner)
+      <Portrait owner={owner} mood={if stars >= 2 { :delighted } else { :glum }}/>
+      <span class="stars" aria-hidden="true">
+        for star in 1..=3 { <span class.won={star <= stars}>"★"</span> }
+      </span>
+      <span class="sr-only">"{name_of(owner)}: {stars} of 3 stars"</span>
     }
   </tabs.Tabs>
+  <Finale/>
   <tabs.Panel id="queue" class="turn">
     <div class="speaker">
       <Portrait owner={game.owner} mood={game.mood}/>
@@ -28,6 +34,16 @@ pub view Queue(children: view()) {
     </div>
     children()
   </tabs.Panel>
+}
+
+view Finale() {
+  stars = Owner.all.map(owner => Int(logbook.saved.stars(owner)))
+
+  if stars.all(count => count >= 2) {
+    <p class="finale">
+      "The whole office has dry feet! You've won {stars.sum()} of {3 * stars.size} stars."
+    </p>
+  }
 }
 
 view Portrait(owner: Owner, mood: Mood) {

@@ -1,5 +1,5 @@
 import test_tabs { wait }
-import ./player { drag, open_game, readings, says, start_over, steady_route, toast }
+import ./player { drag, open_game, readings, says, serve, start_over, steady_route, toast }
 
 with test_tabs
 
@@ -24,9 +24,9 @@ test "changing colleagues in the middle of toasting leaves nothing behind" {
   drag(tab, steady_route)
   tab.click("Toast!")
   wait(1s)
-  tab.click("Pip, the intern")
+  serve(tab, "Pip")
   expect says(tab, "Toasting")
-  tab.click("Dev, from IT")
+  serve(tab, "Dev")
   wait(1s)
   expect readings(tab) == ["0 cm", "Off", "100%", "0:00"] and tab.is_disabled("Undo")
 }

@@ -62,6 +62,7 @@ fn paint(pen: CanvasRenderingContext2D, time: F64) {
     heat_percent: game.heat_percent,
     phase: game.phase,
     seconds: game.seconds,
+    stars: game.stars,
     pointer: @pointer,
     aim: @aim,
     is_blocked: game.is_dragging and game.is_blocked,

@@ -1,5 +1,6 @@
-// Marks that point out what went wrong with a sock.
+// Marks that point out how the socks turned out.
 import browser
+import math { pi }
 import ../rules/cloth { Cloth }
 import ../rules/patch { Patch }
 import ../rules/point { Point, heading, point }
@@ -70,5 +71,19 @@ fn draw_sparkles(pen: Pen, cloth: Cloth, time: F64) {
 
     stroke(pen, "#f0a500", arm.length() / 6.0)
     fill(pen, "#fffbe0")
+  }
+}
+
+// The three stars hang beside the toaster. They're fully grown at a `size` of 1.
+pub fn draw_stars(pen: Pen, won: Int, size: F64) {
+  for i, center in [point(1092, 250), point(1228, 190), point(1364, 250)] {
+    trace_line(pen, List.filled_by(10, corner => {
+      angle = pi * F64(corner) / 5.0
+      radius = if corner % 2 == 0 { 72.0 } else { 37.0 }
+      center + point(angle.sin(), -angle.cos()) * (radius * size)
+    }))
+
+    pen.close_path()
+    inked(pen, if i < won { "#ffd03d" } else { "#414c70" }, width: 7)
   }
 }

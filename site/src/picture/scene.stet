@@ -38,6 +38,7 @@ pub data Scene {
   heat_percent: Int,
   phase: Phase,
   seconds: Int,
+  stars: Int,
   pointer: Point?,
   aim: Peg?,
   is_blocked: Bool,
@@ -63,6 +64,7 @@ pub fn draw(pen: Pen, scene: Scene) {
   draw_toaster_face(pen, scene)
   draw_controls(pen, scene)
   draw_inside(pen, scene)
+  if scene.phase == :popped { marks.draw_stars(pen, scene.stars, springy(scene.lift)) }
 }
 
 fn zoom(pen: Pen, center: Point, scale: F64) {

@@ -1,0 +1,38 @@
+// Keeps the player's progress in the browser.
+import storage
+import ./rules/loads { Owner, load_of }
+import ./rules/progress { Progress, Score }
+import ./rules/routing
+import ./rules/toasting { Toasting }
+import ./rules/verdict { stars_for }
+import ./rules/wire { Wire }
+
+live slot = storage.slot("sock-dryer", Progress {})
+
+pub live saved = @slot.value
+pub live last_served = Owner.from_name(@saved.serving) else Owner.pip
+
+// A saved route is laid afresh, so one that was edited by hand can't break the wire's rules.
+pub fn wire_for(owner: Owner) -> Wire {
+  bare = load_of(owner).bare_wire()
+  route = @saved.routes.get(owner.name) else return bare
+  routing.led_along(bare, route) else bare
+}
+
+pub fn note_wire(owner: Owner, wire: Wire) {
+  route = routing.route_of(wire)
+  @slot.change(it => {
+    it.serving = owner.name
+    it.routes[owner.name] = copy route
+  })
+}
+
+pub fn note_result(owner: Owner, batch: Toasting) {
+  score = Score {
+    stars: stars_for(batch, load_of(owner).par_seconds),
+    seconds: batch.seconds,
+    route: routing.route_of(batch.wire),
+  }
+
+  @slot.change(it => it.record(owner, score))
+}

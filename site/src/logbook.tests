@@ -1,0 +1,55 @@
+import json
+import test_tabs { BrowserTab, css }
+import ./player { drag, length, open_game, quick_route, serve, start_over, steady_route, toast }
+
+with test_tabs
+
+fn stars_won(tab: BrowserTab) -> Int { tab.count(css(".stars .won")) }
+
+test "each colleague's wire is kept, even after a reload" {
+  tab = open_game()
+  drag(tab, "J2 J5")
+  serve(tab, "Dev")
+  drag(tab, "A1 C3")
+  drag(tab, "C3 C5")
+  tab.click("Undo")
+  tab.reload()
+  expect length(tab) == "14 cm"
+  serve(tab, "Pip")
+  expect length(tab) == "15 cm"
+}
+
+test "the best result outlasts a worse one, and its wire can be brought back" {
+  tab = open_game()
+  toast(tab, steady_route)
+  start_over(tab)
+  toast(tab, "C1 J2")
+  tab.reload()
+  expect stars_won(tab) == 2 and length(tab) == "37 cm"
+  tab.click("Restore my best (2:49)")
+  expect length(tab) == "90 cm"
+}
+
+test "a saved wire that crosses itself is dropped, and so is a save that's nonsense" {
+  tab = open_game()
+  tab.store(:local, "sock-dryer", each(`{"routes":{"pip":"C1 D2 D1 C2"}}`, "[oops"))
+  tab.reload()
+  expect length(tab) == "0 cm"
+}
+
+test "the office celebrates once the last load is perfectly dry" {
+  var so_far = Progress {}
+  for owner in Owner.all {
+    so_far.record(owner, Score {
+      stars: if owner == :pip { 1 } else { 2 },
+      seconds: 170,
+      route: "",
+    })
+  }
+
+  tab = open_game()
+  tab.store(:local, "sock-dryer", json.encode(so_far))
+  expect stars_won(tab) == 15 and tab.count(css(".finale")) == 0
+  toast(tab, quick_route)
+  expect tab.texts(css(".finale")) == ["The whole office has dry feet! You've won 17 of 24 stars."]
+}
