@@ -30,6 +30,8 @@ main {
 
 main > header {
   grid-area: header;
+  display: flex;
+  align-items: center;
 }
 
 h1,
@@ -38,7 +40,8 @@ p {
 }
 
 h1 {
-  font-size: 1.7rem;
+  flex: 1;
+  font-size: 1.55rem;
   font-weight: 800;
   letter-spacing: -0.03em;
 }

@@ -1,11 +1,13 @@
+import ./help { Help }
+import ./keys
 import ./panel { Workbench }
 import ./queue { Queue }
 import ./report { Report }
 import ./stage { Stage }
 
 view Page() {
-  <main>
-    <header><h1>"The Office Sock Dryer"</h1></header>
+  <main on.keydown={keys.press(event, keys.anywhere)}>
+    <header><h1>"The Office Sock Dryer"</h1><Help/></header>
     <Stage/>
     <div class="panel"><Queue><Workbench/><Report/></Queue></div>
   </main>

@@ -92,10 +92,26 @@ pub fn cancel_drag() {
   @is_blocked = false
 }
 
+// Keeps what a drag has drawn so far, when something else needs the wire.
+fn settle() {
+  finish_drag()
+  @is_blocked = false
+}
+
 fn lay(new_wire: Wire) {
   cancel_drag()
   @history.change(edit @laid_wire, it => it = new_wire)
   save_wire()
+}
+
+// Leads the wire's end to the next peg in some direction, or back to the one that it came from.
+pub fn step(across: Int, down: Int) {
+  if @phase != :wiring or @is_dragging { return }
+  target = @laid_wire.tip().moved(across, down) else return
+  match routing.drawn_to(@laid_wire, target) {
+    some(drawn) => lay(drawn)
+    none => @is_blocked = not @laid_wire.is_joined()
+  }
 }
 
 pub fn lay_route(route: Str) {
@@ -109,23 +125,22 @@ pub fn clear() {
 }
 
 pub fn undo_change() {
-  if not @can_undo { return }
-  cancel_drag()
+  if @phase != :wiring { return }
+  settle()
   @history.undo(edit @laid_wire)
   save_wire()
 }
 
 pub fn redo_change() {
-  if not @can_redo { return }
-  cancel_drag()
+  if @phase != :wiring { return }
+  settle()
   @history.redo(edit @laid_wire)
   save_wire()
 }
 
 pub fn push_lever() {
   if @phase != :wiring { return }
-  finish_drag()
-  @is_blocked = false
+  settle()
   @batch = toasting.start(@laid_wire, @load.rated_cm, @load.socks)
   if @batch is not none { @last_try = none }
 }

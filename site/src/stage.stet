@@ -1,6 +1,7 @@
 // The canvas, which is painted afresh for every frame.
 import browser
 import ./game
+import ./keys
 import ./picture/layout
 import ./picture/scene { Scene }
 import ./rules/gesture
@@ -95,10 +96,12 @@ fn fit_to_screen(canvas: HTMLCanvasElement) {
 pub view Stage() {
   <canvas
     id="toaster"
-    role="img"
-    aria-label="The toaster"
+    role="application"
+    tabindex="0"
+    aria-label="The toaster. The wire ends at {game.wire.tip().name()}, and has to reach {game.wire.finish.name()}."
     class.aiming={@aim is not none or @is_on_lever}
     on.mount={await animate(element)}
+    on.keydown={keys.press(event, keys.at_toaster)}
     on.pointerdown={press(event)}
     on.pointermove={move(event)}
     on.pointerup={if is_part_of_drag(event) { game.finish_drag() }}

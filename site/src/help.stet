@@ -1,0 +1,41 @@
+// The instructions, and the button that opens them.
+import icons { Icon }
+import widgets/dialog
+import widgets/shortcuts
+import ./keys
+
+pub view Help() {
+  var is_open = false
+
+  <button class="icon ghost" aria-label="How to play" on.click={@is_open = true}>
+    <Icon name={icons.circle_question_mark}/>
+  </button>
+  if @is_open {
+    <dialog.Dialog class="help" aria-label="Instructions" on.close={@is_open = false}>
+      <header>
+        <h2>"How to toast a sock"</h2>
+        <button class="primary" on.click={@is_open = false}>"Got it"</button>
+      </header>
+      <Instructions/>
+      <h3>"Keys, once you've tabbed to the toaster"</h3>
+      <shortcuts.Sheet commands={keys.at_toaster + keys.anywhere}/>
+    </dialog.Dialog>
+  }
+}
+
+view Instructions() {
+  <p>
+    "Drag one wire from terminal to terminal, without letting it touch itself. "
+    "Drag its middle to bend it, or click it to snip it. Then push the lever."
+  </p>
+  <ul>
+    <li><b>"A longer wire runs cooler,"</b> " even if the extra is nowhere near a sock."</li>
+    <li><b>"Close turns make hot spots."</b> " Round a corner off with a diagonal to cool it."</li>
+    <li><b>"Heels are thick, and toes are thin."</b> " The bluer the cloth, the wetter it is."</li>
+    <li><b>"Only dry cloth can scorch,"</b> " so try to have it all dry at the same moment."</li>
+  </ul>
+  <p>
+    "Each sock is judged by its worst patch. Socks that are just damp or singed earn one star. "
+    "Perfect ones earn two, or three if they pop up while the timer is still on the green."
+  </p>
+}

@@ -1,0 +1,38 @@
+import test_tabs
+import ./player { canvas, hold, length, open_game, says }
+
+with test_tabs
+
+test "a wire can be laid and toasted with the keys alone" {
+  tab = open_game()
+  tab.focus(canvas())
+  tab.press("up")
+  expect length(tab) == "0 cm" and not says(tab, "can't touch itself")
+  for key in ["a", "down", "s", "w", "q", "q"] { tab.press(key) }
+  expect says(tab, "can't touch itself")
+  expect tab.attribute(canvas(), "aria-label")
+    == some("The toaster. The wire ends at C2, and has to reach J2.")
+  for _ in 0..6 { tab.press("right") }
+  for key in ["left", "right", "right", "enter", "left", "ctrl+z"] { tab.press(key) }
+  expect length(tab) == "68 cm" and says(tab, "Toasting")
+}
+
+test "Undo in the middle of a drag ends the drag" {
+  tab = open_game()
+  player.drag(tab, "C1 C3")
+  hold(tab, "C3 C6")
+  tab.press("ctrl+z")
+  player.point_at(tab, player.peg_place("F6"))
+  tab.pointer_up()
+  expect length(tab) == "10 cm"
+  tab.press("ctrl+shift+z")
+  expect length(tab) == "25 cm"
+}
+
+test "the instructions list the keys" {
+  tab = open_game()
+  tab.click("How to play")
+  expect tab.is_visible("Up and left")
+  tab.click("Got it")
+  expect not tab.is_visible("Up and left")
+}
