@@ -129,6 +129,10 @@ button.big:active {
   padding-inline: 0.4rem;
 }
 
+.tools button[aria-pressed="true"] {
+  background: #8dffb0;
+}
+
 .goal {
   display: flex;
   flex-wrap: wrap;

@@ -31,6 +31,8 @@ var batch: Toasting? = none
 // The latest batch to pop up, which is kept until the lever goes down again.
 pub var last_try: Toasting? = none
 
+pub var shows_hint = false
+
 pub live phase = match @batch {
   none => Phase.wiring
   some(batch) => if batch.has_popped() { Phase.popped } else { Phase.toasting }
@@ -41,6 +43,7 @@ live wet_cloths = @load.socks.map(sock => Cloth(sock, []))
 pub live cloths = @batch?.cloths else @wet_cloths
 pub live flaws = @last_try.map(verdict.flaws_in) else []
 pub live stars = @last_try.map(it => verdict.stars_for(it, @load.par_seconds)) else 0
+pub live hint = if @shows_hint { routing.led_along(@load.bare_wire(), @load.hint) } else { none }
 pub live mood = @batch.map(cast.mood_about) else Mood.hopeful
 pub live next_owner = Owner.all.get(Int(@owner) + 1)
 pub live seconds = @batch?.seconds else 0
@@ -63,6 +66,7 @@ pub fn serve(next: Owner) {
   @owner = next
   @batch = none
   @last_try = none
+  @shows_hint = false
   @history.clear()
   @laid_wire = logbook.wire_for(next)
   save_wire()
@@ -136,6 +140,11 @@ pub fn redo_change() {
   settle()
   @history.redo(edit @laid_wire)
   save_wire()
+}
+
+pub fn toggle_hint() {
+  @shows_hint = not @shows_hint
+  if @phase == :popped { rewire() }
 }
 
 pub fn push_lever() {

@@ -53,3 +53,14 @@ test "a double click on Toast doesn't skip the toasting" {
   tab.double_click("Toast!")
   expect says(tab, "Toasting")
 }
+
+test "the hint shows a route to trace, for just the load that it was asked for" {
+  tab = open_game()
+  on_route = (278.0, 196.0)
+  expect player.color_at(tab, on_route).g < 200
+  tab.click("Hint")
+  expect player.color_at(tab, on_route).g == 255 and length(tab) == "0 cm"
+  expect says(tab, "Trace the dashes")
+  player.serve(tab, "Marge")
+  expect not says(tab, "Trace the dashes")
+}

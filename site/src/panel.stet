@@ -9,6 +9,7 @@ live advice = match game.phase {
   :toasting => "Toasting… The socks pop up when they're dry, or at 3:00."
   :popped => game.last_try.map(batch => words.outcome(batch, game.load.par_seconds)) else ""
   :wiring if game.is_blocked => "The wire can't touch itself. Find another way round."
+  :wiring if game.shows_hint => "Trace the dashes for two stars. The third is up to you."
   :wiring if game.wire.is_joined() => "Joined! Drag the wire to bend it, or click it to snip it."
   :wiring if game.wire.pegs.size == 1 => "Drag a wire from + to −, past every bit of sock."
   :wiring => "Keep going, from the loose end to the other terminal."
@@ -67,6 +68,13 @@ view Tools() {
     </button>
     <button disabled={not game.can_clear} on.click={game.clear()}>
       <Icon name={icons.eraser}/>"Clear"
+    </button>
+    <button
+      aria-pressed={game.shows_hint}
+      disabled={game.phase == :toasting}
+      on.click={game.toggle_hint()}
+    >
+      <Icon name={icons.lightbulb}/>"Hint"
     </button>
   </div>
 }

@@ -60,6 +60,7 @@ fn paint(pen: CanvasRenderingContext2D, time: F64) {
     cloths: game.cloths,
     flaws: game.flaws,
     wire: game.wire,
+    hint: game.hint,
     heat_percent: game.heat_percent,
     phase: game.phase,
     seconds: game.seconds,

@@ -108,3 +108,13 @@ pub fn draw_aim(pen: Pen, target: Peg, is_blocked: Bool) {
   stroke(pen, cream, 3)
   if is_blocked { write(pen, "×", place_of(target), 30, cream) }
 }
+
+// A dashed route for the player to trace.
+pub fn draw_hint(pen: Pen, route: Wire) {
+  pen.save()
+  pen.set_line_dash([8.0, 13.0])
+  trace_line(pen, route.pegs.map(place_of))
+  stroke(pen, ink, 10)
+  stroke(pen, "#8dffb0", 5)
+  pen.restore()
+}

@@ -35,6 +35,7 @@ pub data Scene {
   cloths: [Cloth],
   flaws: [Patch],
   wire: read Wire,
+  hint: Wire?,
   heat_percent: Int,
   phase: Phase,
   seconds: Int,
@@ -143,6 +144,7 @@ fn draw_inside(pen: Pen, scene: Scene) {
     for patch in scene.flaws { marks.draw_flaw(pen, patch) }
   }
 
+  if scene.phase == :wiring and scene.hint is some(hint) { element.draw_hint(pen, hint) }
   element.draw_coil(pen, scene.wire, scene.heat_percent, power)
   element.draw_terminals(pen, scene.load.start, scene.load.finish)
   if not scene.wire.is_joined() { element.draw_loose_end(pen, scene.wire, scene.time) }
