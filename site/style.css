@@ -34,6 +34,11 @@ main > header {
   align-items: center;
 }
 
+main > header > button {
+  background: none;
+  color: inherit;
+}
+
 h1,
 p {
   margin: 0;

@@ -11,6 +11,7 @@ import ./rules/routing
 import ./rules/toasting { Phase, Toasting }
 import ./rules/verdict
 import ./rules/wire { Wire }
+import ./sound
 
 // This many of the toaster's seconds pass in each real one.
 const toaster_speed = 30.0
@@ -81,7 +82,9 @@ pub fn begin_drag(place: Point) {
 }
 
 pub fn continue_drag(place: Point) {
+  length_before = @wire.length_cm()
   if edit @drag is some(drag) { drag.drag(place) }
+  if @wire.length_cm() != length_before { sound.twang(@wire.length_cm()) }
   @is_blocked = @drag?.is_blocked else false
 }
 
@@ -104,6 +107,7 @@ fn settle() {
 
 fn lay(new_wire: Wire) {
   cancel_drag()
+  if new_wire != @laid_wire { sound.twang(new_wire.length_cm()) }
   @history.change(edit @laid_wire, it => it = new_wire)
   save_wire()
 }
@@ -151,7 +155,9 @@ pub fn push_lever() {
   if @phase != :wiring { return }
   settle()
   @batch = toasting.start(@laid_wire, @load.rated_cm, @load.socks)
-  if @batch is not none { @last_try = none }
+  if @batch is none { return }
+  @last_try = none
+  sound.clunk()
 }
 
 task keep_toasting {
@@ -176,6 +182,7 @@ fn toast_until(second: Int) {
   if @batch is some(batch) and batch.has_popped() {
     @last_try = batch
     logbook.note_result(@owner, batch)
+    sound.pop(@stars)
   }
 }
 
