@@ -39,6 +39,10 @@ test "overshooting the second terminal changes nothing" {
   expect gesture.released() == wire_along("L4") and not gesture.is_blocked
 }
 
+test "a flick right over the second terminal joins the wire" {
+  expect route_after("J4 L2", ["L2", "L7"]).ends_with("L2 L3 L4")
+}
+
 test "a click on the wire snips it, but a pull that comes back doesn't" {
   expect route_after("L4", ["C4"]) == "A4 B4 C4"
   expect route_after("E4", ["C4", "C3"]) == "A4 B4 C3 D4 E4"

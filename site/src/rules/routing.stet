@@ -4,15 +4,21 @@ import ./wire { Wire }
 
 // Leads the tip straight to a peg. This is none if anything is in the way.
 pub fn led_to(take wire: Wire, target: Peg) -> Wire? {
-  from = copy wire.tip()
-  steps = from.steps_to(target)
-  for step in 1..=steps {
-    across = share(target.column - from.column, step, steps)
-    down = share(target.row - from.row, step, steps)
-    if not wire.extend(try from.moved(across, down)) { return none }
+  for peg in straight_run(wire.tip(), target) {
+    if not wire.extend(peg) { return none }
   }
 
   wire
+}
+
+// The pegs after `from`, as far as `to`, that keep closest to the line between them.
+fn straight_run(from: Peg, to: Peg) -> List<Peg> {
+  steps = from.steps_to(to)
+  List.filled_by(steps, i => {
+    across = share(to.column - from.column, i + 1, steps)
+    down = share(to.row - from.row, i + 1, steps)
+    from.moved(across, down) else panic("a line between two pegs stays on the board")
+  })
 }
 
 // The part of a distance that's covered after some of its steps, to the nearest peg.
@@ -22,7 +28,11 @@ fn share(distance: Int, step: Int, steps: Int) -> Int {
 
 // Follows a hand to a peg. One that goes back the way that it came takes up the wire again.
 pub fn drawn_to(wire: Wire, target: Peg) -> Wire? {
-  position = wire.pegs.find(target) else return led_to(wire, target)
+  position = wire.pegs.find(target) else {
+    passes_terminal = straight_run(wire.tip(), target).has(wire.finish)
+    return led_to(wire, if passes_terminal { wire.finish } else { target })
+  }
+
   shorter = wire.up_to(position)
   is_retracing = position >= wire.pegs.size - 3 or led_to(shorter, wire.tip()) == some(wire)
   if is_retracing { shorter } else { none }
