@@ -4,6 +4,7 @@ import ./game
 import ./keys
 import ./picture/layout
 import ./picture/scene { Scene }
+import ./picture/socks { Sheet }
 import ./rules/gesture
 import ./rules/peg { Peg, nearest_peg }
 import ./rules/point { Point, point }
@@ -52,12 +53,14 @@ fn move(event: PointerEvent) {
   if game.is_dragging { game.continue_drag(layout.to_board(place_of(event))) }
 }
 
-fn paint(pen: CanvasRenderingContext2D, time: F64) {
+fn paint(pen: CanvasRenderingContext2D, edit sheet: Sheet, time: F64) {
+  sheet.refresh(game.load.socks, game.cloths, F64(pen.canvas.width) / layout.width)
   scene.draw(pen, Scene {
     owner: game.owner,
     mood: game.mood,
     load: game.load,
     cloths: game.cloths,
+    sheet,
     flaws: game.flaws,
     wire: game.wire,
     hint: game.hint,
@@ -75,14 +78,14 @@ fn paint(pen: CanvasRenderingContext2D, time: F64) {
 
 fn animate(canvas: HTMLCanvasElement) {
   pen = canvas.get_context("2d") else return
-  var last_frame = 0.0
+  var sheet = Sheet(), last_frame = 0.0
   loop {
     now = await Window.next_frame()
     step = (now - last_frame) / pop_ms
     last_frame = now
     @lift = (if game.phase == :popped { @lift + step } else { @lift - step }).clamp(0.0, 1.0)
     fit_to_screen(canvas)
-    paint(pen, now / 1000.0)
+    paint(pen, edit sheet, now / 1000.0)
   }
 }
 

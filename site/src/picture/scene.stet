@@ -33,6 +33,7 @@ pub data Scene {
   mood: Mood,
   load: read Load,
   cloths: [Cloth],
+  sheet: read socks.Sheet,
   flaws: [Patch],
   wire: read Wire,
   hint: Wire?,
@@ -83,12 +84,12 @@ fn draw_socks(pen: Pen, scene: Scene) {
   bob = 9.0 * scene.lift * (scene.time * 1.6).sin()
   pen.translate(44.0 * scene.lift, bob - popped_rise * springy(scene.lift))
   zoom(pen, board.center(), 1.0 + (popped_growth - 1.0) * scene.lift * scene.lift)
-  for i, cloth in scene.cloths {
-    if scene.phase == :wiring { steam.draw_drips(pen, cloth, scene.time) }
-    socks.draw(pen, scene.load.socks[i], cloth)
-    steam.draw(pen, cloth, scene.time)
+  if scene.phase == :wiring {
+    for cloth in scene.cloths { steam.draw_drips(pen, cloth, scene.time) }
   }
 
+  scene.sheet.draw(pen)
+  for cloth in scene.cloths { steam.draw(pen, cloth, scene.time) }
   if scene.phase == :popped {
     for cloth in scene.cloths { marks.draw_verdict(pen, cloth, scene.time) }
   }

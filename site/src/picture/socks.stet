@@ -5,16 +5,46 @@ import ../rules/cloth { Cloth }
 import ../rules/patch { Patch }
 import ../rules/point { Point, heading }
 import ../rules/sock { Sock }
-import ./layout { from_board, patch_size }
+import ./layout { board, from_board, patch_size }
 import ./strokes { Pen, fill, ink, stroke }
 import ./yarn
 
-pub fn draw(pen: Pen, sock: Sock, cloth: Cloth) {
+const sheet_area = board.grown(patch_size)
+
+// Stitches are the slowest thing to paint, so they're kept on a sheet of their own, which is
+// repainted only when the cloth or the canvas has changed.
+pub type Sheet { canvas: HTMLCanvasElement, cloths: List<Cloth> = [], scale: F64 = 0.0 }
+
+pub fn Sheet.new() -> Sheet { Sheet { canvas: document.create_element("canvas") } }
+
+// `scale` is how many pixels there are to one of the picture's units.
+pub fn Sheet.refresh(edit self, socks: [Sock], cloths: [Cloth], scale: F64) {
+  if scale == @scale and cloths == @cloths { return }
+  @scale = scale
+  @cloths = cloths
+  @canvas.width = (sheet_area.width * scale).to_int_clamped(low: 1)
+  @canvas.height = (sheet_area.height * scale).to_int_clamped(low: 1)
+  pen = @canvas.get_context("2d") else return
+  pen.scale(scale, scale)
+  pen.translate(-sheet_area.x, -sheet_area.y)
+  pen.line_join = :round
+  for i, sock in socks { draw_sock(pen, sock, cloths[i]) }
+}
+
+pub fn Sheet.draw(self, pen: Pen) {
+  pen.draw_image(@canvas, sheet_area.x, sheet_area.y, sheet_area.width, sheet_area.height)
+}
+
+fn draw_sock(pen: Pen, sock: Sock, cloth: Cloth) {
   trace_outline(pen, sock)
   stroke(pen, "#1d1626", 10)
   pen.save()
   pen.clip()
-  stitches = cloth.patches.map(patch => (from_board(patch.center), yarn.color_of(patch, sock.yarn)))
+
+  // The leg goes first, so that its color doesn't spill into the overhang of the cuff.
+  stitches = cloth.patches
+    .sorted_by(patch => patch.part != :leg)
+    .map(patch => (from_board(patch.center), yarn.color_of(patch, sock.yarn)))
 
   // The outline is smooth and the grid isn't, so these larger squares fill the slivers between.
   for (center, color) in stitches {
