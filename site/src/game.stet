@@ -99,11 +99,9 @@ pub fn cancel_drag() {
   @is_blocked = false
 }
 
-// Keeps what a drag has drawn so far, when something else needs the wire.
-fn settle() {
-  finish_drag()
-  @is_blocked = false
-}
+// Keeps what a drag has drawn so far, when something else needs the wire. A press that
+// hasn't let go isn't yet a click, so it doesn't snip.
+fn settle() { lay(@wire) }
 
 fn lay(new_wire: Wire) {
   cancel_drag()

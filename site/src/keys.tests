@@ -29,6 +29,15 @@ test "Undo in the middle of a drag ends the drag" {
   expect length(tab) == "25 cm"
 }
 
+test "Enter while the wire is being held toasts with it, and doesn't snip it" {
+  tab = open_game()
+  player.drag(tab, player.steady_route)
+  hold(tab, "E3")
+  tab.press("enter")
+  tab.pointer_up()
+  expect length(tab) == "90 cm" and says(tab, "Toasting")
+}
+
 test "the instructions list the keys" {
   tab = open_game()
   tab.click("How to play")
