@@ -147,6 +147,12 @@ button.big:active {
   font-size: 0.85rem;
 }
 
+@media (min-width: 1700px) and (min-height: 900px) {
+  :root {
+    font-size: 120%;
+  }
+}
+
 @media (max-aspect-ratio: 6 / 5), (max-width: 640px) {
   main {
     grid-template: "header" "stage" "panel" / minmax(0, 48rem);

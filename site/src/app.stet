@@ -1,5 +1,6 @@
 import icons { Icon }
-import ./help { Help }
+import ./game
+import ./help { Help, StickyNote }
 import ./keys
 import ./panel { Workbench }
 import ./queue { Queue }
@@ -22,6 +23,10 @@ view Page() {
       <Help/>
     </header>
     <Stage/>
-    <div class="panel"><Queue><Workbench/><Report/></Queue></div>
+    <div class="panel">
+      <Queue>
+        <Workbench/>if game.last_try is none { <StickyNote/> } else { <Report/> }
+      </Queue>
+    </div>
   </main>
 }

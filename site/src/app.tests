@@ -1,11 +1,38 @@
-import test_tabs { css, open_tab, wait }
+import test_tabs { css, wait }
+import ./player { color_at, length, open_game, says, serve, steady_route, toast }
 
 with test_tabs
 
-test "the page opens on a wet sock in a toaster" {
-  tab = open_tab("/")
-  wait(100ms)
-  scale = tab.bounding_box(css("#toaster")).width / 1000.0
-  leg = tab.color_at(css("#toaster"), 384.0 * scale, 380.0 * scale)
+test "the page opens on a wet sock and a note, which gives way to the verdict" {
+  tab = open_game()
+  leg = color_at(tab, (384, 380))
   expect leg.b > leg.r and leg.b > 150
+  expect tab.is_visible("Dry the socks, and don't scorch them!")
+  toast(tab, steady_route)
+  expect not tab.is_visible("Dry the socks, and don't scorch them!")
+}
+
+test "a load can be dried on a phone's screen" {
+  tab = open_game()
+  tab.resize(360, 740)
+  serve(tab, "Biscuit")
+  toast(tab, "F8 C8 C2 J2 J8 G8")
+  expect says(tab, "Two stars") and not tab.overflows_horizontally(css("html"))
+}
+
+test "with reduced motion, the socks are back in the toaster at once" {
+  tab = open_game()
+  tab.set_reduced_motion(true)
+  toast(tab, steady_route)
+  tab.click("Rewire")
+  wait(250ms)
+  player.drag(tab, "E3")
+  expect length(tab) == "20 cm"
+}
+
+test "clicking about at random breaks nothing" {
+  set_time_limit(120s)
+  tab = open_game()
+  player.drag(tab, steady_route)
+  tab.run_random_steps(40)
 }

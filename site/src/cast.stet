@@ -53,7 +53,7 @@ pub table remark(owner: Owner, mood: Mood) -> Str {
   :sunny   | :delighted => "All five toes have found inner warmth."
   :sunny   | :glum      => "There is such a thing as too much hydration."
   :sunny   | :aghast    => "I am sensing a lot of burnout."
-  :otto    | :hopeful   => "Darned since 1987. Those red patches drink like a heel."
+  :otto    | :hopeful   => "Darned since 1987. Those round patches drink like a heel."
   :otto    | :nervous   => "I'll just stand here, by the extinguisher."
   :otto    | :delighted => "Good for another forty years, those."
   :otto    | :glum      => "I'll fetch the mop, shall I?"

@@ -28,14 +28,26 @@ view Instructions() {
     "Drag one wire from terminal to terminal, without letting it touch itself. "
     "Drag its middle to bend it, or click it to snip it. Then push the lever."
   </p>
-  <ul>
+  <Tips/>
+  <p>
+    "Each sock is judged by its worst patch. Socks that are just damp or singed earn one star. "
+    "Perfect ones earn two, or three if they pop up while the timer is still on the green."
+  </p>
+}
+
+// The note that's on show until there's a verdict to take its place.
+pub view StickyNote() {
+  <aside class="note">
+    <h2>"Dry the socks, and don't scorch them!"</h2>
+    <Tips/>
+  </aside>
+}
+
+view Tips() {
+  <ul class="tips">
     <li><b>"A longer wire runs cooler,"</b> " even if the extra is nowhere near a sock."</li>
     <li><b>"Close turns make hot spots."</b> " Round a corner off with a diagonal to cool it."</li>
     <li><b>"Heels are thick, and toes are thin."</b> " The bluer the cloth, the wetter it is."</li>
     <li><b>"Only dry cloth can scorch,"</b> " so try to have it all dry at the same moment."</li>
   </ul>
-  <p>
-    "Each sock is judged by its worst patch. Socks that are just damp or singed earn one star. "
-    "Perfect ones earn two, or three if they pop up while the timer is still on the green."
-  </p>
 }

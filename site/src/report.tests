@@ -37,3 +37,23 @@ test "a short wire prints its route on the sock" {
   expect color_at(tab, (440, 146)).r < 130 and color_at(tab, (440, 146)).b < 60
   expect color_at(tab, (440, each(105.0, 190.0))).r > 200
 }
+
+test "each sock gets its own verdict" {
+  tab = open_game()
+  player.serve(tab, "Dev")
+
+  // This wire runs down the silk sock, and never comes near the wool one's heel.
+  toast(tab, "A1 H1 J3 J7 L8")
+  expect tab.texts(css(".grade")) == ["Soggy", "Burnt"]
+  expect verdicts(tab)[1] == "Hiking sock: 72 drops in a heel patch"
+}
+
+test "the picture shows the stars that were won, and the timer where it stopped" {
+  tab = open_game()
+  toast(tab, player.steady_route)
+  stars = [(784.0, 536.0), (849.0, 507.0), (915.0, 536.0)]
+  expect stars.map(place => color_at(tab, place).r == 255) == [true, true, false]
+
+  // At 2:49 the red hand is 22 degrees short of the top.
+  expect color_at(tab, (696.5, 501)).g < 120 and color_at(tab, (704.5, 501)).g > 200
+}

@@ -81,11 +81,12 @@ fn animate(canvas: HTMLCanvasElement) {
   var sheet = Sheet(), last_frame = 0.0
   loop {
     now = await Window.next_frame()
-    step = (now - last_frame) / pop_ms
+    is_calm = Window.matches_media("(prefers-reduced-motion: reduce)")
+    step = if is_calm { 1.0 } else { (now - last_frame) / pop_ms }
     last_frame = now
     @lift = (if game.phase == :popped { @lift + step } else { @lift - step }).clamp(0.0, 1.0)
     fit_to_screen(canvas)
-    paint(pen, edit sheet, now / 1000.0)
+    paint(pen, edit sheet, if is_calm { 0.0 } else { now / 1000.0 })
   }
 }
 

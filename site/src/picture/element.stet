@@ -35,10 +35,12 @@ pub fn draw_glow(pen: Pen, wire: Wire, heat_percent: Int, power: F64) {
     stroke(pen, "#ff7a26", width * (1.0 + 0.5 * power))
   }
 
-  pen.global_alpha = 1
+  pen.global_alpha = min(0.3 + F64(heat_percent) / 400.0, 1.0)
   for (peg, turn) in heat.hot_spots(wire) {
     draw_hot_spot(pen, place_of(peg), 18.0 + 6.0 * F64(turn.extra_cm))
   }
+
+  pen.global_alpha = 1
 }
 
 pub fn draw_coil(pen: Pen, wire: Wire, heat_percent: Int, power: F64) {

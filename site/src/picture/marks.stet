@@ -48,8 +48,14 @@ pub fn draw_verdict(pen: Pen, cloth: Cloth, time: F64) {
 
 // Of some places around a spot, this is the one where a tag hides the least cloth.
 fn place_for_tag(spot: Point, cloth: Cloth) -> Point {
-  y = max(spot.y - 30.0, board.y + 30.0)
-  places = [-110.0, 110.0, -160.0, 160.0].map(across => point(spot.x + across, y))
+  var places = List<Point>()
+  for across in [-110.0, 110.0, -160.0, 160.0] {
+    for down in [-30.0, 60.0, -90.0] {
+      y = (spot.y + down).clamp(board.y + 30.0, board.y + board.height - 30.0)
+      places.push(point(spot.x + across, y))
+    }
+  }
+
   best = places.min_by(place => cloth.patches.count(patch => {
     gap = (from_board(patch.center) - place).abs()
     gap.x < 66.0 and gap.y < 29.0
