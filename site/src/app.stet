@@ -1,4 +1,5 @@
 import icons { Icon }
+import widgets/tooltips
 import ./game
 import ./help { Help, StickyNote }
 import ./keys
@@ -28,5 +29,6 @@ view Page() {
         <Workbench/>if game.last_try is none { <StickyNote/> } else { <Report/> }
       </Queue>
     </div>
+    <tooltips.Tooltips/>
   </main>
 }

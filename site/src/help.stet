@@ -7,7 +7,12 @@ import ./keys
 pub view Help() {
   var is_open = false
 
-  <button class="icon ghost" aria-label="How to play" on.click={@is_open = true}>
+  <button
+    class="icon ghost"
+    aria-label="How to play"
+    data-tip="Rules and keys"
+    on.click={@is_open = true}
+  >
     <Icon name={icons.circle_question_mark}/>
   </button>
   if @is_open {
@@ -18,7 +23,7 @@ pub view Help() {
       </header>
       <Instructions/>
       <h3>"Keys, once you've tabbed to the toaster"</h3>
-      <shortcuts.Sheet commands={keys.at_toaster + keys.anywhere}/>
+      <shortcuts.Sheet commands={keys.all_commands}/>
     </dialog.Dialog>
   }
 }

@@ -22,6 +22,8 @@ pub const anywhere: List<Command<Move>> = [
   Command { id: :redo, label: "Redo", keys: "mod+shift+z" },
 ]
 
+pub const all_commands = at_toaster + anywhere
+
 var listener = shortcuts.Listener()
 
 pub fn press(event: KeyEvent, commands: [Command<Move>]) {

@@ -30,6 +30,7 @@
 }
 
 .portrait {
+  display: block;
   width: 100%;
   height: auto;
   border-radius: 0 0 40% 40%;

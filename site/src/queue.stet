@@ -19,7 +19,9 @@ pub view Queue(children: view()) {
   >
     view label(owner) {
       stars = logbook.saved.stars(owner)
-      <Portrait owner={owner} mood={if stars >= 2 { :delighted } else { :glum }}/>
+      <span data-tip={name_of(owner)}>
+        <Portrait owner={owner} mood={if stars >= 2 { :delighted } else { :glum }}/>
+      </span>
       <span class="stars" aria-hidden="true">
         for star in 1..=3 { <span class.won={star <= stars}>"★"</span> }
       </span>

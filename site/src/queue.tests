@@ -30,3 +30,10 @@ test "changing colleagues in the middle of toasting leaves nothing behind" {
   wait(1s)
   expect readings(tab) == ["0 cm", "Off", "100%", "0:00"] and tab.is_disabled("Undo")
 }
+
+test "resting on a face in the queue shows whose it is" {
+  tab = open_game()
+  tab.hover(test_tabs.css("[role=tab]", showing: "Otto"))
+  wait(500ms)
+  expect tab.is_visible("Otto, the caretaker")
+}
