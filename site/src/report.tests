@@ -22,7 +22,7 @@ test "a wire that cuts the corner leaves the heel wet, which is marked for the n
   expect color_at(tab, heel).r > 100
   toast(tab, "C1 F1 F4 H6 L6 L2 J2")
   expect verdicts(tab) == ["Soggy", "Only sock: 56 drops in a heel patch"]
-  expect says(tab, "No stars")
+  expect says(tab, "No stars. Bring the wire nearer the wet")
   tab.click("Rewire")
   wait(1s)
   expect color_at(tab, heel).r < 50 and color_at(tab, heel).b > 220
@@ -46,6 +46,9 @@ test "each sock gets its own verdict" {
   toast(tab, "A1 H1 J3 J7 L8")
   expect tab.texts(css(".grade")) == ["Soggy", "Burnt"]
   expect verdicts(tab)[1] == "Hiking sock: 72 drops in a heel patch"
+
+  // The wire left a black line down the silk leg.
+  expect color_at(tab, (674, 245)).b < 60
 }
 
 test "the picture shows the stars that were won, and the timer where it stopped" {
@@ -56,4 +59,23 @@ test "the picture shows the stars that were won, and the timer where it stopped"
 
   // At 2:49 the red hand is 22 degrees short of the top.
   expect color_at(tab, (696.5, 501)).g < 120 and color_at(tab, (704.5, 501)).g > 200
+}
+
+test "a singed sock earns one star, and the advice is to cool the wire" {
+  tab = open_game()
+  toast(tab, "C1 D1 E2 F2 F3 E4 E7 F7 G6 I6 J5 J2")
+  expect verdicts(tab)[0] == "Singed" and says(tab, "One star. Lengthen the wire")
+}
+
+test "the last few drops still show as water" {
+  tab = open_game()
+  toast(tab, "C1 D1 E2 E7 G7 H6 F6 F2 J2")
+  expect player.readings(tab)[2] == "1%" and says(tab, "away from the scorch, and toward the wet")
+}
+
+test "crosses show where the last try scorched, even once its wire has gone" {
+  tab = open_game()
+  toast(tab, "C1 C3 J3 J2")
+  player.start_over(tab)
+  expect color_at(tab, (384, 316)).b < 60 and color_at(tab, (384, 380)).b > 200
 }

@@ -63,3 +63,19 @@ test "a second finger is ignored, and an interrupted touch is taken back" {
   tab.cancel_touch()
   expect length(tab) == "0 cm" and tab.is_disabled("Undo")
 }
+
+test "a hot spot flares at a square corner, and goes when the corner is rounded off" {
+  tab = open_game()
+  drag(tab, "C1 C4 A4")
+  expect color_at(tab, (242, 398)).r > 180
+  drag(tab, "C4 C3")
+  expect length(tab) == "22 cm" and color_at(tab, (242, 398)).r < 100
+}
+
+test "the thermometer falls as the wire gets longer" {
+  tab = open_game()
+  drag(tab, "C1 J2")
+  expect color_at(tab, (917, 290)).b < 150
+  drag(tab, player.steady_route)
+  expect color_at(tab, (917, 290)).b > 200 and color_at(tab, (917, 345)).b < 150
+}
