@@ -24,9 +24,9 @@ water than toes. Each sock is judged by its worst patch:
 |-|-|-|
 | Toasty | no water and no scorch | 2, or 3 within the load's par time |
 | Damp | 1 to 9 drops | 1 |
-| Singed | a light scorch | 1 |
+| Singed | a scorch of 1 to 99 | 1 |
 | Soggy | 10 drops or more | 0 |
-| Burnt | a deep scorch | 0 |
+| Burnt | a scorch of 100 or more | 0 |
 
 Each try starts over with soaked socks, on which drops and crosses mark where the last try went
 wrong. **Hint** shows a two-star route. Your wires and best results are kept in the browser.

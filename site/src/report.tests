@@ -67,6 +67,15 @@ test "a singed sock earns one star, and the advice is to cool the wire" {
   expect verdicts(tab)[0] == "Singed" and says(tab, "One star. Lengthen the wire")
 }
 
+test "a damp sock is called Damp, unless it also has a scorch" {
+  tab = open_game()
+  toast(tab, "C1 E1 D2 E3 E7 J7 J2")
+  expect verdicts(tab)[0] == "Damp" and says(tab, "One star. Bring the wire nearer the wet")
+  player.start_over(tab)
+  toast(tab, "C1 E1 E7 F7 G6 H7 J7 J2")
+  expect verdicts(tab)[0] == "Singed" and says(tab, "One star. Move the wire away from the scorch")
+}
+
 test "the last few drops still show as water" {
   tab = open_game()
   toast(tab, "C1 D1 E2 E7 G7 H6 F6 F2 J2")

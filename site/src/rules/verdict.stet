@@ -17,7 +17,25 @@ pub table Grade | label: Str | is_wearable: Bool {
 
 pub type Stars = Int where 0 <= it <= 3
 
+// The claims in this file spell out README.md's table of verdicts, with its own numbers and order,
+// so that a slip in a constant or in the rows of Grade can't change them too.
+spec fn rank(grade: Grade) -> Int {
+  match grade {
+    :toasty => 0
+    :damp => 1
+    :singed => 2
+    :soggy => 3
+    :burnt => 4
+  }
+}
+
 pub fn grade_of(patch: Patch) -> Grade {
+  claim (result == :toasty) == (patch.moisture == 0 and patch.scorch == 0)
+  claim (result == :damp) == (1 <= patch.moisture <= 9)
+  claim (result == :singed) == (1 <= patch.scorch <= 99)
+  claim (result == :soggy) == (patch.moisture >= 10)
+  claim (result == :burnt) == (patch.scorch >= 100)
+
   if patch.scorch >= burnt_scorch { return :burnt }
   if patch.moisture >= soggy_drops { return :soggy }
   if patch.scorch > 0 { return :singed }
@@ -27,11 +45,19 @@ pub fn grade_of(patch: Patch) -> Grade {
 // Within a grade, the patch with more water or more scorch is the worse.
 fn badness(patch: Patch) -> (Int, Int) { (Int(grade_of(patch)), patch.moisture + patch.scorch) }
 
+spec fn is_no_worse(patch: Patch, other: Patch) -> Bool {
+  if grade_of(patch) == grade_of(other) {
+    patch.moisture <= other.moisture and patch.scorch <= other.scorch
+  } else {
+    rank(grade_of(patch)) < rank(grade_of(other))
+  }
+}
+
 pub fn worst_patch(cloth: Cloth) -> Patch? {
   claim (result is none) == cloth.patches.is_empty()
   claim if result is some(worst) {
     cloth.patches.any(patch => identical(patch, worst))
-      and every patch in cloth.patches { badness(patch) <= badness(worst) }
+      and every patch in cloth.patches { is_no_worse(patch, worst) }
   }
 
   cloth.patches.max_by(badness)
@@ -39,7 +65,7 @@ pub fn worst_patch(cloth: Cloth) -> Patch? {
 
 pub fn verdict_on(cloth: Cloth) -> Grade {
   // No patch is worse than the verdict, and some patch is as bad.
-  claim every patch in cloth.patches { Int(grade_of(patch)) <= Int(result) }
+  claim every patch in cloth.patches { rank(grade_of(patch)) <= rank(result) }
   claim cloth.patches.is_empty() or any patch in cloth.patches { grade_of(patch) == result }
 
   grade_of(worst_patch(cloth) else return :toasty)
@@ -61,9 +87,7 @@ pub fn stars_for(toasting: Toasting, par_seconds: Int) -> Stars {
   claim (result >= 2) == is_flawless(toasting)
   claim (result == 3) == (is_flawless(toasting) and toasting.seconds <= par_seconds)
   claim (result == 0) == any cloth in toasting.cloths {
-    any patch in cloth.patches {
-      patch.moisture >= soggy_drops or patch.scorch >= burnt_scorch
-    }
+    any patch in cloth.patches { patch.moisture >= 10 or patch.scorch >= 100 }
   }
 
   if toasting.cloths.any(cloth => not verdict_on(cloth).is_wearable) { return 0 }
