@@ -2,8 +2,20 @@
 import ./peg { Peg }
 import ./wire { Wire }
 
+// The longer wire is all of the shorter one, and perhaps some more.
+pub spec fn carries_on(longer: Wire, shorter: Wire) -> Bool {
+  longer.has_terminals_of(shorter)
+    and longer.pegs.size >= shorter.pegs.size
+    and every i in 0..shorter.pegs.size { longer.pegs[i] == shorter.pegs[i] }
+}
+
 // Leads the tip straight to a peg. This is none if anything is in the way.
 pub fn led_to(take wire: Wire, target: Peg) -> Wire? {
+  claim if result is some(led) { carries_on(led, old wire) and led.tip() == target }
+  claim if result is some(led) {
+    led.pegs.size == old (wire.pegs.size + wire.tip().steps_to(target))
+  }
+
   for peg in straight_run(wire.tip(), target) {
     if not wire.extend(peg) { return none }
   }
@@ -13,6 +25,8 @@ pub fn led_to(take wire: Wire, target: Peg) -> Wire? {
 
 // The pegs after `from`, as far as `to`, that keep closest to the line between them.
 fn straight_run(from: Peg, to: Peg) -> List<Peg> {
+  claim result.size == from.steps_to(to) and (result.last() else from) == to
+
   steps = from.steps_to(to)
   List.filled_by(steps, i => {
     across = share(to.column - from.column, i + 1, steps)
@@ -28,6 +42,14 @@ fn share(distance: Int, step: Int, steps: Int) -> Int {
 
 // Follows a hand to a peg. One that goes back the way that it came takes up the wire again.
 pub fn drawn_to(wire: Wire, target: Peg) -> Wire? {
+  claim if result is some(drawn) {
+    if wire.pegs.has(target) {
+      carries_on(wire, drawn) and drawn.tip() == target
+    } else {
+      carries_on(drawn, wire) and (drawn.tip() == target or drawn.is_joined())
+    }
+  }
+
   position = wire.pegs.find(target) else {
     passes_terminal = straight_run(wire.tip(), target).has(wire.finish)
     return led_to(wire, if passes_terminal { wire.finish } else { target })
@@ -44,15 +66,42 @@ pub fn begun_at(wire: Wire, first: Peg) -> Wire {
 }
 
 fn led_through(take wire: Wire, stops: [Peg]) -> Wire? {
+  claim if result is some(whole) {
+    carries_on(whole, old wire) and whole.tip() == (stops.last() else old wire.tip())
+  }
+
+  // Nothing is put between stops that are next to each other.
+  claim if result is some(whole)
+      and every i in 1..stops.size { stops[i - 1].steps_to(stops[i]) == 1 } {
+    every i in 0..stops.size { whole.pegs.get(i + whole.pegs.size - stops.size) == stops[i] }
+  }
+
   var led = wire
   for stop in stops { led = try led_to(led, stop) }
   led
+}
+
+pub spec fn has_same_ends(a: Wire, b: Wire) -> Bool {
+  a.has_terminals_of(b) and a.tip() == b.tip() and a.is_joined() == b.is_joined()
 }
 
 // Pulls the wire from the peg at `position` over to `target`, and leaves both its ends in place.
 // A longer pull drags more of the wire along, unless that would make it touch itself.
 pub fn bent(wire: Wire, position: Int, target: Peg) -> Wire? {
   require 0 < position < wire.pegs.size - 1
+  claim if result is some(pulled) { has_same_ends(pulled, wire) and pulled.pegs.has(target) }
+
+  // A peg that's further along the wire than the pull is long stays where it was.
+  spec reach = wire.pegs[position].steps_to(target)
+  claim if result is some(pulled) {
+    every i in 0..position - reach { pulled.pegs.get(i) == wire.pegs[i] }
+  }
+
+  claim if result is some(pulled) {
+    every i in position + reach + 1..wire.pegs.size {
+      pulled.pegs.get(i + pulled.pegs.size - wire.pegs.size) == wire.pegs[i]
+    }
+  }
 
   distance = wire.pegs[position].steps_to(target)
   if distance == 0 { return wire }

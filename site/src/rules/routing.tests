@@ -8,6 +8,21 @@ expect route_of(wire_along("C4 E2")) == "A4 B4 C4 D3 E2"
 expect route_of(wire_along("D5")) == "A4 B4 C5 D5"
 expect led_to(wire_along("D4 D2 B2"), peg_at("B6")) is none
 
+test "a bare wire can be led between any two pegs, and stays within half a peg of the line" {
+  pegs = List.filled_by(96, i => Peg(i % 12, i / 12))
+  for from in pegs {
+    for to in pegs {
+      led = led_to(Wire(from, to), to) else panic("{from.name()} to {to.name()} was refused")
+      steps = led.pegs.size - 1
+      for i, peg in led.pegs {
+        across = (peg.column - from.column) * steps - (to.column - from.column) * i
+        down = (peg.row - from.row) * steps - (to.row - from.row) * i
+        expect 2 * max(across.abs(), down.abs()) <= steps
+      }
+    }
+  }
+}
+
 test "a route that names no peg is refused" {
   expect led_along(wire_along("A4"), each("", "M1", "A9", "A0", "b4", "B44", "é")) is none
 }
@@ -15,6 +30,11 @@ test "a route that names no peg is refused" {
 test "a pull makes a peak, and pushing the peak back flattens it" {
   expect route_after_pull("G4", 3, "D2") == "A4 B4 C3 D2 E3 F4 G4"
   expect route_after_pull("B4 D2 F4 G4", 3, "D4") == "A4 B4 C4 D4 E4 F4 G4"
+}
+
+test "any peg in the middle of a straight wire can be pulled up or down to any row" {
+  (column, row) = (each(1..=10), each(0..8))
+  expect bent(wire_along("L4"), column, Peg(column, row)) is not none
 }
 
 test "pushing a corner along the wire rounds it off" {

@@ -8,7 +8,7 @@ const diagonal_cm = 7
 pub type Wire { pub readonly start: Peg, pub readonly finish: Peg, pub readonly pegs: List<Peg> }
   claim @pegs.size >= 1 and @pegs[0] == @start
   // It's in one piece, and doesn't run on past the second terminal.
-  claim every i in 1..@pegs.size { @pegs[i - 1].steps_to(@pegs[i]) == 1 }
+  claim every i in 1..@pegs.size { are_neighbors(@pegs[i - 1], @pegs[i]) }
   claim every i in 1..@pegs.size { @pegs[i - 1] != @finish }
   // It doesn't touch itself at a peg, or between pegs.
   claim every later in 0..@pegs.size {
@@ -20,6 +20,10 @@ pub type Wire { pub readonly start: Peg, pub readonly finish: Peg, pub readonly 
     }
   }
 
+spec fn are_neighbors(a: Peg, b: Peg) -> Bool {
+  a != b and -1 <= a.column - b.column <= 1 and -1 <= a.row - b.row <= 1
+}
+
 // Between pegs, the span from a to b can only meet the one from c to d at the middle of both.
 fn spans_cross(a: Peg, b: Peg, c: Peg, d: Peg) -> Bool {
   a.column + b.column == c.column + d.column and a.row + b.row == c.row + d.row
@@ -28,6 +32,10 @@ fn spans_cross(a: Peg, b: Peg, c: Peg, d: Peg) -> Bool {
 pub fn Wire.new(start: Peg, finish: Peg) -> Wire { Wire { start, finish, pegs: [start] } }
 
 pub fn Wire.tip(self) -> Peg { @pegs[@pegs.size - 1] }
+
+pub spec fn Wire.has_terminals_of(self, other: Wire) -> Bool {
+  @start == other.start and @finish == other.finish
+}
 
 pub fn Wire.is_joined(self) -> Bool {
   claim result == (@pegs.has(@start) and @pegs.has(@finish))
@@ -43,10 +51,21 @@ fn Wire.would_touch(self, peg: Peg) -> Bool {
   @pegs.has(peg)
 }
 
+// Nothing is in the way of a span unless its peg is taken, or the wire already runs along the other
+// diagonal of its square. This doesn't rely on `would_touch`, so that can't refuse too much.
+spec fn Wire.has_room_for(self, peg: Peg) -> Bool {
+  (corner, opposite) = (Peg(@tip().column, peg.row), Peg(peg.column, @tip().row))
+  not @pegs.has(peg) and every i in 1..@pegs.size {
+    (@pegs[i - 1], @pegs[i]) != (corner, opposite)
+      and (@pegs[i - 1], @pegs[i]) != (opposite, corner)
+  }
+}
+
 // Adds one span, or returns false if the wire can't go there.
 pub fn Wire.extend(edit self, peg: Peg) -> Bool {
-  claim result == old (not @is_joined() and @tip().steps_to(peg) == 1 and not @would_touch(peg))
+  claim result == old (not @is_joined() and are_neighbors(@tip(), peg) and @has_room_for(peg))
   claim @pegs == if result { old @pegs + [peg] } else { old @pegs }
+  claim @has_terminals_of(old self)
 
   if @is_joined() or @tip().steps_to(peg) != 1 or @would_touch(peg) { return false }
   @pegs.push(peg)
@@ -56,6 +75,10 @@ pub fn Wire.extend(edit self, peg: Peg) -> Bool {
 // The part of the wire up to and including the peg at this position.
 pub fn Wire.up_to(self, position: Int) -> Wire {
   require 0 <= position < @pegs.size
+  claim result.has_terminals_of(self) and result.pegs == @pegs[..position + 1]
+
+  // A snip anywhere short of the tip breaks the circuit.
+  claim result.is_joined() == (@is_joined() and position == @pegs.size - 1)
 
   Wire { start: @start, finish: @finish, pegs: @pegs[..position + 1] }
 }
