@@ -2,7 +2,7 @@
 // clicking its middle snips it.
 import ./peg { Peg, nearest_peg, pitch }
 import ./point { Point, distance }
-import ./routing
+import ./routing { has_same_ends }
 import ./wire { Wire }
 
 // A drag catches a peg only from this close, which leaves room to slip by on a diagonal.
@@ -24,6 +24,17 @@ pub type Gesture {
   origin: Point,
   grip: Grip = :end,
 }
+  claim can_leave(@grip, @before, @wire)
+
+// No grip moves a terminal. Holding the wire changes nothing, and pulling it about never moves its
+// tip or breaks the circuit.
+spec fn can_leave(grip: Grip, before: Wire, after: Wire) -> Bool {
+  match grip {
+    :end => after.has_terminals_at(before.start, before.finish)
+    :pinched(position) => 0 <= position < before.pegs.size - 1 and after == before
+    :pulled(position) => 0 < position < before.pegs.size - 1 and has_same_ends(after, before)
+  }
+}
 
 // The peg that a press here would act on.
 pub fn peg_under(wire: Wire, place: Point) -> Peg? {
@@ -33,6 +44,14 @@ pub fn peg_under(wire: Wire, place: Point) -> Peg? {
 }
 
 pub fn press(wire: Wire, place: Point) -> Gesture? {
+  claim (result is none) == (peg_under(wire, place) is none)
+  claim if result is some(begun) { begun.before == wire }
+
+  // A press on the wire, anywhere short of its tip, pinches it just there. No other press does.
+  claim every position in 0..wire.pegs.size - 1 {
+    (result?.grip == some(:pinched(position))) == (peg_under(wire, place) == wire.pegs[position])
+  }
+
   peg = try peg_under(wire, place)
   var gesture = Gesture { before: wire, wire: routing.begun_at(wire, peg), origin: place }
   match gesture.wire.pegs.find(peg) {
@@ -44,6 +63,13 @@ pub fn press(wire: Wire, place: Point) -> Gesture? {
 }
 
 pub fn Gesture.drag(edit self, place: Point) {
+  claim @before == old @before
+
+  // Only a pinch can turn into another grip, so a bend can't end as a snip or as a new wire.
+  claim @grip == old @grip
+    or (old @grip is :pinched(position)
+      and @grip == if position == 0 { :end } else { :pulled(position) })
+
   if @grip is :pinched(position) and distance(place, @origin) > click_distance {
     // A drag from the first terminal starts a new wire.
     if position == 0 { @wire = @wire.up_to(0) }
@@ -61,10 +87,24 @@ pub fn Gesture.drag(edit self, place: Point) {
 
 // The wire that's left when the pointer lets go.
 pub fn Gesture.released(self) -> Wire {
+  claim result.has_terminals_of(@wire)
+  claim if @grip is :pinched(position) {
+    result.pegs == @before.pegs[..position + 1] and not result.is_joined()
+  } else {
+    result == @wire
+  }
+
   if @grip is :pinched(position) { @wire.up_to(position) } else { @wire }
 }
 
+pub proof fn a_click_snips_just_there(wire: Wire, place: Point, position: Int) {
+  require 0 <= position < wire.pegs.size and peg_under(wire, place) == wire.pegs[position]
+  claim press(wire, place) is some(click) and click.released().pegs == wire.pegs[..position + 1]
+}
+
 fn Gesture.draw_to(edit self, target: Peg) {
+  proved require @grip == :end
+
   drawn = routing.drawn_to(@wire, target)
 
   // A hand often overshoots the second terminal, and that's no mistake.
@@ -73,6 +113,8 @@ fn Gesture.draw_to(edit self, target: Peg) {
 }
 
 fn Gesture.become(edit self, proposed: Wire?) {
+  proved require if proposed is some(wire) { can_leave(@grip, @before, wire) }
+
   @is_blocked = proposed is none
   if proposed is some(wire) { @wire = wire }
 }

@@ -49,6 +49,33 @@ test "a click on the wire snips it, but a pull that comes back doesn't" {
   expect route_after("E4", ["C4", "C3", "C4"]) == "A4 B4 C4 D4 E4"
 }
 
+test "a click a little off a peg snips at that peg, whether or not the wire is joined" {
+  wire = wire_along(each("C4 C2 D2 D5 F3 L4", "C4 C2 D2 D5 F3"))
+  miss = point(each(-1.9, 0.0, 1.9), each(-1.9, 0.0, 1.9))
+  for position, peg in wire.pegs {
+    expect press(wire, peg.center() + miss)?.released().pegs == some(wire.pegs[..position + 1])
+  }
+}
+
+test "a shaky click still snips, but a short tug doesn't" {
+  (wobble, pegs_left) = each((0.7, 3), (0.9, 12))
+  var gesture = dragged("L4", ["C4"])
+  gesture.drag(peg_at("C4").center() + point(0, wobble))
+  expect gesture.released().pegs.size == pegs_left
+}
+
+test "a joined wire can be picked up by the middle of a diagonal, but not from the next row" {
+  expect press(wire_along("B5 L4"), point(4, 16)) is not none
+  expect press(wire_along("L4"), peg_at("C4").center() + point(0, 3.1)) is none
+}
+
+test "a pull that's blocked keeps the last bend that fitted" {
+  route = "H4 H3 A3 A1 L1 L4"
+  gesture = dragged(route, ["C4", "C5", "C2"])
+  expect gesture.is_blocked
+  expect gesture.released() == wire_along("B4 C5 D4 {route}")
+}
+
 expect route_after("L4", ["A4", "A2"]) == "A4 A3 A2"
 expect press(wire_along("L4"), peg_at("C1").center()) is none
 expect press(wire_along("A4"), point(-1, 5)) is none

@@ -62,6 +62,9 @@ pub fn drawn_to(wire: Wire, target: Peg) -> Wire? {
 
 // Until a span has been laid, a wire can begin at either terminal.
 pub fn begun_at(wire: Wire, first: Peg) -> Wire {
+  claim result.has_terminals_at(wire.start, wire.finish)
+  claim if wire.pegs.size > 1 { result == wire }
+
   if wire.pegs.size == 1 and first == wire.finish { Wire(wire.finish, wire.start) } else { wire }
 }
 
@@ -122,6 +125,8 @@ pub fn route_of(wire: Wire) -> Text { wire.pegs.map(peg => peg.name()).join(" ")
 
 // Lays a wire along a written route, which may leave out the pegs of a straight run.
 pub fn led_along(wire: Wire, route: Str) -> Wire? {
+  claim if result is some(led) { led.has_terminals_at(wire.start, wire.finish) }
+
   var stops = List<Peg>()
   for name in route.split(' ') { stops.push(try Peg.from_name(name)) }
   led_through(begun_at(wire, try stops.first()), stops)

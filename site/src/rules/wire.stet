@@ -37,6 +37,11 @@ pub spec fn Wire.has_terminals_of(self, other: Wire) -> Bool {
   @start == other.start and @finish == other.finish
 }
 
+// A wire may have been begun at either of its terminals.
+pub spec fn Wire.has_terminals_at(self, a: Peg, b: Peg) -> Bool {
+  (@start == a and @finish == b) or (@start == b and @finish == a)
+}
+
 pub fn Wire.is_joined(self) -> Bool {
   claim result == (@pegs.has(@start) and @pegs.has(@finish))
 
