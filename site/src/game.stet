@@ -3,7 +3,6 @@ import extra/undo
 import ./cast { Mood }
 import ./logbook
 import ./rules/cloth { Cloth }
-import ./rules/gesture { Gesture }
 import ./rules/heat
 import ./rules/loads { Owner, load_of }
 import ./rules/point { Point }
@@ -11,17 +10,14 @@ import ./rules/routing
 import ./rules/toasting { Phase, Toasting }
 import ./rules/verdict
 import ./rules/wire { Wire }
+import ./rules/wiring { Wiring, fits }
 import ./sound
 
 // This many of the toaster's seconds pass in each real one.
 const toaster_speed = 30.0
 
-pub var owner = logbook.last_served
-
-// A drag works on a wire of its own, which replaces `laid_wire` only when the pointer lets go.
-var laid_wire = logbook.wire_for(logbook.last_served)
-var drag: Gesture? = none
-var history = undo.History<Wire>()
+var wiring = logbook.wiring_for(logbook.last_served)
+var history = undo.History<Wiring>()
 
 // Whether the last thing that was asked of the wire would have made it touch itself.
 pub var is_blocked = false
@@ -39,6 +35,7 @@ pub live phase = match @batch {
   some(batch) => if batch.has_popped() { Phase.popped } else { Phase.toasting }
 }
 
+pub live owner = @wiring.owner
 pub live load = load_of(@owner)
 live wet_cloths = @load.socks.map(sock => Cloth(sock, []))
 pub live cloths = @batch?.cloths else @wet_cloths
@@ -53,9 +50,9 @@ pub live seconds = @batch?.seconds else 0
 pub live water_percent =
   (100 * @cloths.sum(Cloth.moisture)).ceil_div(@wet_cloths.sum(Cloth.moisture))
 
-pub live wire = @drag?.wire else @laid_wire
+pub live wire = @wiring.wire()
 pub live heat_percent = heat.heat_percent(@load.rated_cm, @wire.length_cm())
-pub live is_dragging = @drag is not none
+pub live is_dragging = @wiring.drag is not none
 pub live can_undo = @phase == :wiring and @history.can_undo()
 pub live can_redo = @phase == :wiring and @history.can_redo()
 pub live can_clear = @phase == :wiring and @wire.pegs.size > 1
@@ -64,59 +61,61 @@ pub live can_clear = @phase == :wiring and @wire.pegs.size > 1
 pub fn serve(next: Owner) {
   if next == @owner { return }
   cancel_drag()
-  @owner = next
   @batch = none
   @last_try = none
   @shows_hint = false
   @history.clear()
-  @laid_wire = logbook.wire_for(next)
+  @wiring = logbook.wiring_for(next)
   save_wire()
 }
 
-fn save_wire() { logbook.note_wire(@owner, @laid_wire) }
+fn save_wire() { logbook.note_wire(@owner, @wiring.laid) }
 
 pub fn begin_drag(place: Point) {
   if @phase != :wiring { return }
-  @drag = gesture.press(@laid_wire, place)
-  @is_blocked = @drag?.is_blocked else false
+  @wiring.begin_drag(place)
+  @is_blocked = @wiring.drag?.is_blocked else false
 }
 
 pub fn continue_drag(place: Point) {
   length_before = @wire.length_cm()
-  if edit @drag is some(drag) { drag.drag(place) }
+  @wiring.continue_drag(place)
   if @wire.length_cm() != length_before { sound.twang(@wire.length_cm()) }
-  @is_blocked = @drag?.is_blocked else false
+  @is_blocked = @wiring.drag?.is_blocked else false
 }
 
 pub fn finish_drag() {
-  finished = @drag.take() else return
+  finished = @wiring.drag else return
   lay(finished.released())
   @is_blocked = finished.is_blocked
 }
 
 pub fn cancel_drag() {
-  @drag = none
+  @wiring.cancel_drag()
   @is_blocked = false
 }
 
 // Keeps what a drag has drawn so far, when something else needs the wire. A press that
 // hasn't let go isn't yet a click, so it doesn't snip.
-fn settle() { lay(@wire) }
+fn settle() { lay(@wiring.wire()) }
 
 fn lay(new_wire: Wire) {
+  proved require fits(new_wire, @wiring.owner)
+
   cancel_drag()
-  if new_wire != @laid_wire { sound.twang(new_wire.length_cm()) }
-  @history.change(edit @laid_wire, it => it = new_wire)
+  is_changed = new_wire != @wiring.laid
+  @history.change(edit @wiring, it => it.lay(new_wire))
+  if is_changed { sound.twang(new_wire.length_cm()) }
   save_wire()
 }
 
 // Leads the wire's end to the next peg in some direction, or back to the one that it came from.
 pub fn step(across: Int, down: Int) {
   if @phase != :wiring or @is_dragging { return }
-  target = @laid_wire.tip().moved(across, down) else return
-  match routing.drawn_to(@laid_wire, target) {
+  target = @wiring.laid.tip().moved(across, down) else return
+  match routing.drawn_to(@wiring.laid, target) {
     some(drawn) => lay(drawn)
-    none => @is_blocked = not @laid_wire.is_joined()
+    none => @is_blocked = not @wiring.laid.is_joined()
   }
 }
 
@@ -133,14 +132,14 @@ pub fn clear() {
 pub fn undo_change() {
   if @phase != :wiring { return }
   settle()
-  @history.undo(edit @laid_wire)
+  @history.undo(edit @wiring)
   save_wire()
 }
 
 pub fn redo_change() {
   if @phase != :wiring { return }
   settle()
-  @history.redo(edit @laid_wire)
+  @history.redo(edit @wiring)
   save_wire()
 }
 
@@ -152,7 +151,7 @@ pub fn toggle_hint() {
 pub fn push_lever() {
   if @phase != :wiring { return }
   settle()
-  @batch = toasting.start(@laid_wire, @load.rated_cm, @load.socks)
+  @batch = toasting.start(@wiring.laid, @load.rated_cm, @load.socks)
   if @batch is none { return }
   @last_try = none
   sound.clunk()

@@ -6,18 +6,14 @@ import ./rules/routing
 import ./rules/toasting { Toasting }
 import ./rules/verdict { stars_for }
 import ./rules/wire { Wire }
+import ./rules/wiring { Wiring }
 
 live slot = storage.slot("sock-dryer", Progress {})
 
 pub live saved = @slot.value
 pub live last_served = Owner.from_name(@saved.serving) else Owner.pip
 
-// A saved route is laid afresh, so one that was edited by hand can't break the wire's rules.
-pub fn wire_for(owner: Owner) -> Wire {
-  bare = load_of(owner).bare_wire()
-  route = @saved.routes.get(owner.name) else return bare
-  routing.led_along(bare, route) else bare
-}
+pub fn wiring_for(owner: Owner) -> Wiring { Wiring(owner, @saved.routes.get(owner.name) else "") }
 
 pub fn note_wire(owner: Owner, wire: Wire) {
   route = routing.route_of(wire)

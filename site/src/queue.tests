@@ -31,6 +31,20 @@ test "changing colleagues in the middle of toasting leaves nothing behind" {
   expect readings(tab) == ["0 cm", "Off", "100%", "0:00"] and tab.is_disabled("Undo")
 }
 
+test "a wire doesn't follow into the next load, by a drag that's still held or by Undo" {
+  tab = open_game()
+  drag(tab, "C1 C3")
+  player.hold(tab, "C3 C5")
+  tab.press_in(test_tabs.css("[role=tab]", showing: "Marge"), "enter")
+  player.point_at(tab, player.peg_place("F5"))
+  tab.pointer_up()
+  tab.press("ctrl+z")
+  expect tab.attribute(player.canvas(), "aria-label")
+    == some("The toaster. The wire ends at A8, and has to reach L8.")
+  serve(tab, "Pip")
+  expect player.length(tab) == "10 cm"
+}
+
 test "resting on a face in the queue shows whose it is" {
   tab = open_game()
   tab.hover(test_tabs.css("[role=tab]", showing: "Otto"))
