@@ -51,7 +51,7 @@ pub live water_percent =
   (100 * @cloths.sum(Cloth.moisture)).ceil_div(@wet_cloths.sum(Cloth.moisture))
 
 pub live wire = @wiring.wire()
-pub live heat_percent = heat.heat_percent(@load.rated_cm, @wire.length_cm())
+pub live heat_percent = heat.heat_of(@wire, @load.rated_cm)
 pub live is_dragging = @wiring.drag is not none
 pub live can_undo = @phase == :wiring and @history.can_undo()
 pub live can_redo = @phase == :wiring and @history.can_redo()

@@ -3,6 +3,8 @@ import ./peg { Peg }
 import ./point { Point }
 import ./wire { Wire, span_cm }
 
+part proofs/heat
+
 pub const hottest_percent = 400
 
 // How far warmth and glare reach from the wire, in patches.
@@ -24,15 +26,18 @@ pub data Ember { at: Point, strength: F64 }
 // element on a fixed voltage, twice the length gives a quarter of the heat per centimeter.
 pub fn heat_percent(rated_cm: Int, length_cm: Int) -> Int {
   require rated_cm >= 1 and length_cm >= 0
+  claim 0 <= result <= 400 and (result == 400) == (2 * length_cm <= rated_cm)
+  claim if result < 400 {
+    squared = length_cm * length_cm
+    result * squared <= 100 * rated_cm * rated_cm < (result + 1) * squared
+  }
 
   if length_cm == 0 { return hottest_percent }
   min(100 * rated_cm * rated_cm / (length_cm * length_cm), hottest_percent)
 }
 
-pub proof fn longer_is_never_hotter(rated_cm: Int, shorter_cm: Int, longer_cm: Int) {
-  require rated_cm >= 1 and 0 <= shorter_cm <= longer_cm
-  claim heat_percent(rated_cm, longer_cm) <= heat_percent(rated_cm, shorter_cm)
-}
+// Both the thermometer and the embers go by this.
+pub fn heat_of(wire: Wire, rated_cm: Int) -> Int { heat_percent(rated_cm, wire.length_cm()) }
 
 pub fn celsius(percent: Int) -> Int { 20 + 2 * percent }
 
@@ -43,13 +48,28 @@ pub table Turn | extra_cm: Int {
   hairpin      | 5
 }
 
+claim 0 < Turn.square.extra_cm < Turn.hairpin.extra_cm
+
+spec fn squared_distance(a: Peg, b: Peg) -> Int {
+  (a.column - b.column) * (a.column - b.column) + (a.row - b.row) * (a.row - b.row)
+}
+
 fn turn_at(before: Peg, corner: Peg, after: Peg) -> Turn {
+  // By Pythagoras, the way across a corner tells whether it's wider or closer than a right angle.
+  spec around = squared_distance(before, corner) + squared_distance(corner, after)
+  claim (result == :square) == (squared_distance(before, after) == around)
+  claim (result == :hairpin) == (squared_distance(before, after) < around)
+
   alignment = (corner.column - before.column) * (after.column - corner.column)
     + (corner.row - before.row) * (after.row - corner.row)
   if alignment > 0 { :gentle } else if alignment == 0 { :square } else { :hairpin }
 }
 
 pub fn hot_spots(wire: Wire) -> List<(Peg, Turn)> {
+  spec turns = range_list(2, wire.pegs.size)
+    .map(i => (wire.pegs[i - 1], turn_at(wire.pegs[i - 2], wire.pegs[i - 1], wire.pegs[i])))
+  claim result == turns.filter(((_, turn)) => turn != :gentle)
+
   var spots = List<(Peg, Turn)>()
   for i in 2..wire.pegs.size {
     turn = turn_at(wire.pegs[i - 2], wire.pegs[i - 1], wire.pegs[i])
@@ -59,12 +79,22 @@ pub fn hot_spots(wire: Wire) -> List<(Peg, Turn)> {
   spots
 }
 
-pub fn embers_of(wire: Wire, rated_cm: Int) -> List<Ember> {
-  power = F64(heat_percent(rated_cm, wire.length_cm())) / 100.0
+// The embers that a wire would have at a heat of 100%.
+fn rated_embers(wire: Wire) -> List<Ember> {
+  spec turns = hot_spots(wire)
+  spec on_spans = 4 * (wire.pegs.size - 1)
+  claim result.size == on_spans + turns.size
+  claim every i in 0..on_spans {
+    result[i].strength == F64(span_cm(wire.pegs[i / 4], wire.pegs[i / 4 + 1])) / 4.0
+  }
+
+  claim every i in 0..turns.size { result[on_spans + i].strength == F64(turns[i].1.extra_cm) }
+  claim every ember in result { 1.0 <= ember.strength <= 10.0 }
+
   var embers = List<Ember>()
   for i in 1..wire.pegs.size {
     (from, to) = (wire.pegs[i - 1], wire.pegs[i])
-    strength = power * F64(span_cm(from, to)) / F64(samples_per_span)
+    strength = F64(span_cm(from, to)) / F64(samples_per_span)
     for sample in 0..samples_per_span {
       along = (F64(sample) + 0.5) / F64(samples_per_span)
       embers.push(Ember { at: from.center().mix(to.center(), along), strength })
@@ -72,10 +102,23 @@ pub fn embers_of(wire: Wire, rated_cm: Int) -> List<Ember> {
   }
 
   for (peg, turn) in hot_spots(wire) {
-    embers.push(Ember { at: peg.center(), strength: power * F64(turn.extra_cm) })
+    embers.push(Ember { at: peg.center(), strength: F64(turn.extra_cm) })
   }
 
   embers
+}
+
+fn at_heat(strength: F64, percent: Int) -> F64 { strength * (F64(percent) / 100.0) }
+
+pub fn embers_of(wire: Wire, rated_cm: Int) -> List<Ember> {
+  claim result.size == rated_embers(wire).size
+  claim every i, rated in rated_embers(wire) {
+    identical(result[i].at, rated.at)
+      and identical(result[i].strength, at_heat(rated.strength, heat_of(wire, rated_cm)))
+  }
+
+  percent = heat_of(wire, rated_cm)
+  rated_embers(wire).map(ember => Ember { ..ember, strength: at_heat(ember.strength, percent) })
 }
 
 pub fn radiance_at(place: Point, embers: [Ember]) -> Radiance {

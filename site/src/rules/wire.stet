@@ -89,10 +89,15 @@ pub fn Wire.up_to(self, position: Int) -> Wire {
 }
 
 pub fn span_cm(from: Peg, to: Peg) -> Int {
+  claim result == if from.column != to.column and from.row != to.row { 7 } else { 5 }
+
   if from.column == to.column or from.row == to.row { straight_cm } else { diagonal_cm }
 }
 
 pub fn Wire.length_cm(self) -> Int {
+  claim result == range_list(1, @pegs.size).sum(i => span_cm(@pegs[i - 1], @pegs[i]))
+  claim result >= 0
+
   var length = 0
   for i in 1..@pegs.size { length += span_cm(@pegs[i - 1], @pegs[i]) }
   length

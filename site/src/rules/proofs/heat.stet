@@ -1,0 +1,51 @@
+// "A longer wire runs cooler", carried from two lengths to two wires, and on to their embers.
+part of heat
+
+pub proof fn longer_is_never_hotter(rated_cm: Int, shorter_cm: Int, longer_cm: Int) {
+  require rated_cm >= 1 and 0 <= shorter_cm <= longer_cm
+  claim heat_percent(rated_cm, longer_cm) <= heat_percent(rated_cm, shorter_cm)
+}
+
+pub proof fn a_longer_wire_runs_cooler(shorter: Wire, longer: Wire, rated_cm: Int) {
+  require rated_cm >= 1 and shorter.length_cm() <= longer.length_cm()
+  claim heat_of(longer, rated_cm) <= heat_of(shorter, rated_cm)
+
+  // Heat is capped, and is a whole percentage, so not every extra centimeter shows.
+  claim if 10 * longer.length_cm() >= 11 * shorter.length_cm()
+      and 5 <= heat_of(shorter, rated_cm) < 400 {
+    heat_of(longer, rated_cm) < heat_of(shorter, rated_cm)
+  }
+}
+
+// This compares any ember `i` of one wire with an ember `j` of the other that would be as strong at
+// the same heat, as those of two straight spans, two diagonals or two like turns would.
+pub proof fn a_longer_wire_has_weaker_embers(
+  shorter: Wire,
+  longer: Wire,
+  rated_cm: Int,
+  i: Int,
+  j: Int,
+) {
+  require rated_cm >= 1 and shorter.length_cm() <= longer.length_cm()
+  require 0 <= i < rated_embers(shorter).size and 0 <= j < rated_embers(longer).size
+  require rated_embers(shorter)[i].strength == rated_embers(longer)[j].strength
+  claim if embers_of(shorter, rated_cm) returns strong
+      and embers_of(longer, rated_cm) returns weak {
+    if heat_of(longer, rated_cm) < heat_of(shorter, rated_cm) {
+      weak[j].strength < strong[i].strength
+    } else {
+      weak[j].strength == strong[i].strength
+    }
+  }
+
+  a_longer_wire_runs_cooler(shorter, longer, rated_cm)
+  if heat_of(shorter, rated_cm) returns hotter and heat_of(longer, rated_cm) returns cooler {
+    less_heat_is_weaker(rated_embers(shorter)[i].strength, cooler, hotter)
+  }
+}
+
+proof fn less_heat_is_weaker(strength: F64, cooler: Int, hotter: Int) {
+  require 1.0 <= strength <= 10.0 and 0 <= cooler <= hotter <= 400
+  claim at_heat(strength, cooler) <= at_heat(strength, hotter)
+  claim if cooler < hotter { at_heat(strength, cooler) < at_heat(strength, hotter) }
+}
