@@ -15,8 +15,21 @@ pub type Cloth {
   stitches: List<(Int, Int)> = [],
 }
 
+pub spec fn Cloth.is_heated_by(self, embers: [Ember]) -> Bool {
+  @radiances.size == @patches.size
+    and every i, patch in @patches { @radiances[i] == radiance_at(patch.center, embers) }
+}
+
+pub spec fn Cloth.is_freshly_soaked(self, sock: Sock) -> Bool {
+  every patch in @patches {
+    patch.moisture == sock.drops_in(patch.part) and patch.scorch == 0 and patch.heat == 0
+  }
+}
+
 // A soaked, cold sock that hangs in front of these embers.
 pub fn Cloth.new(sock: Sock, embers: [Ember]) -> Cloth {
+  claim result.is_freshly_soaked(sock) and result.is_heated_by(embers)
+
   var cloth = Cloth {}, positions = Map<(Int, Int), Int>()
   for y in 0..patches_down {
     for x in 0..patches_across {
@@ -51,6 +64,7 @@ fn Cloth.conduction(self) -> List<Int> {
 
 pub spec fn keeps_patch_rules(before: Cloth, after: Cloth) -> Bool {
   after.patches.size == before.patches.size
+    and after.radiances == before.radiances
     and every i in 0..after.patches.size { may_become(before.patches[i], after.patches[i]) }
 }
 

@@ -29,10 +29,11 @@ pub fn Patch.new(center: Point, part: Part, moisture: Size) -> Patch {
   Patch { center, part, moisture }
 }
 
-// This is all that a second in the toaster may do to a patch. It gains no water, it loses no
-// scorch, and it scorches only if its moisture was already zero when the second began.
+// This is all that a second in the toaster may do to a patch. It stays put, it gains no water, it
+// loses no scorch, and it scorches only if its moisture was already zero when the second began.
 pub spec fn may_become(before: Patch, after: Patch) -> Bool {
-  after.moisture <= before.moisture
+  identical((after.center, after.part), (before.center, before.part))
+    and after.moisture <= before.moisture
     and after.scorch >= before.scorch
     and (after.scorch == before.scorch or before.moisture == 0)
 }

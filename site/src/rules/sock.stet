@@ -43,6 +43,11 @@ pub fn Sock.part_at(self, place: Point) -> Part? {
 
 pub fn Sock.drops_in(self, part: Part) -> Size { part.drops * @fabric.percent / 100 }
 
+pub proof fn a_heel_holds_more_than_a_toe(sock: Sock) {
+  claim sock.drops_in(:heel) > sock.drops_in(:toe)
+  claim every part: Part { sock.drops_in(part) > 0 }
+}
+
 pub fn disc(part: Part, center: Point, radius: F64) -> Piece {
   Piece { part, shape: :disc(center, radius) }
 }

@@ -19,6 +19,15 @@ pub type Toasting {
 
 pub fn start(wire: Wire, rated_cm: Int, socks: [Sock]) -> Toasting? {
   claim (result is not none) == wire.is_joined()
+  claim if result is some(begun) {
+    begun.wire == wire and begun.seconds == 0 and begun.cloths.size == socks.size
+  }
+
+  claim if result is some(begun) {
+    every i, cloth in begun.cloths {
+      cloth.is_freshly_soaked(socks[i]) and cloth.is_heated_by(heat.embers_of(wire, rated_cm))
+    }
+  }
 
   if not wire.is_joined() { return none }
   embers = heat.embers_of(wire, rated_cm)
@@ -27,6 +36,12 @@ pub fn start(wire: Wire, rated_cm: Int, socks: [Sock]) -> Toasting? {
 
 // The socks pop up as soon as the last drop has gone, or else when the timer runs out.
 pub fn Toasting.has_popped(self) -> Bool {
+  spec is_dry = every cloth in @cloths {
+    every patch in cloth.patches { patch.moisture == 0 }
+  }
+
+  claim result == (is_dry or @seconds == 180)
+
   @seconds == timer_seconds or @cloths.all(cloth => cloth.moisture() == 0)
 }
 
@@ -35,7 +50,7 @@ pub fn Toasting.has_scorch(self) -> Bool {
 }
 
 pub fn Toasting.tick(edit self) {
-  claim @cloths.size == old @cloths.size
+  claim @wire == old @wire and @cloths.size == old @cloths.size
   claim every i in 0..@cloths.size { keeps_patch_rules((old @cloths)[i], @cloths[i]) }
   claim if old @has_popped() { identical(self, old self) } else { @seconds == old @seconds + 1 }
 

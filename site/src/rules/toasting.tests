@@ -1,4 +1,8 @@
 import ./helpers { plain_sock, wire_along }
+import ./loads { Owner, load_of }
+import ./peg { Peg }
+import ./point { point }
+import ./routing
 
 fn toasted(rated_cm: Int) -> Toasting {
   var toasting = start(wire_along("H4 H7 I7 L4"), rated_cm, [plain_sock()]) else panic("no circuit")
@@ -22,5 +26,72 @@ test "a hot wire pops the sock up early, with the route printed on it" {
   for patch in toasting.cloths[0].patches {
     // Along the leg, the wire is 14 patches from the top.
     if patch.center.x < 28.0 { expect (patch.scorch > 0) == (13.0 < patch.center.y < 15.0) }
+  }
+}
+
+// A plain model of the cloth, as a grid with no stitches. It has its own copy of each number, so
+// retuning the game means changing both. It borrows only the sock's shape and the wire's radiance.
+data Cell { water: Int, scorch: Int = 0, heat: Int = 0, radiance: heat.Radiance }
+type Grid = Map<(Int, Int), Cell>
+
+fn grid_of(sock: Sock, embers: [heat.Ember]) -> Grid {
+  var grid = Map<(Int, Int), Cell>()
+  for y in 0..32 {
+    for x in 0..48 {
+      place = point(F64(x) + 0.5, F64(y) + 0.5)
+      part = sock.part_at(place) else continue
+      grid[(x, y)] = Cell { water: sock.drops_in(part), radiance: heat.radiance_at(place, embers) }
+    }
+  }
+
+  grid
+}
+
+fn a_second_later(grid: Grid) -> Grid {
+  var next = Map<(Int, Int), Cell>()
+  for (x, y), before in grid {
+    var cell = before
+    cell.heat += cell.radiance.warmth - before.heat / 80
+    for side in [(x - 1, y), (x + 1, y), (x, y - 1), (x, y + 1)] {
+      if grid.get(side) is some(neighbor) { cell.heat += (neighbor.heat - before.heat) / 5 }
+    }
+
+    while cell.water > 0 and cell.heat >= 5000 {
+      cell.water -= 1
+      cell.heat -= 1000
+    }
+
+    excess = cell.heat + 50 * cell.radiance.glare - 44_000
+    if before.water == 0 and excess > 0 { cell.scorch += excess * cell.radiance.glare / 150_000 }
+    next[(x, y)] = cell
+  }
+
+  next
+}
+
+type Pulls = List<(u8, Peg)> where it.size <= 4
+
+test "any load toasts just as a plain grid would" (owner: Owner, pulls: Pulls) {
+  set_time_limit(120s)
+  load = load_of(owner)
+  var wire = routing.led_along(load.bare_wire(), load.hint) else panic("the hint is blocked")
+  for (pick, target) in pulls {
+    wire = routing.bent(wire, 1 + Int(pick) % (wire.pegs.size - 2), target) else continue
+  }
+
+  embers = heat.embers_of(wire, load.rated_cm)
+  var grids = load.socks.map(sock => grid_of(sock, embers)), seconds = 0
+  while seconds < 180 and grids.any(grid => grid.any((_, cell) => cell.water > 0)) {
+    grids = grids.map(a_second_later)
+    seconds += 1
+  }
+
+  var toasting = start(wire, load.rated_cm, load.socks) else panic("no circuit")
+  toasting.finish()
+  expect toasting.seconds == seconds
+  expect toasting.has_scorch() == grids.any(grid => grid.any((_, cell) => cell.scorch > 0))
+  for i, grid in grids {
+    expect toasting.cloths[i].patches.map(it => (Int(it.moisture), Int(it.scorch), it.heat))
+      == grid.map((_, cell) => (cell.water, cell.scorch, cell.heat))
   }
 }
