@@ -30,6 +30,13 @@ pub var last_try: Toasting? = none
 
 pub var shows_hint = false
 
+// The wire on show is the one that's toasting, and a verdict is never shown for another load.
+tested claim if @batch is some(batch) { batch.wire == @wiring.laid and @wiring.drag is none }
+
+tested claim if @last_try is some(last_try) {
+  last_try.wire.pegs.has(@load.start) and last_try.wire.pegs.has(@load.finish)
+}
+
 pub live phase = match @batch {
   none => Phase.wiring
   some(batch) => if batch.has_popped() { Phase.popped } else { Phase.toasting }

@@ -24,6 +24,8 @@ pub fn note_wire(owner: Owner, wire: Wire) {
 }
 
 pub fn note_result(owner: Owner, batch: Toasting) {
+  proved require batch.has_popped()
+
   score = Score {
     stars: stars_for(batch, load_of(owner).par_seconds),
     seconds: batch.seconds,

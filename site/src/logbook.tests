@@ -30,6 +30,25 @@ test "the best result outlasts a worse one, and its wire can be brought back" {
   expect length(tab) == "90 cm"
 }
 
+test "tabs that toast at the same time keep each other's stars and wires" {
+  set_time_limit(120s)
+  (first, second) = (open_game(), open_game())
+  drag(first, quick_route)
+  drag(second, "C1 J2")
+  for tab in [first, second] { tab.click("Toast!") }
+  for tab in [first, second] { tab.click("Skip to the pop") }
+  serve(first, "Biscuit")
+  test_tabs.wait(1s)
+  toast(first, "F8 C8 C2 J2 J8 G8")
+  second.click("Rewire")
+  second.click("Undo")
+  second.click("Redo")
+  first.reload()
+  expect stars_won(first) == 5 and stars_won(second) == 5 and length(first) == "37 cm"
+  serve(second, "Biscuit")
+  expect length(second) == "125 cm"
+}
+
 test "a saved wire that crosses itself is dropped, and so is a save that's nonsense" {
   tab = open_game()
   tab.store(:local, "sock-dryer", each(`{"routes":{"pip":"C1 D2 D1 C2"}}`, "[oops"))

@@ -24,6 +24,10 @@ pub fn Progress.record(edit self, owner: Owner, score: Score) {
   // A bad try never costs a star that was already won.
   claim @stars(owner) == max(old @stars(owner), score.stars)
 
+  // Nor does it touch another load's result, or any saved wire.
+  claim every other: Owner { other == owner or @best(other) == (old self).best(other) }
+  claim @routes == old @routes and @serving == old @serving
+
   if @best(owner) is some(best) and (best.stars, -best.seconds) >= (score.stars, -score.seconds) {
     return
   }
