@@ -57,6 +57,10 @@ test "a click a little off a peg snips at that peg, whether or not the wire is j
   }
 }
 
+test "a click on a free peg leads the loose end there" {
+  expect press(wire_along("C4"), peg_at("C6").center())?.released() == some(wire_along("C4 C6"))
+}
+
 test "a shaky click still snips, but a short tug doesn't" {
   (wobble, pegs_left) = each((0.7, 3), (0.9, 12))
   var gesture = dragged("L4", ["C4"])

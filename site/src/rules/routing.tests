@@ -41,6 +41,16 @@ test "pushing a corner along the wire rounds it off" {
   expect route_after_pull("C4 C6", 2, "B4") == "A4 B4 C5 C6"
 }
 
+test "a pull that would touch the wire drags less of it along, or else a little more" {
+  expect route_after_pull("D4 D3 A3", 4, "F3") == "A4 B4 C4 D4 E4 F3 E3 D3 C3 B3 A3"
+  expect route_after_pull("D4 D3 A3", 3, "C3") == "A4 B4 C3 B3 A3"
+}
+
+test "a hand that goes back may cut a corner by two pegs, but not by three" {
+  expect drawn_to(wire_along("C4 C5"), peg_at("B4")) == some(wire_along("B4"))
+  expect drawn_to(wire_along("C4 C6"), peg_at("B4")) is none
+}
+
 test "a wire can't be pulled across itself" { expect route_after_pull("H4 H3 A3", 2, "C2") is none }
 
 test "a pull reaches its target and keeps both ends" (pulls: List<(u8, Peg)>) {
