@@ -31,6 +31,36 @@ test "the water only goes down, the wire is locked, and the sock pops up when it
   expect readings(tab) == ["90 cm", "450 °C", "0%", "2:49"] and tab.is_visible("Rewire")
 }
 
+test "Redo can't change a wire that's toasting, and the last verdict goes when the lever does" {
+  tab = open_game()
+  toast(tab, player.steady_route)
+  player.start_over(tab)
+  tab.click("Undo")
+  expect tab.is_visible("Toasty") and not tab.is_disabled("Redo")
+  tab.click("Toast!")
+  tab.press("ctrl+shift+z")
+  expect length(tab) == "90 cm" and tab.is_disabled("Redo") and not tab.is_visible("Toasty")
+}
+
+test "a hint or a restored wire puts fresh socks in the toaster" {
+  tab = open_game()
+  toast(tab, player.steady_route)
+  tab.click(each("Hint", "Restore my best (2:49)"))
+  expect readings(tab) == ["90 cm", "450 °C", "100%", "0:00"]
+}
+
+test "the toaster waits while its tab is hidden" {
+  tab = open_game()
+  player.drag(tab, "C1 J2")
+  tab.click("Toast!")
+  wait(1s)
+  tab.hide()
+  wait(10s)
+  tab.show()
+  wait(1s)
+  expect says(tab, "Toasting")
+}
+
 test "rewiring keeps the wire, and starts on a fresh load" {
   tab = open_game()
   toast(tab, "C1 J2")

@@ -29,6 +29,20 @@ test "Undo in the middle of a drag ends the drag" {
   expect length(tab) == "25 cm"
 }
 
+test "an arrow key is ignored in the middle of a drag, and Redo keeps what it has drawn" {
+  tab = open_game()
+  player.drag(tab, "C1 H1")
+  tab.click("Undo")
+  hold(tab, "C1 C3")
+  tab.press("right")
+  player.point_at(tab, player.peg_place("C4"))
+  expect length(tab) == "15 cm"
+  tab.press("ctrl+shift+z")
+  player.point_at(tab, player.peg_place("C5"))
+  tab.pointer_up()
+  expect length(tab) == "15 cm"
+}
+
 test "Enter while the wire is being held toasts with it, and doesn't snip it" {
   tab = open_game()
   player.drag(tab, player.steady_route)

@@ -17,6 +17,8 @@ test "each colleague's wire is kept, even after a reload" {
   expect length(tab) == "14 cm"
   serve(tab, "Pip")
   expect length(tab) == "15 cm"
+  tab.reload()
+  expect length(tab) == "15 cm"
 }
 
 test "the best result outlasts a worse one, and its wire can be brought back" {

@@ -5,6 +5,10 @@ with test_tabs
 
 fn verdicts(tab: BrowserTab) -> List<Text> { tab.texts(css(".grade, .finding")) }
 
+fn painted_stars(tab: BrowserTab) -> List<Bool> {
+  [(784.0, 536.0), (849.0, 507.0), (915.0, 536.0)].map(place => color_at(tab, place).r == 255)
+}
+
 test "a perfect sock earns two stars, or three within par" {
   tab = open_game()
   expect verdicts(tab).is_empty()
@@ -14,6 +18,20 @@ test "a perfect sock earns two stars, or three within par" {
   player.start_over(tab)
   toast(tab, player.quick_route)
   expect says(tab, "Three stars")
+}
+
+// This is too slow for Pip's par of 2:10, and at Pip's rated length it would show 176 °C.
+test "a later load goes by its own rated length and par, in words, in the picture and when saved" {
+  set_time_limit(120s)
+  tab = open_game()
+  player.serve(tab, "Marge")
+  expect tab.is_visible("Three stars: perfect by 2:35")
+  toast(tab, "A8 C6 D7 D6 E6 E4 D3 E3 E2 F3 G3 H2 H3 I3 F6 H6 I7 I6 J7 K7 L8")
+  expect player.readings(tab) == ["149 cm", "274 °C", "0%", "2:12"]
+  expect says(tab, "Three stars: perfectly dry, and within 2:35!")
+  expect painted_stars(tab) == [true, true, true]
+  expect tab.texts(css(".queue .sr-only"))[..2]
+    == ["Pip, the intern: 0 of 3 stars", "Marge, from Accounts: 3 of 3 stars"]
 }
 
 test "a wire that cuts the corner leaves the heel wet, which is marked for the next try" {
@@ -46,6 +64,7 @@ test "each sock gets its own verdict" {
   toast(tab, "A1 H1 J3 J7 L8")
   expect tab.texts(css(".grade")) == ["Soggy", "Burnt"]
   expect verdicts(tab)[1] == "Hiking sock: 72 drops in a heel patch"
+  expect verdicts(tab)[3].starts_with("Dress sock: worst on the ")
 
   // The wire left a black line down the silk leg.
   expect color_at(tab, (674, 245)).b < 60
@@ -54,8 +73,7 @@ test "each sock gets its own verdict" {
 test "the picture shows the stars that were won, and the timer where it stopped" {
   tab = open_game()
   toast(tab, player.steady_route)
-  stars = [(784.0, 536.0), (849.0, 507.0), (915.0, 536.0)]
-  expect stars.map(place => color_at(tab, place).r == 255) == [true, true, false]
+  expect painted_stars(tab) == [true, true, false]
 
   // At 2:49 the red hand is 22 degrees short of the top.
   expect color_at(tab, (696.5, 501)).g < 120 and color_at(tab, (704.5, 501)).g > 200
