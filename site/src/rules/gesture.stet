@@ -70,6 +70,11 @@ pub fn Gesture.drag(edit self, place: Point) {
     or (old @grip is :pinched(position)
       and @grip == if position == 0 { :end } else { :pulled(position) })
 
+  // Each pull starts afresh from the wire as it was pressed, so bends don't pile up.
+  claim if @grip is :pulled(position) and @wire != old @wire {
+    nearest_peg(place) is some(peg) and routing.bent(@before, position, peg) == some(@wire)
+  }
+
   if @grip is :pinched(position) and distance(place, @origin) > click_distance {
     // A drag from the first terminal starts a new wire.
     if position == 0 { @wire = @wire.up_to(0) }

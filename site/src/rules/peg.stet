@@ -22,6 +22,11 @@ pub fn Peg.moved(self, across: Int, down: Int) -> Peg? {
 
 // How many steps it takes to reach another peg, where a step may be diagonal.
 pub fn Peg.steps_to(self, other: Peg) -> Int {
+  claim every steps: Int {
+    (result <= steps)
+      == (-steps <= @column - other.column <= steps and -steps <= @row - other.row <= steps)
+  }
+
   max((@column - other.column).abs(), (@row - other.row).abs())
 }
 
