@@ -33,28 +33,64 @@ wrong. **Hint** shows a two-star route. Your wires and best results are kept in 
 
 ## What's proved
 
-- **The wire never touches itself,** at a peg or between pegs, and it has no gaps.
-- **Toasting starts if, and only if, the wire joins both its terminals.**
+The wire:
+
+- **It never touches itself,** at a peg or between pegs, and it has no gaps. Until it's joined, a
+  step to the next peg is refused only if it would touch.
+- **Its terminals stay those of its load,** through any drag, key, Undo or saved route. That Undo
+  never goes back to another load is only tested.
+- **Bending keeps a joined wire joined to the same terminals,** however long the drag goes on. A bend
+  passes through the peg that it was pulled to, and a pull of two pegs moves at most two on each
+  side, and so on. That a bend is found when there's room for one is only tested.
+- **Snipping leaves exactly the wire up to the snip.** Which peg is under the pointer is only tested,
+  and so is how far a click may wobble before it's a drag.
+
+Its heat:
+
+- **Of two wires for a load, the longer never runs hotter,** and the embers that stand for its spans
+  and turns are no stronger than those of like spans and turns on the shorter. They're weaker
+  whenever its heat is lower.
+- From a heat of 399% down to 5%, a tenth more wire is always cooler. The formula is the inverse
+  square of the length, in whole percents, and stops at 400% for half the load's rated length or
+  less. That it's given a wire's exact length is only tested.
+- **The hot spots are just the turns of a right angle or more,** and a hairpin adds more heat than a
+  right angle does.
+- Toasting uses that wire's embers from start to finish. Where they lie along the wire, how much of
+  their heat reaches a patch, and how far that warms it are only tested.
+
+Toasting:
+
+- **It starts if, and only if, the wire joins both its terminals.** The socks start soaked and
+  unmarked, with more water in a heel than in a toe. They pop up just when all are dry, or at 3:00.
+  Cutting a sock's shape into patches is only tested.
 - **A patch never gains water** in any second of toasting. Its moisture is a whole number, and is
   never negative.
 - **A patch scorches only if its moisture was already zero** when that second began. A scorch never
   fades, and no wet patch ever has one.
-- **A sock's verdict is the grade of its worst patch.** A load gets two or more stars exactly when no
-  patch has any water or scorch, and three exactly when it also meets par.
-- Of two lengths of wire, the longer never runs hotter. Measuring a wire is only tested, and so is
-  how its heat reaches the cloth.
-- Recording a try never lowers the stars that its load had won. Saving them is only tested.
 
-Like all of Stet's claims, these say nothing about a call that panics.
+The verdict:
+
+- **A sock's verdict is the grade of its worst patch,** by the order and the numbers in the table
+  above, and a load gets just the stars that the table gives it.
+- A try is recorded only once it has popped up. That never lowers the stars that its load had won,
+  or changes another load's. Saving them is only tested.
+
+Like all of Stet's claims, these say nothing about a call that panics. An index, a sum or a `require`
+that Stet can't prove safe is checked at run time. Two proofs reach into game.stet, for the terminals
+and for when a try is recorded, and they rely on Stet's experimental model of a page's vars.
 
 ## What's only tested
 
 - Every load can be dried for three stars, every hint earns two, and a straight wire earns none.
-- Close turns are hotter, heat spreads between patches, water boils off, and scorches follow the wire.
-- Drawing, bending, snipping and undoing, with a mouse, a finger or the keys, and interrupted drags.
-- That the page hands the rules the right wire and socks, and shows their answers. Tests read back
-  its figures and verdicts, and sample the canvas for the wire, scorches, marks, dials and stars.
-- Saving, reloading, and saves that are damaged.
+- Heat spreads between patches, water boils off, and scorches follow the wire. Whole toastings, with
+  wires that are bent at random, are compared patch by patch with a plain model.
+- How the mouse, a finger and the keys draw, bend, snip and undo, and interrupted drags.
+- That the page hands the rules the right wire, socks, rated length and par, and shows their answers.
+  Tests read back its figures and verdicts, and sample the canvas for the wire, scorches, marks,
+  dials and stars.
+- That the wire on show is the one that's toasting, and that the last verdict is this load's. The
+  page tests check both after every event.
+- Saving, reloading, two tabs at once, and saves that are damaged.
 
 Nothing checks how the sounds sound, and the rest of the art has only been checked by eye.
 
@@ -62,7 +98,9 @@ Nothing checks how the sounds sound, and the rest of the art has only been check
 
 In site/src, rules/ has the wire, the heat, the cloth, the verdict and the loads, with no vars or
 views. game.stet has the state, picture/ paints the canvas, and the other files are mostly views. A
-change to a constant in rules/ can spoil a load's hint or par, and rules/loads.tests will say so.
+change to a constant in rules/ can spoil a load's hint or par, and rules/loads.tests will say so. The
+claims and the model in rules/toasting.tests repeat many of those numbers on purpose, so that a slip
+in one is noticed. To retune the game, change both.
 
 The page uses Stet's look, tabs, dialog, tooltips, shortcuts, icons and extra/undo. It leaves out
 toasts, since its messages belong in one line that stays by the toaster, and extra/gestures, which
