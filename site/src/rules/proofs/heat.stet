@@ -38,6 +38,7 @@ pub proof fn a_longer_wire_has_weaker_embers(
     }
   }
 
+  // The longer wire has no more heat, and rounding can't hide a difference of one percent.
   a_longer_wire_runs_cooler(shorter, longer, rated_cm)
   if heat_of(shorter, rated_cm) returns hotter and heat_of(longer, rated_cm) returns cooler {
     less_heat_is_weaker(rated_embers(shorter)[i].strength, cooler, hotter)
