@@ -51,6 +51,15 @@ test "tabs that toast at the same time keep each other's stars and wires" {
   expect length(second) == "125 cm"
 }
 
+test "a tab that was left open doesn't wipe the wire that was drawn in another" {
+  set_time_limit(120s)
+  (busy, idle) = (open_game(), open_game())
+  drag(busy, steady_route)
+  idle.press("ctrl+z")
+  busy.reload()
+  expect length(busy) == "90 cm"
+}
+
 test "a saved wire that crosses itself is dropped, and so is a save that's nonsense" {
   tab = open_game()
   tab.store(:local, "sock-dryer", each(`{"routes":{"pip":"C1 D2 D1 C2"}}`, "[oops"))
