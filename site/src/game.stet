@@ -37,6 +37,9 @@ tested claim if @last_try is some(last_try) {
   last_try.wire.pegs.has(@load.start) and last_try.wire.pegs.has(@load.finish)
 }
 
+// The wire that a player works on is the one that's saved, whichever tab changed it last.
+tested claim if @phase == :wiring { @wiring.laid == logbook.wiring_for(@owner).laid }
+
 pub live phase = match @batch {
   none => Phase.wiring
   some(batch) => if batch.has_popped() { Phase.popped } else { Phase.toasting }

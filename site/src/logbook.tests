@@ -60,6 +60,56 @@ test "a tab that was left open doesn't wipe the wire that was drawn in another" 
   expect length(busy) == "90 cm"
 }
 
+// Saves this wire for Pip, as another tab would.
+fn draw_elsewhere(tab: BrowserTab, route: Str, is_heard: Bool = true) {
+  var progress = Progress {}
+  progress.routes["pip"] = route
+  tab.store(:local, "sock-dryer", json.encode(progress), is_heard: is_heard)
+}
+
+test "whatever a tab is doing, it goes on from another tab's wire, and can't undo that" {
+  set_time_limit(120s)
+  tab = open_game()
+  for doing in ["nothing", "dragging", "toasting", "reading the verdict"] {
+    drag(tab, "C1 J2")
+    if doing == "dragging" { player.hold(tab, "E1 E3") }
+    if doing is "toasting" | "reading the verdict" { tab.click("Toast!") }
+    if doing == "reading the verdict" { tab.click("Skip to the pop") }
+    draw_elsewhere(tab, steady_route)
+    if doing == "dragging" { tab.pointer_up() }
+    if doing == "toasting" { tab.click("Skip to the pop") }
+    if doing is "toasting" | "reading the verdict" {
+      expect length(tab) == "37 cm"
+      tab.click("Rewire")
+      test_tabs.wait(1s)
+    }
+
+    expect length(tab) == "90 cm" and tab.is_disabled("Undo")
+  }
+}
+
+test "another tab's work on one load leaves Undo alone on the others" {
+  tab = open_game()
+  serve(tab, "Dev")
+  drag(tab, "A1 C3")
+  tab.store(:local, "sock-dryer", `{"routes":{"pip":"C1 C2","dev":"A1 B2 C3"}}`)
+  expect length(tab) == "14 cm" and not tab.is_disabled("Undo")
+}
+
+test "a tab that slept through a save doesn't overwrite it until its own wire is changed" {
+  set_time_limit(120s)
+  tab = open_game()
+  serve(tab, "Dev")
+  draw_elsewhere(tab, "C1 C2", is_heard: false)
+  serve(tab, "Pip")
+  expect length(tab) == "5 cm"
+  draw_elsewhere(tab, steady_route, is_heard: false)
+  for key in ["ctrl+z", "ctrl+shift+z", "enter"] { tab.press_in(player.canvas(), key) }
+  drag(tab, "C2")
+  tab.reload()
+  expect length(tab) == "90 cm"
+}
+
 test "a saved wire that crosses itself is dropped, and so is a save that's nonsense" {
   tab = open_game()
   tab.store(:local, "sock-dryer", each(`{"routes":{"pip":"C1 D2 D1 C2"}}`, "[oops"))
