@@ -29,7 +29,9 @@ water than toes. Each sock is judged by its worst patch:
 | Burnt | a scorch of 100 or more | 0 |
 
 Each try starts over with soaked socks, on which drops and crosses mark where the last try went
-wrong. **Hint** shows a two-star route. Your wires and best results are kept in the browser.
+wrong. **Hint** shows a two-star route. Your wires and best results are kept in the browser, and
+its tabs share them. When another tab changes a wire, this one takes it up and forgets its Undo
+steps, though a try that's under way keeps its own wire until you rewire.
 
 ## What's proved
 
@@ -88,8 +90,8 @@ and for when a try is recorded, and they rely on Stet's experimental model of a 
 - That the page hands the rules the right wire, socks, rated length and par, and shows their answers.
   Tests read back its figures and verdicts, and sample the canvas for the wire, scorches, marks,
   dials and stars.
-- That the wire on show is the one that's toasting, and that the last verdict is this load's. The
-  page tests check both after every event.
+- That the wire on show is the one that's toasting, or else the one that's saved, and that the last
+  verdict is this load's. The page tests check these after every event.
 - Saving, reloading, two tabs at once, and saves that are damaged.
 
 Nothing checks how the sounds sound, and the rest of the art has only been checked by eye.

@@ -75,11 +75,27 @@ pub fn serve(next: Owner) {
   @last_try = none
   @shows_hint = false
   @history.clear()
+  logbook.note_serving(next)
   @wiring = logbook.wiring_for(next)
-  save_wire()
 }
 
+// This is only for a wire that has just changed, since another tab may have saved a newer one.
 fn save_wire() { logbook.note_wire(@owner, @wiring.laid) }
+
+task follow_other_tabs {
+  restart on logbook.saved
+
+  catch_up()
+}
+
+// Takes up the wire that another tab has saved for this load, unless this one is still in use.
+fn catch_up() {
+  saved = logbook.wiring_for(@owner)
+  if @phase != :wiring or saved.laid == @wiring.laid { return }
+  cancel_drag()
+  @history.clear()
+  @wiring = saved
+}
 
 pub fn begin_drag(place: Point) {
   if @phase != :wiring { return }
@@ -113,9 +129,9 @@ fn lay(new_wire: Wire) {
   proved require fits(new_wire, @wiring.owner)
 
   cancel_drag()
-  is_changed = new_wire != @wiring.laid
+  if new_wire == @wiring.laid { return }
   @history.change(edit @wiring, it => it.lay(new_wire))
-  if is_changed { sound.twang(new_wire.length_cm()) }
+  sound.twang(new_wire.length_cm())
   save_wire()
 }
 
@@ -142,15 +158,13 @@ pub fn clear() {
 pub fn undo_change() {
   if @phase != :wiring { return }
   settle()
-  @history.undo(edit @wiring)
-  save_wire()
+  if @history.undo(edit @wiring) { save_wire() }
 }
 
 pub fn redo_change() {
   if @phase != :wiring { return }
   settle()
-  @history.redo(edit @wiring)
-  save_wire()
+  if @history.redo(edit @wiring) { save_wire() }
 }
 
 pub fn toggle_hint() {
@@ -193,7 +207,10 @@ fn toast_until(second: Int) {
   }
 }
 
-pub fn rewire() { @batch = none }
+pub fn rewire() {
+  @batch = none
+  catch_up()
+}
 
 // Moves on from this phase to the next.
 pub fn advance() {

@@ -15,6 +15,8 @@ pub live last_served = Owner.from_name(@saved.serving) else Owner.pip
 
 pub fn wiring_for(owner: Owner) -> Wiring { Wiring(owner, @saved.routes.get(owner.name) else "") }
 
+pub fn note_serving(owner: Owner) { @slot.change(it => it.serving = owner.name) }
+
 pub fn note_wire(owner: Owner, wire: Wire) {
   route = routing.route_of(wire)
   @slot.change(it => {

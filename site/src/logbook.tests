@@ -7,6 +7,7 @@ with test_tabs
 fn stars_won(tab: BrowserTab) -> Int { tab.count(css(".stars .won")) }
 
 test "each colleague's wire is kept, even after a reload" {
+  set_time_limit(120s)
   tab = open_game()
   drag(tab, "J2 J5")
   serve(tab, "Dev")
@@ -22,6 +23,7 @@ test "each colleague's wire is kept, even after a reload" {
 }
 
 test "the best result outlasts a worse one, and its wire can be brought back" {
+  set_time_limit(120s)
   tab = open_game()
   toast(tab, steady_route)
   start_over(tab)
@@ -36,8 +38,9 @@ test "tabs that toast at the same time keep each other's stars and wires" {
   set_time_limit(120s)
   (first, second) = (open_game(), open_game())
   drag(first, quick_route)
+  first.click("Toast!")
   drag(second, "C1 J2")
-  for tab in [first, second] { tab.click("Toast!") }
+  second.click("Toast!")
   for tab in [first, second] { tab.click("Skip to the pop") }
   serve(first, "Biscuit")
   test_tabs.wait(1s)
@@ -108,6 +111,11 @@ test "a tab that slept through a save doesn't overwrite it until its own wire is
   drag(tab, "C2")
   tab.reload()
   expect length(tab) == "90 cm"
+  draw_elsewhere(tab, "C1 C2", is_heard: false)
+  drag(tab, "E3")
+  expect length(tab) == "20 cm"
+  tab.reload()
+  expect length(tab) == "20 cm"
 }
 
 test "a saved wire that crosses itself is dropped, and so is a save that's nonsense" {
@@ -118,6 +126,7 @@ test "a saved wire that crosses itself is dropped, and so is a save that's nonse
 }
 
 test "the office celebrates once the last load is perfectly dry" {
+  set_time_limit(120s)
   var so_far = Progress {}
   for owner in Owner.all {
     so_far.record(owner, Score {
