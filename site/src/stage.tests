@@ -5,6 +5,10 @@ import ./player {
 
 with test_tabs
 
+fn degrees(reading: Str) -> Int {
+  reading.strip_suffix(" °C")?.to_int() else panic("the reading isn't a temperature")
+}
+
 test "a wire is drawn in two goes, and runs cooler once it's bent longer" {
   tab = open_game()
   expect color_at(tab, (328, 196)).r < 100
@@ -15,6 +19,16 @@ test "a wire is drawn in two goes, and runs cooler once it's bent longer" {
   expect readings(tab)[..2] == ["90 cm", "450 °C"] and says(tab, "Joined!")
   drag(tab, "J4 K4")
   expect readings(tab)[..2] == ["94 cm", "414 °C"]
+}
+
+test "even a short wire runs cooler once it's made longer" {
+  tab = open_game()
+  drag(tab, "C1 J2")
+  shorter = readings(tab)
+  drag(tab, "C1 C4 J4 J2")
+  longer = readings(tab)
+  expect (shorter[0], longer[0]) == ("37 cm", "60 cm")
+  expect degrees(longer[1]) < degrees(shorter[1])
 }
 
 test "a wire that would cross itself stops, and the page says why" {
