@@ -1,9 +1,19 @@
 // "A longer wire runs cooler", carried from two lengths to two wires, and on to their embers.
 part of heat
 
+import ../loads { Owner, load_of }
+
 pub proof fn longer_is_never_hotter(rated_cm: Int, shorter_cm: Int, longer_cm: Int) {
   require rated_cm >= 1 and 0 <= shorter_cm <= longer_cm
   claim heat_percent(rated_cm, longer_cm) <= heat_percent(rated_cm, shorter_cm)
+}
+
+// A player learns the rule from short wires, so on those each centimeter has to show.
+pub proof fn every_centimeter_cools_a_short_wire(owner: Owner, shorter: Wire, longer: Wire) {
+  require shorter.length_cm() < longer.length_cm() and shorter.length_cm() <= 150
+
+  spec rated_cm = load_of(owner).rated_cm
+  claim heat_of(longer, rated_cm) < heat_of(shorter, rated_cm)
 }
 
 pub proof fn a_longer_wire_runs_cooler(shorter: Wire, longer: Wire, rated_cm: Int) {
