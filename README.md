@@ -52,9 +52,11 @@ Its heat:
 - **Of two wires for a load, the longer never runs hotter,** and the embers that stand for its spans
   and turns are no stronger than those of like spans and turns on the shorter. They're weaker
   whenever its heat is lower.
-- From a heat of 399% down to 5%, a tenth more wire is always cooler. The formula is the inverse
-  square of the length, in whole percents, and stops at 400% for half the load's rated length or
-  less. That it's given a wire's exact length is only tested.
+- **A wire of up to 150 cm runs hotter than any longer one,** even by a centimeter. From a heat of
+  399% down to 5%, a tenth more wire is always cooler.
+- Below 400%, which is the heat at half the load's rated length, the formula is the inverse square
+  of the length, in whole percents. A shorter wire has up to 600%. That the formula is given a
+  wire's exact length is only tested.
 - **The hot spots are just the turns of a right angle or more,** and a hairpin adds more heat than a
   right angle does.
 - Toasting uses that wire's embers from start to finish. Where they lie along the wire, how much of

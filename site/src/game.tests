@@ -66,7 +66,7 @@ test "rewiring keeps the wire, and starts on a fresh load" {
   toast(tab, "C1 J2")
   expect readings(tab)[3] == "3:00"
   tab.click("Rewire")
-  expect readings(tab) == ["37 cm", "820 °C", "100%", "0:00"]
+  expect readings(tab) == ["37 cm", "996 °C", "100%", "0:00"]
 }
 
 test "a double click on the popped socks goes back to the wire without snipping it" {

@@ -89,7 +89,9 @@ test "a hot spot flares at a square corner, and goes when the corner is rounded 
 test "the thermometer falls as the wire gets longer" {
   tab = open_game()
   drag(tab, "C1 J2")
-  expect color_at(tab, (917, 290)).b < 150
+  expect color_at(tab, (917, 300)).b < 150
+  drag(tab, "C1 C4 J4 J2")
+  expect color_at(tab, (917, 300)).b > 200 and color_at(tab, (917, 320)).b < 150
   drag(tab, player.steady_route)
-  expect color_at(tab, (917, 290)).b > 200 and color_at(tab, (917, 345)).b < 150
+  expect color_at(tab, (917, 320)).b > 200 and color_at(tab, (917, 360)).b < 150
 }

@@ -5,7 +5,7 @@ import ./wire { Wire, span_cm }
 
 part proofs/heat
 
-pub const hottest_percent = 400
+pub const hottest_percent = 600
 
 // How far warmth and glare reach from the wire, in patches.
 const warmth_reach = 10.0
@@ -24,16 +24,18 @@ pub data Ember { at: Point, strength: F64 }
 
 // How hot a wire runs, as a percentage of how hot it would run at the rated length. As with a real
 // element on a fixed voltage, twice the length gives a quarter of the heat per centimeter.
+// That would have no limit for a short wire, so below half the rated length, where it has reached
+// 400%, the heat climbs in a straight line.
 pub fn heat_percent(rated_cm: Int, length_cm: Int) -> Int {
   require rated_cm >= 1 and length_cm >= 0
-  claim 0 <= result <= 400 and (result == 400) == (2 * length_cm <= rated_cm)
+  claim 0 <= result <= 600 and (result >= 400) == (2 * length_cm <= rated_cm)
   claim if result < 400 {
     squared = length_cm * length_cm
     result * squared <= 100 * rated_cm * rated_cm < (result + 1) * squared
   }
 
-  if length_cm == 0 { return hottest_percent }
-  min(100 * rated_cm * rated_cm / (length_cm * length_cm), hottest_percent)
+  if 2 * length_cm <= rated_cm { return hottest_percent - 400 * length_cm / rated_cm }
+  100 * rated_cm * rated_cm / (length_cm * length_cm)
 }
 
 // Both the thermometer and the embers go by this.

@@ -9,7 +9,7 @@ fn radiance_on(peg: Str, route: Str, rated_cm: Int = 55) -> Radiance {
 expect heat_percent(100, 100) == 100
 expect heat_percent(100, 200) == 25
 expect heat_percent(100, 80) == 156
-expect heat_percent(100, each(0, 5, 50)) == 400
+expect [0, 5, 49, 50, 51].map(cm => heat_percent(100, cm)) == [600, 580, 404, 400, 384]
 
 test "only turns of a right angle or more are hot spots" {
   expect hot_spots(wire_along("C4 D5 F5")).is_empty()

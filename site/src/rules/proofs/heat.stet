@@ -14,13 +14,24 @@ pub proof fn every_centimeter_cools_a_short_wire(owner: Owner, shorter: Wire, lo
 
   spec rated_cm = load_of(owner).rated_cm
   claim heat_of(longer, rated_cm) < heat_of(shorter, rated_cm)
+
+  // The first extra centimeter cools it, and the rest can't warm it again.
+  if shorter.length_cm() returns shorter_cm and longer.length_cm() returns longer_cm {
+    one_centimeter_shows(rated_cm, shorter_cm)
+    longer_is_never_hotter(rated_cm, shorter_cm + 1, longer_cm)
+  }
+}
+
+proof fn one_centimeter_shows(rated_cm: Int, length_cm: Int) {
+  require 132 <= rated_cm <= 400 and 0 <= length_cm <= 150
+  claim heat_percent(rated_cm, length_cm + 1) < heat_percent(rated_cm, length_cm)
 }
 
 pub proof fn a_longer_wire_runs_cooler(shorter: Wire, longer: Wire, rated_cm: Int) {
   require rated_cm >= 1 and shorter.length_cm() <= longer.length_cm()
   claim heat_of(longer, rated_cm) <= heat_of(shorter, rated_cm)
 
-  // Heat is capped, and is a whole percentage, so not every extra centimeter shows.
+  // Heat is a whole percentage, so on a long wire not every extra centimeter shows.
   claim if 10 * longer.length_cm() >= 11 * shorter.length_cm()
       and 5 <= heat_of(shorter, rated_cm) < 400 {
     heat_of(longer, rated_cm) < heat_of(shorter, rated_cm)
@@ -56,7 +67,7 @@ pub proof fn a_longer_wire_has_weaker_embers(
 }
 
 proof fn less_heat_is_weaker(strength: F64, cooler: Int, hotter: Int) {
-  require 1.0 <= strength <= 10.0 and 0 <= cooler <= hotter <= 400
+  require 1.0 <= strength <= 10.0 and 0 <= cooler <= hotter <= 600
   claim at_heat(strength, cooler) <= at_heat(strength, hotter)
   claim if cooler < hotter { at_heat(strength, cooler) < at_heat(strength, hotter) }
 }
