@@ -17,6 +17,13 @@ test "a wire can be laid and toasted with the keys alone" {
   expect length(tab) == "68 cm" and says(tab, "Toasting")
 }
 
+test "a key that would close a triangle is refused, and takes up none of the wire" {
+  tab = open_game()
+  tab.focus(canvas())
+  for key in ["right", "right", "down", "q"] { tab.press(key) }
+  expect length(tab) == "15 cm" and says(tab, "can't touch itself")
+}
+
 test "Undo in the middle of a drag ends the drag" {
   tab = open_game()
   player.drag(tab, "C1 C3")
