@@ -139,8 +139,8 @@ fn lay(new_wire: Wire) {
 pub fn step(across: Int, down: Int) {
   if @phase != :wiring or @is_dragging { return }
   target = @wiring.laid.tip().moved(across, down) else return
-  match routing.drawn_to(@wiring.laid, target) {
-    some(drawn) => lay(drawn)
+  match routing.stepped_to(@wiring.laid, target) {
+    some(stepped) => lay(stepped)
     none => @is_blocked = not @wiring.laid.is_joined()
   }
 }

@@ -60,6 +60,20 @@ pub fn drawn_to(wire: Wire, target: Peg) -> Wire? {
   if is_retracing { shorter } else { none }
 }
 
+// Takes one step, as a key does. That lays one span, or takes up the last if it goes back along it.
+pub fn stepped_to(wire: Wire, target: Peg) -> Wire? {
+  require wire.tip().steps_to(target) == 1
+  spec is_back = wire.pegs.size > 1 and wire.pegs[wire.pegs.size - 2] == target
+  claim (result is not none) == (is_back or (not wire.is_joined() and wire.has_room_for(target)))
+  claim if result is some(stepped) {
+    stepped.has_terminals_of(wire)
+      and stepped.pegs
+        == if is_back { wire.pegs[..wire.pegs.size - 1] } else { wire.pegs + [target] }
+  }
+
+  drawn_to(wire, target)
+}
+
 // Until a span has been laid, a wire can begin at either terminal.
 pub fn begun_at(wire: Wire, first: Peg) -> Wire {
   claim result.has_terminals_at(wire.start, wire.finish)

@@ -58,7 +58,7 @@ fn Wire.would_touch(self, peg: Peg) -> Bool {
 
 // Nothing is in the way of a span unless its peg is taken, or the wire already runs along the other
 // diagonal of its square. This doesn't rely on `would_touch`, so that can't refuse too much.
-spec fn Wire.has_room_for(self, peg: Peg) -> Bool {
+pub spec fn Wire.has_room_for(self, peg: Peg) -> Bool {
   (corner, opposite) = (Peg(@tip().column, peg.row), Peg(peg.column, @tip().row))
   not @pegs.has(peg) and every i in 1..@pegs.size {
     (@pegs[i - 1], @pegs[i]) != (corner, opposite)
