@@ -39,6 +39,7 @@ The wire:
 
 - **It never touches itself,** at a peg or between pegs, and it has no gaps. Until it's joined, a
   step to the next peg is refused only if it would touch.
+- **A key's step lays one span, or takes up the last** if it goes back along it, and does no more.
 - **Its terminals stay those of its load,** through any drag, key, Undo or saved route. That Undo
   never goes back to another load is only tested.
 - **Bending keeps a joined wire joined to the same terminals,** however long the drag goes on. A bend

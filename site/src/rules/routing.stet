@@ -71,7 +71,10 @@ pub fn stepped_to(wire: Wire, target: Peg) -> Wire? {
         == if is_back { wire.pegs[..wire.pegs.size - 1] } else { wire.pegs + [target] }
   }
 
-  drawn_to(wire, target)
+  previous = wire.pegs.size - 2
+  if wire.pegs.get(previous) == target { return wire.up_to(previous) }
+  var longer = wire
+  if longer.extend(target) { longer } else { none }
 }
 
 // Until a span has been laid, a wire can begin at either terminal.
