@@ -95,3 +95,13 @@ test "the thermometer falls as the wire gets longer" {
   drag(tab, player.steady_route)
   expect color_at(tab, (917, 320)).b > 200 and color_at(tab, (917, 360)).b < 150
 }
+
+// The page has 8 pixels to each side, and a canvas is 300 by 150 until it's given a size.
+test "the whole toaster shows on a canvas that's just 300 pixels wide" {
+  tab = test_tabs.open_blank_tab()
+  tab.resize(316, 700)
+  tab.set_frame_rate(4)
+  tab.visit("/")
+  base = color_at(tab, (200, 728))
+  expect (base.r, base.g, base.b) == (0x3d, 0xa3, 0x9d)
+}
