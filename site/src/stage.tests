@@ -96,12 +96,33 @@ test "the thermometer falls as the wire gets longer" {
   expect color_at(tab, (917, 320)).b > 200 and color_at(tab, (917, 360)).b < 150
 }
 
+fn shows_base(tab: test_tabs.BrowserTab) -> Bool {
+  base = color_at(tab, (200, 728))
+  (base.r, base.g, base.b) == (0x3d, 0xa3, 0x9d)
+}
+
 // The page has 8 pixels to each side, and a canvas is 300 by 150 until it's given a size.
 test "the whole toaster shows on a canvas that's just 300 pixels wide" {
   tab = test_tabs.open_blank_tab()
   tab.resize(316, 700)
   tab.set_frame_rate(4)
   tab.visit("/")
-  base = color_at(tab, (200, 728))
-  expect (base.r, base.g, base.b) == (0x3d, 0xa3, 0x9d)
+  expect shows_base(tab)
+}
+
+// Each has a width, a height and a pixel ratio. The first two are small windows on sharp screens.
+const screens: List<(Int, Int, F64)> = [
+  (216, 700, 1.5), (256, 700, 1.25), (390, 800, 3.0), (844, 390, 2.0), (1280, 800, 1.0),
+]
+
+test "the picture keeps its shape on whatever screen it opens, and when that changes" {
+  set_time_limit(120s)
+  tab = test_tabs.open_blank_tab()
+  tab.set_frame_rate(4)
+  for i, (width, height, ratio) in screens {
+    tab.resize(width, height, pixel_ratio: ratio)
+    if i > 0 { expect shows_base(tab) }
+    tab.visit("/")
+    expect shows_base(tab)
+  }
 }
