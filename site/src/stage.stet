@@ -93,9 +93,9 @@ fn animate(canvas: HTMLCanvasElement) {
 // Gives the canvas a pixel for each of the screen's, so that its lines are sharp.
 fn fit_to_screen(canvas: HTMLCanvasElement) {
   width = (F64(canvas.client_width) * min(window.device_pixel_ratio, 2.0)).to_int_clamped()
-  if width == canvas.width { return }
-  canvas.width = width
-  canvas.height = (F64(width) * layout.height / layout.width).to_int_clamped()
+  height = (F64(width) * layout.height / layout.width).to_int_clamped()
+  if width != canvas.width { canvas.width = width }
+  if height != canvas.height { canvas.height = height }
 }
 
 pub view Stage() {
