@@ -30,6 +30,16 @@ test "with reduced motion, the socks are back in the toaster at once" {
   expect length(tab) == "20 cm"
 }
 
+test "with reduced motion, a double click on the popped socks doesn't snip the wire" {
+  tab = open_game()
+  tab.set_reduced_motion(true)
+  toast(tab, steady_route)
+  player.drag(tab, "E3")
+  wait(250ms)
+  player.drag(tab, "E3")
+  expect says(tab, "Joined!") and length(tab) == "90 cm"
+}
+
 test "clicking about at random breaks nothing" {
   set_time_limit(120s)
   tab = open_game()
