@@ -40,6 +40,28 @@ test "with reduced motion, a double click on the popped socks doesn't snip the w
   expect says(tab, "Joined!") and length(tab) == "90 cm"
 }
 
+// The places are the middle of the wire, its first terminal and the lever.
+test "a double click on the popped socks only rewires, wherever it is and however quick" {
+  set_time_limit(120s)
+  tab = open_game()
+  tab.set_reduced_motion(each(false, true))
+  player.drag(tab, steady_route)
+  for place in [player.peg_place("E3"), player.peg_place("C1"), player.lever] {
+    for gap in [0ms, 400ms] {
+      for _ in 0..2 { tab.press_in(player.canvas(), "enter") }
+      wait(750ms)
+      player.click_at(tab, place)
+      wait(gap)
+      player.click_at(tab, place)
+      expect says(tab, "Joined!") and length(tab) == "90 cm"
+    }
+  }
+
+  wait(1s)
+  player.drag(tab, "E3")
+  expect length(tab) == "20 cm"
+}
+
 test "clicking about at random breaks nothing" {
   set_time_limit(120s)
   tab = open_game()

@@ -55,11 +55,15 @@ pub fn length(tab: BrowserTab) -> Text { readings(tab)[0] }
 
 pub fn says(tab: BrowserTab, words: Str) -> Bool { tab.has_text(css(".advice"), words) }
 
-pub fn click_lever(tab: BrowserTab) {
-  point_at(tab, (917, 520))
+pub fn click_at(tab: BrowserTab, place: (F64, F64)) {
+  point_at(tab, place)
   tab.pointer_down()
   tab.pointer_up()
 }
+
+pub const lever = (917.0, 520.0)
+
+pub fn click_lever(tab: BrowserTab) { click_at(tab, lever) }
 
 // Draws a wire, toasts with it, and waits until the socks are in the air.
 pub fn toast(tab: BrowserTab, route: Str) {
