@@ -10,6 +10,7 @@ import ./rules/peg { Peg, nearest_peg }
 import ./rules/point { Point, point }
 
 const pop_ms = 700.0
+const double_click_ms = 500.0
 
 // Where the pointer is in the picture, and which pointer began the latest drag.
 var pointer: Point? = none
@@ -17,6 +18,9 @@ var dragging_id = 0
 
 // How far the socks have popped up, from 0 to 1.
 var lift = 0.0
+
+// When a press last sent the popped socks back into the toaster.
+var rewired_at = -double_click_ms
 
 live aim = peg_in_aim()
 live is_on_lever = game.phase == :wiring and @pointer is some(place) and layout.lever.has(place)
@@ -37,6 +41,10 @@ fn press(event: PointerEvent) {
   @pointer = place_of(event)
   if game.phase == :popped {
     game.rewire()
+    @rewired_at = event.time_stamp
+  } else if event.time_stamp - @rewired_at < double_click_ms {
+    // This is the rest of a double click on the socks, and wasn't meant for what's there now.
+    return
   } else if @lift > 0.0 {
     // The camera is still moving, so nothing is where it seems to be.
     return
