@@ -78,7 +78,8 @@ The verdict:
 - **A sock's verdict is the grade of its worst patch,** by the order and the numbers in the table
   above, and a load gets just the stars that the table gives it.
 - A try is recorded only once it has popped up. That never lowers the stars that its load had won,
-  or changes another load's. Saving them is only tested.
+  or changes another load's. Its best wire is replaced just when a try has more stars, or as many
+  in less time. Saving them is only tested.
 
 Like all of Stet's claims, these say nothing about a call that panics. An index, a sum or a `require`
 that Stet can't prove safe is checked at run time. Two proofs reach into game.stet, for the terminals

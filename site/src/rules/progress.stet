@@ -24,7 +24,14 @@ pub fn Progress.record(edit self, owner: Owner, score: Score) {
   // A bad try never costs a star that was already won.
   claim @stars(owner) == max(old @stars(owner), score.stars)
 
-  // Nor does it touch another load's result, or any saved wire.
+  // The best wire and its time are kept whole, until a try has more stars or as many in less time.
+  claim @best(owner) == match (old self).best(owner) {
+    some(best) if best.stars > score.stars => some(best)
+    some(best) if best.stars == score.stars and best.seconds <= score.seconds => some(best)
+    else => some(score)
+  }
+
+  // It never touches another load's result, or any saved wire.
   claim every other: Owner { other == owner or @best(other) == (old self).best(other) }
   claim @routes == old @routes and @serving == old @serving
 

@@ -50,6 +50,11 @@ pub fn drawn_to(wire: Wire, target: Peg) -> Wire? {
     }
   }
 
+  // It's never refused the next peg while there's room.
+  claim if not wire.is_joined() and wire.tip().steps_to(target) == 1 and wire.has_room_for(target) {
+    result is not none
+  }
+
   position = wire.pegs.find(target) else {
     passes_terminal = straight_run(wire.tip(), target).has(wire.finish)
     return led_to(wire, if passes_terminal { wire.finish } else { target })
