@@ -1,4 +1,5 @@
 import ./cloth { Cloth }
+import ./gesture
 import ./routing
 import ./toasting
 import ./verdict { stars_for }
@@ -26,6 +27,23 @@ test "every hint earns two stars, and every par can be met" {
   owner = each(Owner.all)
   expect stars_along(owner, load_of(owner).hint) == some(2)
   expect stars_along(owner, route_within_par(owner)) == some(3)
+}
+
+// Heat is added up in the wire's order, and Dev's hint has no second to spare.
+test "a hand that traces a hint from either terminal lays just that wire, and earns two stars" {
+  owner = each(Owner.all)
+  bare = load_of(owner).bare_wire()
+  hint = routing.led_along(bare, load_of(owner).hint) else panic("the hint is blocked")
+  pegs = if each(false, true) { hint.pegs.reversed() } else { hint.pegs }
+  var hand = gesture.press(bare, pegs[0].center()) else panic("nothing to press")
+  for i in 1..pegs.size {
+    for step in 1..=20 {
+      hand.drag(pegs[i - 1].center().mix(pegs[i].center(), F64(step) / 20.0))
+    }
+  }
+
+  expect hand.released().pegs == pegs
+  expect stars_along(owner, routing.route_of(hand.released())) == some(2)
 }
 
 test "no load can be dried by going straight from one terminal to the other" {

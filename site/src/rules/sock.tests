@@ -17,3 +17,8 @@ test "a heel holds more water than a toe, and wool more than silk" {
   expect plain_sock(fabric: :wool).drops_in(:leg) == 41
   expect plain_sock(fabric: :silk).drops_in(:leg) == 19
 }
+
+test "a darn and a bobble are about as thirsty as a heel" {
+  parts: List<Part> = [:darn, :heel, :bobble, :cuff, :leg, :foot, :toe]
+  expect parts.map(part => Int(plain_sock().drops_in(part))) == [60, 56, 54, 38, 32, 32, 16]
+}
