@@ -106,6 +106,7 @@ h1 {
   font-size: 1.2rem;
   font-weight: 800;
   font-variant-numeric: tabular-nums;
+  white-space: nowrap;
 }
 
 button.big {
