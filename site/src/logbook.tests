@@ -118,6 +118,19 @@ test "a tab that slept through a save doesn't overwrite it until its own wire is
   expect length(tab) == "20 cm"
 }
 
+test "when nothing can be saved, wires, stars and Undo still last for the visit" {
+  set_time_limit(120s)
+  tab = open_game()
+  drag(tab, "C1 C3")
+  tab.set_storage_full(true)
+  toast(tab, steady_route)
+  tab.click("Rewire")
+  expect length(tab) == "90 cm" and not tab.is_disabled("Undo")
+  serve(tab, "Dev")
+  serve(tab, "Pip")
+  expect length(tab) == "90 cm" and stars_won(tab) == 2
+}
+
 test "a saved wire that crosses itself is dropped, and so is a save that's nonsense" {
   tab = open_game()
   tab.store(:local, "sock-dryer", each(`{"routes":{"pip":"C1 D2 D1 C2"}}`, "[oops"))
