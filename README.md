@@ -11,6 +11,20 @@ heating wire past eight colleagues' odd socks, so that every patch dries and non
 It's written in Stet, and those commands need Node 22.15 or later. Stet's pages are experimental,
 and this one has been tried only in Chromium.
 
+## Open questions for the owner
+
+- **Should a bend find its own way round?** It's made of two straight runs, and if those would
+  touch, it's refused with "The wire can't touch itself", even where a roundabout wire would fit.
+  That's common when the terminals are close together: Noor's straight wire can't be pulled five
+  pegs straight up. A wire of one span has no middle to bend at all. A search could find more bends,
+  but the player would have less say in their shape.
+- **Should every centimeter cool a very long wire?** Heat is counted in whole percents, so past
+  150 cm two wires that are nearly as long can run equally hot. Finer steps would warm most wires a
+  little, and so could change the stars that a saved wire earns.
+- **Should leaving a try keep its result?** Choosing another colleague, restoring your best wire or
+  reloading in the middle of toasting drops that try, though its wire isn't lost. Choosing a
+  colleague or reloading also forgets the Undo steps. The page could finish the try, and keep those.
+
 ## How to play
 
 Drag a wire from one terminal to the other. Drag its middle to bend it, or click it to snip it. Then
@@ -44,7 +58,7 @@ The wire:
   never goes back to another load is only tested.
 - **Bending keeps a joined wire joined to the same terminals,** however long the drag goes on. A bend
   passes through the peg that it was pulled to, and a pull of two pegs moves at most two on each
-  side, and so on. That a bend is found when there's room for one is only tested.
+  side, and so on. Which pulls succeed is only tested, and some that have room don't.
 - **Snipping leaves exactly the wire up to the snip.** Which peg is under the pointer is only tested,
   and so is how far a click may wobble before it's a drag.
 
@@ -87,16 +101,19 @@ and for when a try is recorded, and they rely on Stet's experimental model of a 
 
 ## What's only tested
 
-- Every load can be dried for three stars, every hint earns two, and a straight wire earns none.
+- Every load can be dried for three stars, every hint earns two when it's traced from either end,
+  and a straight wire earns none.
 - Heat spreads between patches, water boils off, and scorches follow the wire. Whole toastings, with
   wires that are bent at random, are compared patch by patch with a plain model.
 - How the mouse, a finger and the keys draw, bend, snip and undo, and interrupted drags.
+- That a double click on the popped socks only rewires, and that the picture keeps its shape on
+  screens of several sizes.
 - That the page hands the rules the right wire, socks, rated length and par, and shows their answers.
   Tests read back its figures and verdicts, and sample the canvas for the wire, scorches, marks,
   dials and stars.
 - That the wire on show is the one that's toasting, or else the one that's saved, and that the last
   verdict is this load's. The page tests check these after every event.
-- Saving, reloading, two tabs at once, and saves that are damaged.
+- Saving, reloading, two tabs at once, storage that's full, and saves that are damaged.
 
 Nothing checks how the sounds sound, and the rest of the art has only been checked by eye.
 
