@@ -11,20 +11,6 @@ heating wire past eight colleagues' odd socks, so that every patch dries and non
 It's written in Stet, and those commands need Node 22.15 or later. Stet's pages are experimental,
 and this one has been tried only in Chromium.
 
-## Open questions for the owner
-
-- **Should a bend find its own way round?** It's made of two straight runs, and if those would
-  touch, it's refused with "The wire can't touch itself", even where a roundabout wire would fit.
-  That's common when the terminals are close together: Noor's straight wire can't be pulled five
-  pegs straight up. A wire of one span has no middle to bend at all. A search could find more bends,
-  but the player would have less say in their shape.
-- **Should every centimeter cool a very long wire?** Heat is counted in whole percents, so past
-  150 cm two wires that are nearly as long can run equally hot. Finer steps would warm most wires a
-  little, and so could change the stars that a saved wire earns.
-- **Should leaving a try keep its result?** Choosing another colleague, restoring your best wire or
-  reloading in the middle of toasting drops that try, though its wire isn't lost. Choosing a
-  colleague or reloading also forgets the Undo steps. The page could finish the try, and keep those.
-
 ## How to play
 
 Drag a wire from one terminal to the other. Drag its middle to bend it, or click it to snip it. Then
@@ -46,6 +32,51 @@ Each try starts over with soaked socks, on which drops and crosses mark where th
 wrong. **Hint** shows a two-star route. Your wires and best results are kept in the browser, and
 its tabs share them. When another tab changes a wire, this one takes it up and forgets its Undo
 steps, though a try that's under way keeps its own wire until you rewire.
+
+### The drying map
+
+The **Drying map** switch, or the M key, shows when each patch would dry with the wire as it is,
+even in the middle of a drag. It starts off, and is remembered across colleagues, reloads and tabs.
+
+| Band | The patch dries | It looks |
+|-|-|-|
+| Early | by half the par time, rounded down to a second | plain cream |
+| In time | later, but by par | green, with upright lines |
+| Late | later still, but by 3:00 | purple, with slanting stripes |
+| Stays wet | not even at 3:00 | deep blue, with waves |
+
+A legend counts the load's patches in each band. Each sock's slowest patch is ringed, and a line
+gives its part and time. If any stay wet, the one with the most water left is ringed, and the line
+gives their number. Ties go to the top patch, and then the leftmost. A wire that isn't joined has no
+map. The map foretells no scorch and no stars, and the lever hides it until you rewire.
+
+### The replay
+
+After the pop, a slider runs from 0:00 to the pop, and marks par and the first scorch if the try
+reached them. The socks, the timer, Water and Time show that second of that try. The verdict, the
+stars and the faces stay those of the pop, and tags and sparkles show only there. Rewiring or
+changing colleague ends the replay.
+
+Map or no map, each sock's verdict tells when and where it dried last, or how many patches stayed
+wet, and when and where it first scorched. Ties are as on the map.
+
+These must always hold:
+
+- The map never lies: each patch dries at just the second that it foretold, or stays wet if it said so.
+- The replay shows each patch exactly as it was at that second, however the slider got there.
+- Looking changes nothing: neither map nor replay alters a wire, Undo, a verdict, stars or a best time.
+
+## Limits
+
+- **A bend doesn't search for a way round.** It's made of two straight runs, and if those would
+  touch, it's refused with "The wire can't touch itself", even where a roundabout wire would fit.
+  That's common when the terminals are close together: Noor's straight wire can't be pulled five
+  pegs straight up. A wire of one span has no middle to bend at all.
+- **Heat is counted in whole percents,** so past 150 cm two wires that are nearly as long can run
+  equally hot.
+- **Leaving a try drops it.** Choosing another colleague, restoring your best wire or reloading in
+  the middle of toasting drops that try, though its wire isn't lost. Choosing a colleague or
+  reloading also forgets the Undo steps.
 
 ## What's proved
 
