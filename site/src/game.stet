@@ -169,6 +169,7 @@ pub fn redo_change() {
 
 pub fn toggle_hint() {
   @shows_hint = not @shows_hint
+  @is_blocked = false
   if @phase == :popped { rewire() }
 }
 

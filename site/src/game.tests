@@ -94,3 +94,16 @@ test "the hint shows a route to trace, for just the load that it was asked for" 
   player.serve(tab, "Marge")
   expect not says(tab, "Trace the dashes")
 }
+
+test "Hint replaces the warning about a refused move, until another is refused" {
+  tab = open_game()
+  warning = test_tabs.css(".advice.danger")
+  player.serve(tab, "Noor")
+  player.drag(tab, "A8 D8")
+  player.drag(tab, "B8 B3")
+  expect says(tab, "can't touch itself") and tab.count(warning) == 1
+  tab.click("Hint")
+  expect says(tab, "Trace the dashes") and tab.count(warning) == 0
+  player.drag(tab, "B8 B3")
+  expect says(tab, "can't touch itself") and tab.count(warning) == 1
+}
