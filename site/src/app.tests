@@ -68,3 +68,15 @@ test "clicking about at random breaks nothing" {
   player.drag(tab, steady_route)
   tab.run_random_steps(40)
 }
+
+test "Dev's wool looks bluer than the silk, which holds less water" {
+  tab = open_game()
+  serve(tab, "Dev")
+  wool = [(256.0, 300.0), (256.0, 332.0)].map(place => color_at(tab, place))
+  silk = [(672.0, 428.0), (704.0, 492.0)].map(place => color_at(tab, place))
+  for wetter in wool {
+    for drier in silk {
+      expect wetter.b - wetter.r > drier.b - drier.r and wetter.b - wetter.g > drier.b - drier.g
+    }
+  }
+}

@@ -44,7 +44,7 @@ fn draw_sock(pen: Pen, sock: Sock, cloth: Cloth) {
   // The leg goes first, so that its color doesn't spill into the overhang of the cuff.
   stitches = cloth.patches
     .sorted_by(patch => patch.part != :leg)
-    .map(patch => (from_board(patch.center), yarn.color_of(patch, sock.yarn)))
+    .map(patch => (from_board(patch.center), yarn.tint_of(patch, sock.yarn).css()))
 
   // The outline is smooth and the grid isn't, so these larger squares fill the slivers between.
   for (center, color) in stitches {

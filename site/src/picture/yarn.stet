@@ -1,4 +1,4 @@
-// The color of a patch: its yarn, turned blue by water and brown by scorch.
+// The color of a patch: blue while it's wet, and then its yarn's, turned brown by scorch.
 import ../rules/patch { Patch }
 import ../rules/sock { Yarn }
 import ../rules/verdict { burnt_scorch }
@@ -14,7 +14,8 @@ table tints_of(yarn: Yarn) -> (Tint, Tint) {
 }
 
 const darning = Tint(0xff6f7d)
-const water = Tint(0x2f7df5)
+const damp = Tint(0xc8e0fc)
+const sodden = Tint(0x2456eb)
 const toast = Tint(0xa85a1c)
 const charcoal = Tint(0x26130c)
 
@@ -40,13 +41,11 @@ fn is_in_pattern(yarn: Yarn, x: Int, y: Int) -> Bool {
 }
 
 // The first drop and the first bit of scorch each make a visible step, since either spoils a sock.
-pub fn color_of(patch: Patch, yarn: Yarn) -> Text {
-  var tint = dry_tint(patch, yarn)
-  if patch.moisture > 0 { tint = tint.mix(water, 0.3 + F64(patch.moisture) / 150.0) }
-  if patch.scorch > 0 {
-    burn = (F64(patch.scorch) / F64(burnt_scorch)).sqrt()
-    tint = tint.mix(toast, 0.3 + 0.7 * burn).mix(charcoal, (burn - 0.8) / 2.0)
-  }
-
-  tint.css()
+// A wet patch shows none of its yarn, whose hue would make some socks look wetter than they are.
+pub fn tint_of(patch: Patch, yarn: Yarn) -> Tint {
+  if patch.moisture > 0 { return damp.mix(sodden, F64(patch.moisture) / 100.0) }
+  dry = dry_tint(patch, yarn)
+  if patch.scorch == 0 { return dry }
+  burn = (F64(patch.scorch) / F64(burnt_scorch)).sqrt()
+  dry.mix(toast, 0.3 + 0.7 * burn).mix(charcoal, (burn - 0.8) / 2.0)
 }
