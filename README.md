@@ -29,7 +29,8 @@ water than toes. Each sock is judged by its worst patch:
 | Burnt | a scorch of 100 or more | 0 |
 
 Each try starts over with soaked socks, on which drops and crosses mark where the last try went
-wrong. **Hint** shows a two-star route. Your wires and best results are kept in the browser, and
+wrong. A singe's cross is white and upright, and a burn's is black and slanted. Wet cloth is blue by
+its water alone, and shows its yarn once it's dry. **Hint** shows a two-star route. Your wires and best results are kept in the browser, and
 its tabs share them. When another tab changes a wire, this one takes it up and forgets its Undo
 steps, though a try that's under way keeps its own wire until you rewire.
 

@@ -37,3 +37,25 @@
 .grade-burnt {
   background: #ffc79a;
 }
+
+.key {
+  display: flex;
+  flex-wrap: wrap;
+  gap: 0.25rem 0.75rem;
+  margin: 0.4rem 0 0;
+  color: #65566b;
+  font-size: 0.85rem;
+}
+
+.key span {
+  display: flex;
+  gap: 0.25rem;
+  align-items: center;
+}
+
+.key canvas {
+  width: 1.25rem;
+  height: 1.25rem;
+  border-radius: 4px;
+  background: #94b4f6;
+}

@@ -1,6 +1,9 @@
 // The verdict on each sock.
+import browser
 import ./game
-import ./rules/verdict { grade_of, worst_patch }
+import ./picture/marks
+import ./rules/point { point }
+import ./rules/verdict { Grade, grade_of, worst_patch }
 import ./words
 
 pub view Report() {
@@ -20,5 +23,25 @@ pub view Report() {
         </li>
       }
     </ul>
+    if game.phase == :wiring { <KeyToMarks/> }
   </section>
+}
+
+view KeyToMarks() {
+  <p class="key">
+    for grade in Grade.all {
+      if not game.flaws.any(patch => grade_of(patch) == grade) { continue }
+      <span>
+        <canvas width="48" height="48" aria-hidden="true" on.mount={paint(element, grade)}></canvas>
+        "{grade.name}"
+      </span>
+    }
+  </p>
+}
+
+fn paint(canvas: HTMLCanvasElement, grade: Grade) {
+  pen = canvas.get_context("2d") else return
+  pen.scale(2.4, 2.4)
+  pen.line_cap = :round
+  marks.draw_flaw(pen, grade, point(10, 10))
 }

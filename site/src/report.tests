@@ -106,3 +106,21 @@ test "crosses show where the last try scorched, even once its wire has gone" {
   player.start_over(tab)
   expect color_at(tab, (384, 316)).b < 60 and color_at(tab, (384, 380)).b > 200
 }
+
+// The wire runs right through the first two of these patches, and the hint runs over burnt ones.
+test "a singe and a burn have unlike crosses, over the wire and under the hint" {
+  set_time_limit(120s)
+  tab = open_game()
+  tab.resize(1280, 800)
+  player.serve(tab, "Dev")
+  toast(tab, "A1 C1 C3 F6 F7 H4 J2 J7 L8")
+  tab.click("Hint")
+  wait(1s)
+  (singe, burn) = (color_at(tab, (288, 380)), color_at(tab, (256, 348)))
+  expect singe.r > 240 and singe.b > 240 and burn.r < 40 and burn.b < 40
+  expect tab.texts(css(".key span")) == ["damp", "singed", "soggy", "burnt"]
+  expect [0.0, 5.0, 10.0].any(along => color_at(tab, (656.0 - along, 348.0 + along)).g == 255)
+
+  // The hint begins along row 1 too, where the wire takes its place.
+  expect [0.0, 7.0, 14.0].all(along => color_at(tab, (160.0 + along, 196)).g < 230)
+}

@@ -111,12 +111,25 @@ pub fn draw_aim(pen: Pen, target: Peg, is_blocked: Bool) {
   if is_blocked { write(pen, "×", place_of(target), 30, cream) }
 }
 
-// A dashed route for the player to trace.
-pub fn draw_hint(pen: Pen, route: Wire) {
+// A dashed route for the player to trace. It leaves out the spans that the wire already covers.
+pub fn draw_hint(pen: Pen, route: Wire, wire: Wire) {
   pen.save()
   pen.set_line_dash([8.0, 13.0])
-  trace_line(pen, route.pegs.map(place_of))
+  trace_line(pen, [place_of(route.start)])
+  for i in 1..route.pegs.size {
+    to = place_of(route.pegs[i])
+    if has_span(wire, route.pegs[i - 1], route.pegs[i]) {
+      pen.move_to(to.x, to.y)
+    } else {
+      pen.line_to(to.x, to.y)
+    }
+  }
+
   stroke(pen, ink, 10)
   stroke(pen, "#8dffb0", 5)
   pen.restore()
+}
+
+fn has_span(wire: Wire, a: Peg, b: Peg) -> Bool {
+  wire.pegs.find(a) is some(i) and wire.pegs.find(b) is some(j) and (i - j).abs() == 1
 }

@@ -4,24 +4,48 @@ import math { pi }
 import ../rules/cloth { Cloth }
 import ../rules/patch { Patch }
 import ../rules/point { Point, heading, point }
-import ../rules/verdict { grade_of, worst_patch }
+import ../rules/verdict { Grade, grade_of, worst_patch }
 import ./layout { board, from_board }
 import ./steam { draw_drop }
 import ./strokes {
   Pen, cream, fill, ink, inked, scatter, stroke, trace_box, trace_circle, trace_line, write,
 }
 
-// A drop is for a patch that stayed wet, and a cross for one that scorched.
-pub fn draw_flaw(pen: Pen, patch: Patch) {
-  center = from_board(patch.center)
-  size = if grade_of(patch).is_wearable { 3.2 } else { 4.6 }
-  if patch.moisture > 0 { draw_drop(pen, center + point(0, 2), size) }
-  if patch.scorch > 0 {
-    trace_line(pen, [center - point(size, size), center + point(size, size)])
-    pen.move_to(center.x - size, center.y + size)
-    pen.line_to(center.x + size, center.y - size)
-    stroke(pen, cream, 6)
-    stroke(pen, "#4a1c08", 3.5)
+// A drop is for a patch that stayed wet, and a cross for one that scorched. A singe's cross is pale
+// and upright, and a burn's is black and slanted.
+pub fn draw_flaw(pen: Pen, grade: Grade, center: Point) {
+  match grade {
+    :toasty => return
+    :damp => draw_drop(pen, center + point(0, 2), 3.2)
+    :soggy => draw_drop(pen, center + point(0, 2), 4.6)
+    :singed => {
+      trace_cross(pen, center, point(4.4, 0))
+      stroke(pen, "#7a3208", 6)
+      stroke(pen, "#ffffff", 3)
+    }
+    :burnt => {
+      trace_cross(pen, center, point(3.4, 3.4))
+      stroke(pen, cream, 5.8)
+      stroke(pen, "#1c0c06", 3.8)
+    }
+  }
+}
+
+fn trace_cross(pen: Pen, center: Point, arm: Point) {
+  trace_line(pen, [center - arm, center + arm])
+  pen.move_to(center.x - arm.y, center.y + arm.x)
+  pen.line_to(center.x + arm.y, center.y - arm.x)
+}
+
+pub fn draw_drops(pen: Pen, patches: [Patch]) {
+  for patch in patches {
+    if patch.moisture > 0 { draw_flaw(pen, grade_of(patch), from_board(patch.center)) }
+  }
+}
+
+pub fn draw_crosses(pen: Pen, patches: [Patch]) {
+  for patch in patches {
+    if patch.scorch > 0 { draw_flaw(pen, grade_of(patch), from_board(patch.center)) }
   }
 }
 
@@ -29,10 +53,7 @@ pub fn draw_flaw(pen: Pen, patch: Patch) {
 pub fn draw_verdict(pen: Pen, cloth: Cloth, time: F64) {
   worst = worst_patch(cloth) else return
   if grade_of(worst) == :toasty { return draw_sparkles(pen, cloth, time) }
-  for patch in cloth.patches {
-    if patch.moisture > 0 { draw_flaw(pen, patch) }
-  }
-
+  draw_drops(pen, cloth.patches)
   spot = from_board(worst.center)
   tag = place_for_tag(spot, cloth)
   trace_circle(pen, spot, 14)

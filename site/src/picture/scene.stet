@@ -141,12 +141,15 @@ fn draw_inside(pen: Pen, scene: Scene) {
   if scene.lift < 1.0 { draw_socks(pen, scene) }
   element.draw_pegs(pen)
   element.draw_glow(pen, scene.wire, scene.heat_percent, power)
-  if scene.lift == 0.0 {
-    for patch in scene.flaws { marks.draw_flaw(pen, patch) }
+  if scene.lift == 0.0 { marks.draw_drops(pen, scene.flaws) }
+  element.draw_coil(pen, scene.wire, scene.heat_percent, power)
+
+  // A scorch lies right along the wire, which would hide a cross that went under it.
+  if scene.lift == 0.0 { marks.draw_crosses(pen, scene.flaws) }
+  if scene.phase == :wiring and scene.hint is some(hint) {
+    element.draw_hint(pen, hint, scene.wire)
   }
 
-  if scene.phase == :wiring and scene.hint is some(hint) { element.draw_hint(pen, hint) }
-  element.draw_coil(pen, scene.wire, scene.heat_percent, power)
   element.draw_terminals(pen, scene.load.start, scene.load.finish)
   if not scene.wire.is_joined() { element.draw_loose_end(pen, scene.wire, scene.time) }
   if scene.aim is some(target) { element.draw_aim(pen, target, scene.is_blocked) }
