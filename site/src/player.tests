@@ -5,6 +5,10 @@ import test_tabs { BrowserTab, TestColor, css, open_tab, wait }
 pub const steady_route = "C1 E1 E7 J7 J2"
 pub const quick_route = "C1 D1 E2 F2 E3 F3 E4 E6 D6 E7 F6 F7 G6 H7 H6 I6 I5 J4 J2"
 
+// This burns Pip's sock, and the next burns one of Marge's and leaves the other wet.
+pub const burning_route = "C1 E1 E6 I6 J2"
+pub const lopsided_route = "A8 C6 E6 E1 H1 L5 L8"
+
 pub fn canvas() -> Text { css("#toaster") }
 
 // A small window and few frames keep the tests quick.

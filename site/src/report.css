@@ -14,10 +14,16 @@
 .report li {
   display: grid;
   grid-template-columns: 4.2rem 1fr;
-  gap: 0.5rem;
+  gap: 0 0.5rem;
   align-items: center;
   font-size: 0.9rem;
   line-height: 1.3;
+}
+
+.timings {
+  grid-column: 2;
+  color: #65566b;
+  font-size: 0.85rem;
 }
 
 .grade {

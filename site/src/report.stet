@@ -20,6 +20,7 @@ pub view Report() {
         <li>
           <span class="grade grade-{grade.name}">{grade.label}</span>
           <span class="finding"><b>"{game.load.socks[i].name}: "</b>{words.finding(worst)}</span>
+          <span class="timings">{words.timings(cloth)}</span>
         </li>
       }
     </ul>

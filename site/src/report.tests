@@ -124,3 +124,31 @@ test "a singe and a burn have unlike crosses, over the wire and under the hint" 
   // The hint begins along row 1 too, where the wire takes its place.
   expect [0.0, 7.0, 14.0].all(along => color_at(tab, (160.0 + along, 196)).g < 230)
 }
+
+fn timings(tab: BrowserTab) -> List<Text> { tab.texts(css(".timings")) }
+
+test "a verdict tells when and where the sock dried last and first scorched, until the next try" {
+  set_time_limit(120s)
+  tab = open_game()
+  toast(tab, player.burning_route)
+  burnt = "Dried last on the heel at 2:27. First scorched on the toe at 1:03."
+  expect timings(tab) == [burnt]
+  player.start_over(tab)
+  player.drag(tab, player.steady_route)
+  expect timings(tab) == [burnt]
+  tab.click("Toast!")
+  expect timings(tab).is_empty()
+  tab.click("Skip to the pop")
+  expect timings(tab) == ["Dried last on the cuff at 2:49."]
+}
+
+test "a sock that didn't dry gets a count of its wet patches" {
+  tab = open_game()
+  player.serve(tab, "Marge")
+  toast(tab, player.lopsided_route)
+  expect tab.texts(css(".grade")) == ["Burnt", "Soggy"]
+  expect timings(tab) == [
+    "Dried last on the heel at 2:15. First scorched on the heel at 2:21.",
+    "150 patches stayed wet.",
+  ]
+}

@@ -1,5 +1,7 @@
 // How the page words things.
+import ./rules/cloth { Cloth }
 import ./rules/patch { Patch }
+import ./rules/timing
 import ./rules/toasting { Toasting }
 import ./rules/verdict { stars_for }
 
@@ -12,6 +14,21 @@ pub fn finding(worst: Patch) -> Text {
   if worst.scorch > 0 { return "worst on the {worst.part.label}" }
   if worst.moisture == 0 { return "dry, without a mark" }
   "{worst.moisture.with_noun("drop", "drops")} in a {worst.part.label} patch"
+}
+
+// When and where a sock dried last, and first scorched.
+pub fn timings(cloth: Cloth) -> Text {
+  slowest = timing.slowest_patch(cloth) else return ""
+  drying = match slowest.dried_at {
+    some(second) => "Dried last on the {slowest.part.label} at {clock(second)}."
+    none => "{timing.count_wet(cloth).with_noun("patch", "patches")} stayed wet."
+  }
+
+  if timing.first_scorched(cloth) is some(first) and first.scorched_at is some(second) {
+    return "{drying} First scorched on the {first.part.label} at {clock(second)}."
+  }
+
+  drying
 }
 
 pub fn outcome(batch: Toasting, par_seconds: Int) -> Text {

@@ -1,6 +1,6 @@
 // A sock as a grid of patches, which pass heat to one another.
 import ./heat { Ember, Radiance, radiance_at }
-import ./patch { Patch, may_become }
+import ./patch { Patch, keeps_time, may_become }
 import ./peg { patches_across, patches_down }
 import ./point { point }
 import ./sock { Sock }
@@ -8,7 +8,8 @@ import ./sock { Sock }
 // Each second, neighbors even out one part in this many of the difference in their heat.
 const conduction_seconds = 5
 
-// A stitch holds the positions of two patches that are side by side.
+// The patches run from left to right, a row at a time from the top. A stitch holds the positions of
+// two patches that are side by side.
 pub type Cloth {
   pub readonly patches: List<Patch> = [],
   radiances: List<Radiance> = [],
@@ -69,9 +70,10 @@ pub spec fn keeps_patch_rules(before: Cloth, after: Cloth) -> Bool {
 }
 
 // Heats every patch for a second.
-pub fn Cloth.warm(edit self) {
+pub fn Cloth.warm(edit self, second: Int) {
   claim keeps_patch_rules(old self, self)
+  claim every i, patch in @patches { keeps_time((old @patches)[i], patch, second) }
 
   gains = @conduction()
-  for i in 0..@patches.size { @patches[i].warm(@radiances[i], gains[i]) }
+  for i in 0..@patches.size { @patches[i].warm(@radiances[i], gains[i], second) }
 }

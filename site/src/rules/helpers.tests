@@ -1,7 +1,9 @@
+import ./loads { Owner, load_of }
 import ./peg { Peg }
 import ./point { point }
 import ./routing
 import ./sock { Fabric, Sock, knit }
+import ./toasting { Toasting }
 import ./wire { Wire }
 
 pub fn peg_at(name: Str) -> Peg { Peg.from_name(name) else panic("there's no such peg") }
@@ -16,4 +18,13 @@ pub fn wire_along(route: Str) -> Wire {
 pub fn plain_sock(fabric: Fabric = :cotton) -> Sock {
   pieces = knit([point(10, 14), point(30, 14)], point(30, 24), 4)
   Sock { name: "Plain sock", fabric, yarn: :mint, pieces }
+}
+
+pub fn wire_for(owner: Owner, route: Str) -> Wire {
+  routing.led_along(load_of(owner).bare_wire(), route) else panic("the route is blocked")
+}
+
+// A try whose lever has just gone down.
+pub fn begun(owner: Owner, wire: Wire) -> Toasting {
+  toasting.start(wire, load_of(owner).rated_cm, load_of(owner).socks) else panic("no circuit")
 }

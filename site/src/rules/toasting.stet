@@ -55,8 +55,9 @@ pub fn Toasting.tick(edit self) {
   claim if old @has_popped() { identical(self, old self) } else { @seconds == old @seconds + 1 }
 
   if @has_popped() { return }
-  for edit cloth in @cloths { cloth.warm() }
-  @seconds += 1
+  second = @seconds + 1
+  for edit cloth in @cloths { cloth.warm(second) }
+  @seconds = second
 }
 
 pub fn Toasting.finish(edit self) {

@@ -31,7 +31,15 @@ test "a hot wire pops the sock up early, with the route printed on it" {
 
 // A plain model of the cloth, as a grid with no stitches. It has its own copy of each number, so
 // retuning the game means changing both. It borrows only the sock's shape and the wire's radiance.
-data Cell { water: Int, scorch: Int = 0, heat: Int = 0, radiance: heat.Radiance }
+data Cell {
+  water: Int,
+  scorch: Int = 0,
+  heat: Int = 0,
+  radiance: heat.Radiance,
+  seconds_wet: Int = 0,
+  seconds_unmarked: Int = 0,
+}
+
 type Grid = Map<(Int, Int), Cell>
 
 fn grid_of(sock: Sock, embers: [heat.Ember]) -> Grid {
@@ -51,6 +59,8 @@ fn a_second_later(grid: Grid) -> Grid {
   var next = Map<(Int, Int), Cell>()
   for (x, y), before in grid {
     var cell = before
+    if before.water > 0 { cell.seconds_wet += 1 }
+    if before.scorch == 0 { cell.seconds_unmarked += 1 }
     cell.heat += cell.radiance.warmth - before.heat / 80
     for side in [(x - 1, y), (x + 1, y), (x, y - 1), (x, y + 1)] {
       if grid.get(side) is some(neighbor) { cell.heat += (neighbor.heat - before.heat) / 5 }
@@ -93,5 +103,9 @@ test "any load toasts just as a plain grid would" (owner: Owner, pulls: Pulls) {
   for i, grid in grids {
     expect toasting.cloths[i].patches.map(it => (Int(it.moisture), Int(it.scorch), it.heat))
       == grid.map((_, cell) => (cell.water, cell.scorch, cell.heat))
+    expect toasting.cloths[i].patches.map(it => it.dried_at)
+      == grid.map((_, cell) => if cell.water == 0 { some(cell.seconds_wet) } else { none })
+    expect toasting.cloths[i].patches.map(it => it.scorched_at)
+      == grid.map((_, cell) => if cell.scorch > 0 { some(cell.seconds_unmarked) } else { none })
   }
 }

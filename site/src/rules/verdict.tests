@@ -19,7 +19,7 @@ expect grade_of(Patch(point(0, 0), :leg, 10)) == :soggy
 // A dry patch that one second's blaze has left with just this much scorch.
 fn scorched(scorch: Int) -> Patch {
   var patch = Patch(point(0, 0), :leg, 0)
-  patch.warm(Radiance { warmth: 36_500 + 1000 * scorch, glare: 150 }, 0)
+  patch.warm(Radiance { warmth: 36_500 + 1000 * scorch, glare: 150 }, 0, 1)
   if patch.scorch != scorch { panic("the blaze left a scorch of {patch.scorch}") }
   patch
 }

@@ -1,0 +1,38 @@
+import ./helpers { begun, wire_for }
+import ./loads { Owner }
+import ./point { point }
+
+fn socks_after(owner: Owner, route: Str) -> List<Cloth> {
+  var go = begun(owner, wire_for(owner, route))
+  go.finish()
+  go.cloths
+}
+
+test "Pip's hint dries the cuff's top right corner last, and scorches nothing" {
+  cloth = socks_after(:pip, "C1 E1 E7 J7 J2")[0]
+  slowest = slowest_patch(cloth) else panic("no patches")
+  expect (slowest.center, slowest.part, slowest.dried_at) == (point(23.5, 4.5), :cuff, some(169))
+  expect first_scorched(cloth) is none and count_wet(cloth) == 0
+}
+
+test "of four patches that dry last together, the top one is named" {
+  cloth = socks_after(:pip, "C1 D1 E2 F2 E3 F3 E4 E6 D6 E7 F6 F7 G6 H7 H6 I6 I5 J4 J2")[0]
+  last = cloth.patches.filter(patch => patch.dried_at == some(99))
+  expect last.size == 4 and last.any(patch => patch.part != :cuff)
+  expect slowest_patch(cloth)?.part == some(:cuff)
+}
+
+// This wire is too far away to take a drop from the hiking sock's heel.
+test "of the wettest patches, the leftmost in the top row is named" {
+  cloth = socks_after(:dev, "A1 H1 J3 J7 L8")[0]
+  wettest = cloth.patches.filter(patch => patch.moisture == 72).map(patch => patch.center)
+  corner = wettest.min_by(center => (center.y, center.x)) else panic("the heel has dried")
+  expect wettest.count(center => center.y == corner.y) > 1
+  expect slowest_patch(cloth)?.center == some(corner)
+}
+
+test "the first scorch needn't be the last patch to dry" {
+  cloth = socks_after(:pip, "C1 E1 E6 I6 J2")[0]
+  expect first_scorched(cloth).map(it => (it.part, it.scorched_at)) == some((:toe, some(63)))
+  expect slowest_patch(cloth).map(it => (it.part, it.dried_at)) == some((:heel, some(147)))
+}
