@@ -197,10 +197,7 @@ task keep_toasting {
 }
 
 fn toast_until(second: Int) {
-  if edit @batch is some(batch) {
-    while not batch.has_popped() and batch.seconds < second { batch.tick() }
-  }
-
+  if edit @batch is some(batch) { batch.run_to(second) }
   if @batch is some(batch) and batch.has_popped() {
     @last_try = batch
     logbook.note_result(@owner, batch)

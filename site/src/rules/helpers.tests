@@ -24,6 +24,18 @@ pub fn wire_for(owner: Owner, route: Str) -> Wire {
   routing.led_along(load_of(owner).bare_wire(), route) else panic("the route is blocked")
 }
 
+pub type Pulls = List<(u8, Peg)> where it.size <= 4
+
+// A load's hint, bent by each of these pulls that it has room for.
+pub fn bent_hint(owner: Owner, pulls: Pulls) -> Wire {
+  var wire = wire_for(owner, load_of(owner).hint)
+  for (pick, target) in pulls {
+    wire = routing.bent(wire, 1 + Int(pick) % (wire.pegs.size - 2), target) else continue
+  }
+
+  wire
+}
+
 // A try whose lever has just gone down.
 pub fn begun(owner: Owner, wire: Wire) -> Toasting {
   toasting.start(wire, load_of(owner).rated_cm, load_of(owner).socks) else panic("no circuit")

@@ -60,8 +60,23 @@ pub fn Toasting.tick(edit self) {
   @seconds = second
 }
 
+// Toasts on until the timer reads `second`, or the socks pop up.
+pub fn Toasting.run_to(edit self, second: Int) {
+  claim @has_popped() or @seconds >= second
+
+  while not @has_popped() and @seconds < second { @tick() }
+}
+
 pub fn Toasting.finish(edit self) {
   claim @has_popped()
 
-  while not @has_popped() { @tick() }
+  @run_to(timer_seconds)
+}
+
+// How a try with this wire stands when the timer reads `second`, or at its pop if that's sooner.
+// There's no chance in toasting, so this serves to foretell a try and to replay one.
+pub fn at_second(wire: Wire, rated_cm: Int, socks: [Sock], second: Int) -> Toasting? {
+  var toasting = try start(wire, rated_cm, socks)
+  toasting.run_to(second)
+  toasting
 }

@@ -1,8 +1,6 @@
-import ./helpers { plain_sock, wire_along }
+import ./helpers { Pulls, bent_hint, plain_sock, wire_along }
 import ./loads { Owner, load_of }
-import ./peg { Peg }
 import ./point { point }
-import ./routing
 
 fn toasted(rated_cm: Int) -> Toasting {
   var toasting = start(wire_along("H4 H7 I7 L4"), rated_cm, [plain_sock()]) else panic("no circuit")
@@ -79,16 +77,10 @@ fn a_second_later(grid: Grid) -> Grid {
   next
 }
 
-type Pulls = List<(u8, Peg)> where it.size <= 4
-
 test "any load toasts just as a plain grid would" (owner: Owner, pulls: Pulls) {
   set_time_limit(120s)
   load = load_of(owner)
-  var wire = routing.led_along(load.bare_wire(), load.hint) else panic("the hint is blocked")
-  for (pick, target) in pulls {
-    wire = routing.bent(wire, 1 + Int(pick) % (wire.pegs.size - 2), target) else continue
-  }
-
+  wire = bent_hint(owner, pulls)
   embers = heat.embers_of(wire, load.rated_cm)
   var grids = load.socks.map(sock => grid_of(sock, embers)), seconds = 0
   while seconds < 180 and grids.any(grid => grid.any((_, cell) => cell.water > 0)) {
