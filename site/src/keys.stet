@@ -1,8 +1,11 @@
 // The keyboard's commands.
 import widgets/shortcuts { Command }
+import ./forecast
 import ./game
 
-pub type Move = step(across: Int, down: Int) | advance | undo | redo
+pub type Move = step(across: Int, down: Int) | advance | undo | redo | toggle_map
+
+pub const map_key = "m"
 
 // These work only while the toaster has the focus, since other controls need the same keys.
 pub const at_toaster: List<Command<Move>> = [
@@ -20,6 +23,7 @@ pub const at_toaster: List<Command<Move>> = [
 pub const anywhere: List<Command<Move>> = [
   Command { id: :undo, label: "Undo", keys: "mod+z" },
   Command { id: :redo, label: "Redo", keys: "mod+shift+z" },
+  Command { id: :toggle_map, label: "Drying map on or off", keys: map_key },
 ]
 
 pub const all_commands = at_toaster + anywhere
@@ -33,5 +37,6 @@ pub fn press(event: KeyEvent, commands: [Command<Move>]) {
     :advance => if not event.repeat { game.advance() }
     :undo => game.undo_change()
     :redo => game.redo_change()
+    :toggle_map => if not event.repeat { forecast.toggle() }
   }
 }

@@ -1,6 +1,7 @@
 // The words and buttons beside the toaster.
 import icons { Icon }
 import ./game
+import ./legend { Legend }
 import ./logbook
 import ./rules/heat
 import ./words { clock }
@@ -26,6 +27,7 @@ pub view Workbench() {
   </div>
   <Tools/>
   <Goal/>
+  <Legend/>
 }
 
 view Readings() {

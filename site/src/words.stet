@@ -1,5 +1,6 @@
 // How the page words things.
 import ./rules/cloth { Cloth }
+import ./rules/drying_map { SockMap }
 import ./rules/patch { Patch }
 import ./rules/timing
 import ./rules/toasting { Toasting }
@@ -29,6 +30,15 @@ pub fn timings(cloth: Cloth) -> Text {
   }
 
   drying
+}
+
+// What the map foretells of a sock's ringed patch.
+pub fn outlook(sock: SockMap) -> Text {
+  slowest = sock.slowest else return ""
+  match slowest.dries_at {
+    some(second) => "slowest on the {slowest.part.label}, at {clock(second)}"
+    none => "{sock.count(:wet).with_noun("patch stays", "patches stay")} wet"
+  }
 }
 
 pub fn outcome(batch: Toasting, par_seconds: Int) -> Text {
