@@ -35,12 +35,27 @@
 .bands li {
   display: grid;
   flex: 1;
-  justify-items: center;
+  grid-template-columns: auto auto;
+  gap: 0 0.3rem;
+  place-content: center;
+  place-items: center;
   margin: 0;
   padding: 0.3rem 0.1rem;
   border-radius: var(--radius);
   background: #f1dfba;
   white-space: nowrap;
+}
+
+.bands canvas {
+  width: 1.5rem;
+  height: 1.5rem;
+  border: 1px solid var(--ink);
+  border-radius: 5px;
+}
+
+.band,
+.bands small {
+  grid-column: span 2;
 }
 
 .count {
@@ -50,8 +65,4 @@
 
 .bands small {
   color: #65566b;
-}
-
-.slowest li {
-  margin: 0;
 }

@@ -1,9 +1,13 @@
 // The drying map's switch and legend.
+import browser
 import widgets/shortcuts
 import ./forecast
 import ./game
 import ./keys
-import ./rules/drying_map { Band, DryingMap }
+import ./picture/bands
+import ./picture/layout { patch_size }
+import ./rules/drying_map { Band }
+import ./rules/point { point }
 import ./words { clock }
 
 pub view Legend() {
@@ -21,22 +25,23 @@ pub view Legend() {
       </label>
       <span class="wide-only"><shortcuts.KeyCaps keys={keys.map_key}/></span>
     </div>
-    if forecast.map is some(map) {
-      <Bands map={map}/>
-      <SlowestPatches map={map}/>
-    } else if forecast.is_showing {
-      <p class="no-map">"Join the wire to both terminals to see its map."</p>
+    if forecast.is_showing {
+      <Bands/>
+      <SlowestPatches/>
     } else if forecast.is_on {
       <p class="no-map">"The map comes back when you rewire."</p>
     }
   </section>
 }
 
-view Bands(map: DryingMap) {
+view Bands() {
   <ul class="bands" aria-label="Patches in each band">
     for band in Band.all {
       <li>
-        <b class="count">{map.count(band)}</b>
+        <canvas width="96" height="96" aria-hidden="true" on.mount={paint(element, band)}></canvas>
+        <b class="count">
+          if forecast.map is some(map) { "{map.count(band)}" } else { "–" }
+        </b>
         <span class="band">{band.label}</span>
         <small>
           if band.deadline(game.load.par_seconds) is some(second) {
@@ -50,10 +55,23 @@ view Bands(map: DryingMap) {
   </ul>
 }
 
-view SlowestPatches(map: DryingMap) {
-  <ul class="slowest" aria-label="The ringed patches">
-    for i, sock in map.socks key i {
-      <li><b>"{game.load.socks[i].name}: "</b>{words.outlook(sock)}</li>
+// A swatch is three patches square.
+fn paint(canvas: HTMLCanvasElement, band: Band) {
+  pen = canvas.get_context("2d") else return
+  pen.scale(2, 2)
+  centers = List.filled_by(9, i => point(F64(i % 3) + 0.5, F64(i / 3) + 0.5) * patch_size)
+  bands.draw_patches(pen, band, centers)
+}
+
+// This keeps its height without a map, so that the page can't jump in the middle of a drag.
+view SlowestPatches() {
+  <div class="slowest" style.min-height="{game.load.socks.size}lh">
+    if forecast.map is some(map) {
+      for i, sock in map.socks key i {
+        <p><b>"{game.load.socks[i].name}: "</b>{words.outlook(sock)}</p>
+      }
+    } else {
+      <span class="no-map">"Join the wire to both terminals to see its map."</span>
     }
-  </ul>
+  </div>
 }

@@ -1,11 +1,11 @@
 import test_tabs { BrowserTab, css, wait }
-import ./player { canvas, drag, length, open_game, serve, steady_route }
+import ./player { color_at, drag, length, open_game, serve, steady_route }
 
 with test_tabs
 
 fn counts(tab: BrowserTab) -> Text { tab.texts(css(".bands .count")).join(" ") }
 
-fn slowest(tab: BrowserTab) -> List<Text> { tab.texts(css(".slowest li")) }
+fn slowest(tab: BrowserTab) -> List<Text> { tab.texts(css(".slowest p")) }
 
 const asks_to_join = "Join the wire to both terminals to see its map."
 
@@ -25,7 +25,7 @@ test "the map follows a drag, Undo and a snip, and wins no star" {
   tab.click("Undo")
   expect counts(tab) == "38 208 36 0" and not tab.is_visible(asks_to_join)
   drag(tab, "E5")
-  expect counts(tab) == "" and slowest(tab).is_empty() and tab.is_visible(asks_to_join)
+  expect counts(tab) == "– – – –" and slowest(tab).is_empty() and tab.is_visible(asks_to_join)
   expect tab.count(css(".stars .won")) == 0
 }
 
@@ -108,4 +108,60 @@ test "two tabs share the switch, and the map follows a wire from the other" {
   expect counts(first) == "38 208 36 0" and not first.is_disabled("Undo")
   drag(first, "E4 F4")
   expect counts(second) == "34 230 18 0"
+}
+
+// The band whose ground is near a patch's center, and whether a pattern runs through the center.
+fn painted(tab: BrowserTab, x: F64, y: F64) -> (Text, Bool) {
+  center = (72.0 + 16.0 * x, 164.0 + 16.0 * y)
+  ground = color_at(tab, (center.0 + 5.0, center.1 + 6.0))
+  band = match (ground.r, ground.g, ground.b) {
+    (0xff, 0xfb, 0xe6) => "early"
+    (0xa3, 0xd6, 0x9c) => "in time"
+    (0xa8, 0x60, 0xc8) => "late"
+    (0x1c, 0x3f, 0x9e) => "wet"
+    else => "no map"
+  }
+
+  (band, (color_at(tab, center).g - ground.g).abs() > 25)
+}
+
+fn is_ringed(tab: BrowserTab, x: F64, y: F64) -> Bool {
+  [-17.0, 17.0].all(across => {
+    color = color_at(tab, (72.0 + 16.0 * x + across, 164.0 + 16.0 * y))
+    (color.r, color.g, color.b) == (255, 230, 0)
+  })
+}
+
+test "the map is painted on the sock in mid-drag, and goes with a snip or the lever" {
+  set_time_limit(120s)
+  tab = open_game()
+  tab.resize(1280, 800)
+  drag(tab, steady_route)
+  expect painted(tab, 23.5, 14.5).0 == "no map" and not is_ringed(tab, 23.5, 4.5)
+  tab.click("Drying map")
+  expect painted(tab, 23.5, 14.5) == ("late", true) and is_ringed(tab, 23.5, 4.5)
+  expect painted(tab, 28.5, 23.5) == ("in time", true)
+  expect painted(tab, 32.5, 21.5) == ("early", false)
+  expect color_at(tab, player.peg_place("F4")).g == 0xae
+  player.hold(tab, "E4 D4")
+  expect painted(tab, 23.5, 14.5) == ("wet", true) and not is_ringed(tab, 23.5, 4.5)
+  tab.pointer_up()
+  drag(tab, "E7")
+  expect painted(tab, 23.5, 14.5).0 == "no map"
+  for _ in 0..2 { tab.click("Undo") }
+  tab.click("Toast!")
+  expect painted(tab, 23.5, 14.5).0 == "no map" and not is_ringed(tab, 23.5, 4.5)
+}
+
+test "on a phone, the legend fits, and keeps its height when the wire is joined" {
+  set_time_limit(120s)
+  tab = open_game()
+  tab.resize(320, 740)
+  serve(tab, "Biscuit")
+  tab.click("Drying map")
+  height = tab.bounding_box(css(".legend")).height
+  tab.focus(player.canvas())
+  tab.press("right")
+  expect slowest(tab).size == 4 and (tab.bounding_box(css(".legend")).height - height).abs() < 1.0
+  expect not tab.overflows_horizontally(css("html"))
 }

@@ -1,5 +1,6 @@
 // The canvas, which is painted afresh for every frame.
 import browser
+import ./forecast
 import ./game
 import ./keys
 import ./picture/layout
@@ -62,7 +63,7 @@ fn move(event: PointerEvent) {
 }
 
 fn paint(pen: CanvasRenderingContext2D, edit sheet: Sheet, time: F64) {
-  sheet.refresh(game.load.socks, game.cloths, F64(pen.canvas.width) / layout.width)
+  sheet.refresh(game.load.socks, game.cloths, forecast.map, F64(pen.canvas.width) / layout.width)
   scene.draw(pen, Scene {
     owner: game.owner,
     mood: game.mood,
@@ -70,6 +71,7 @@ fn paint(pen: CanvasRenderingContext2D, edit sheet: Sheet, time: F64) {
     cloths: game.cloths,
     sheet,
     flaws: game.flaws,
+    map: forecast.map,
     wire: game.wire,
     hint: game.hint,
     heat_percent: game.heat_percent,

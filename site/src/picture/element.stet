@@ -10,11 +10,12 @@ import ./tint { Tint }
 
 fn place_of(peg: Peg) -> Point { from_board(peg.center()) }
 
-pub fn draw_pegs(pen: Pen) {
+// Bold pegs stand out from the patterns of the drying map.
+pub fn draw_pegs(pen: Pen, is_bold: Bool = false) {
   for row in 0..rows {
     for column in 0..columns {
-      trace_circle(pen, place_of(Peg(column, row)), 4.5)
-      inked(pen, "#b9aec9", width: 2)
+      trace_circle(pen, place_of(Peg(column, row)), if is_bold { 6.5 } else { 4.5 })
+      inked(pen, "#b9aec9", width: if is_bold { 4.0 } else { 2.0 })
     }
   }
 }

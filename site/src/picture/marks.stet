@@ -13,11 +13,11 @@ import ./strokes {
 
 // A drop is for a patch that stayed wet, and a cross for one that scorched. A singe's cross is pale
 // and upright, and a burn's is black and slanted.
-pub fn draw_flaw(pen: Pen, grade: Grade, center: Point) {
+pub fn draw_flaw(pen: Pen, grade: Grade, center: Point, drop_scale: F64 = 1.0) {
   match grade {
     :toasty => return
-    :damp => draw_drop(pen, center + point(0, 2), 3.2)
-    :soggy => draw_drop(pen, center + point(0, 2), 4.6)
+    :damp => draw_drop(pen, center + point(0, 2), 3.2 * drop_scale)
+    :soggy => draw_drop(pen, center + point(0, 2), 4.6 * drop_scale)
     :singed => {
       trace_cross(pen, center, point(4.4, 0))
       stroke(pen, "#7a3208", 6)
@@ -37,9 +37,9 @@ fn trace_cross(pen: Pen, center: Point, arm: Point) {
   pen.line_to(center.x + arm.y, center.y - arm.x)
 }
 
-pub fn draw_drops(pen: Pen, patches: [Patch]) {
+pub fn draw_drops(pen: Pen, patches: [Patch], scale: F64 = 1.0) {
   for patch in patches {
-    if patch.moisture > 0 { draw_flaw(pen, grade_of(patch), from_board(patch.center)) }
+    if patch.moisture > 0 { draw_flaw(pen, grade_of(patch), from_board(patch.center), drop_scale: scale) }
   }
 }
 

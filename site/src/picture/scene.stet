@@ -2,12 +2,14 @@
 import browser
 import ../cast { Mood }
 import ../rules/cloth { Cloth }
+import ../rules/drying_map { DryingMap }
 import ../rules/loads { Load, Owner }
 import ../rules/patch { Patch }
 import ../rules/peg { Peg }
 import ../rules/point { Point, heading, point }
 import ../rules/toasting { Phase }
 import ../rules/wire { Wire }
+import ./bands
 import ./colleague
 import ./controls
 import ./element
@@ -35,6 +37,7 @@ pub data Scene {
   cloths: [Cloth],
   sheet: read socks.Sheet,
   flaws: [Patch],
+  map: DryingMap?,
   wire: read Wire,
   hint: Wire?,
   heat_percent: Int,
@@ -139,9 +142,11 @@ fn draw_inside(pen: Pen, scene: Scene) {
   fill(pen, "rgb(190 50 20 / {(0.4 * power).to_fixed(2)})")
   pen.clip()
   if scene.lift < 1.0 { draw_socks(pen, scene) }
-  element.draw_pegs(pen)
+
+  // At their full size, the drops would hide the map.
+  if scene.lift == 0.0 { marks.draw_drops(pen, scene.flaws, scale: if scene.map is none { 1.0 } else { 0.6 }) }
+  element.draw_pegs(pen, is_bold: scene.map is not none)
   element.draw_glow(pen, scene.wire, scene.heat_percent, power)
-  if scene.lift == 0.0 { marks.draw_drops(pen, scene.flaws) }
   element.draw_coil(pen, scene.wire, scene.heat_percent, power)
 
   // A scorch lies right along the wire, which would hide a cross that went under it.
@@ -151,6 +156,7 @@ fn draw_inside(pen: Pen, scene: Scene) {
   }
 
   element.draw_terminals(pen, scene.load.start, scene.load.finish)
+  if scene.lift == 0.0 and scene.map is some(map) { bands.draw_rings(pen, map) }
   if not scene.wire.is_joined() { element.draw_loose_end(pen, scene.wire, scene.time) }
   if scene.aim is some(target) { element.draw_aim(pen, target, scene.is_blocked) }
   pen.restore()

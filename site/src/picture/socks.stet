@@ -2,9 +2,11 @@
 import browser
 import math { tau }
 import ../rules/cloth { Cloth }
+import ../rules/drying_map { DryingMap }
 import ../rules/patch { Patch }
 import ../rules/point { Point, heading }
 import ../rules/sock { Sock }
+import ./bands
 import ./layout { board, from_board, patch_size }
 import ./strokes { Pen, fill, ink, stroke }
 import ./yarn
@@ -12,35 +14,48 @@ import ./yarn
 const sheet_area = board.grown(patch_size)
 
 // Stitches are the slowest thing to paint, so they're kept on a sheet of their own, which is
-// repainted only when the cloth or the canvas has changed.
-pub type Sheet { canvas: HTMLCanvasElement, cloths: List<Cloth> = [], scale: F64 = 0.0 }
+// repainted only when the cloth, the map or the canvas has changed.
+pub type Sheet {
+  canvas: HTMLCanvasElement,
+  cloths: List<Cloth> = [],
+  map: DryingMap? = none,
+  scale: F64 = 0.0,
+}
 
 pub fn Sheet.new() -> Sheet { Sheet { canvas: document.create_element("canvas") } }
 
-// `scale` is how many pixels there are to one of the picture's units.
-pub fn Sheet.refresh(edit self, socks: [Sock], cloths: [Cloth], scale: F64) {
-  if scale == @scale and cloths == @cloths { return }
+// `scale` is how many pixels there are to one of the picture's units. A map takes the place of the
+// stitches.
+pub fn Sheet.refresh(edit self, socks: [Sock], cloths: [Cloth], map: DryingMap?, scale: F64) {
+  if scale == @scale and cloths == @cloths and map == @map { return }
   @scale = scale
   @cloths = cloths
+  @map = map
   @canvas.width = (sheet_area.width * scale).to_int_clamped(low: 1)
   @canvas.height = (sheet_area.height * scale).to_int_clamped(low: 1)
   pen = @canvas.get_context("2d") else return
   pen.scale(scale, scale)
   pen.translate(-sheet_area.x, -sheet_area.y)
   pen.line_join = :round
-  for i, sock in socks { draw_sock(pen, sock, cloths[i]) }
+  for i, sock in socks {
+    trace_outline(pen, sock)
+    stroke(pen, "#1d1626", 10)
+    pen.save()
+    pen.clip()
+    match map {
+      some(shown) => bands.draw_spots(pen, shown.socks[i].spots)
+      none => draw_stitches(pen, sock, cloths[i])
+    }
+
+    pen.restore()
+  }
 }
 
 pub fn Sheet.draw(self, pen: Pen) {
   pen.draw_image(@canvas, sheet_area.x, sheet_area.y, sheet_area.width, sheet_area.height)
 }
 
-fn draw_sock(pen: Pen, sock: Sock, cloth: Cloth) {
-  trace_outline(pen, sock)
-  stroke(pen, "#1d1626", 10)
-  pen.save()
-  pen.clip()
-
+fn draw_stitches(pen: Pen, sock: Sock, cloth: Cloth) {
   // The leg goes first, so that its color doesn't spill into the overhang of the cuff.
   stitches = cloth.patches
     .sorted_by(patch => patch.part != :leg)
@@ -57,8 +72,6 @@ fn draw_sock(pen: Pen, sock: Sock, cloth: Cloth) {
     fill(pen, color)
     stroke(pen, "#2d243826", 1.2)
   }
-
-  pen.restore()
 }
 
 // Every piece is traced clockwise, so that together they fill as one shape.
