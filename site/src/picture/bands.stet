@@ -13,31 +13,29 @@ table colors_of(band: Band) -> (Str, Str) {
   :wet     => ("#1c3f9e", "#6f9cf5")
 }
 
+// A path for each band is far quicker to paint than one for each patch, which matters in a drag.
 pub fn draw_spots(pen: Pen, spots: [Spot]) {
+  groups = Band.all.map(band => (band, spots.filter(spot => spot.band == band).map(spot => from_board(spot.center))))
+
   // The outline is smooth and the grid isn't, so larger squares fill the slivers between.
-  for spot in spots {
-    center = from_board(spot.center)
-    pen.fill_style = colors_of(spot.band).0
-    pen.fill_rect(center.x - 22.0, center.y - 22.0, 44, 44)
+  for size in [44.0, 28.0] {
+    for (band, centers) in groups { fill_squares(pen, band, centers, size) }
   }
 
-  for band in Band.all {
-    centers = spots.filter(spot => spot.band == band).map(spot => from_board(spot.center))
-    draw_patches(pen, band, centers)
-  }
+  for (band, centers) in groups { draw_patches(pen, band, centers) }
+}
+
+fn fill_squares(pen: Pen, band: Band, centers: [Point], size: F64) {
+  pen.begin_path()
+  for center in centers { pen.rect(center.x - size / 2.0, center.y - size / 2.0, size, size) }
+  fill(pen, colors_of(band).0)
 }
 
 pub fn draw_patches(pen: Pen, band: Band, centers: [Point]) {
-  (ground, pattern) = colors_of(band)
-  pen.begin_path()
-  for center in centers {
-    pen.rect(center.x - patch_size / 2.0, center.y - patch_size / 2.0, patch_size, patch_size)
-  }
-
-  fill(pen, ground)
+  fill_squares(pen, band, centers, patch_size)
   pen.begin_path()
   for center in centers { add_pattern(pen, band, center) }
-  stroke(pen, pattern, 3)
+  stroke(pen, colors_of(band).1, 3)
 }
 
 // Each patch's line runs from edge to edge, and meets those of its neighbors.
