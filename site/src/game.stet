@@ -28,6 +28,9 @@ var batch: Toasting? = none
 // The latest batch to pop up, which is kept until the lever goes down again.
 pub var last_try: Toasting? = none
 
+// Where the replay's slider is. It counts only after the pop, which sets it.
+var replay_second = 0
+
 pub var shows_hint = false
 
 // The wire on show is the one that's toasting, and a verdict is never shown for another load.
@@ -48,13 +51,23 @@ pub live phase = match @batch {
 pub live owner = @wiring.owner
 pub live load = load_of(@owner)
 live wet_cloths = @load.socks.map(sock => Cloth(sock, []))
-pub live cloths = @batch?.cloths else @wet_cloths
+
+// The try as the socks and the readings show it. A replay toasts that try's wire afresh, so it
+// doesn't matter where the slider has been.
+live shown = if @is_rewound and @batch is some(batch) {
+  toasting.at_second(batch.wire, @load.rated_cm, @load.socks, @replay_second)
+} else {
+  @batch
+}
+
+pub live is_rewound = @phase == :popped and @batch is some(batch) and @replay_second < batch.seconds
+pub live cloths = @shown?.cloths else @wet_cloths
 pub live flaws = @last_try.map(verdict.flaws_in) else []
 pub live stars = @last_try.map(it => verdict.stars_for(it, @load.par_seconds)) else 0
 pub live hint = if @shows_hint { routing.led_along(@load.bare_wire(), @load.hint) } else { none }
 pub live mood = @batch.map(cast.mood_about) else Mood.hopeful
 pub live next_owner = Owner.all.get(Int(@owner) + 1)
-pub live seconds = @batch?.seconds else 0
+pub live seconds = @shown?.seconds else 0
 
 // This rounds up, so that it says 0 only when the last drop has gone.
 pub live water_percent =
@@ -200,10 +213,13 @@ fn toast_until(second: Int) {
   if edit @batch is some(batch) { batch.run_to(second) }
   if @batch is some(batch) and batch.has_popped() {
     @last_try = batch
+    @replay_second = batch.seconds
     logbook.note_result(@owner, batch)
     sound.pop(@stars)
   }
 }
+
+pub fn replay(second: Int) { @replay_second = second }
 
 pub fn rewire() {
   @batch = none

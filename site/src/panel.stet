@@ -3,6 +3,7 @@ import icons { Icon }
 import ./game
 import ./legend { Legend }
 import ./logbook
+import ./replay { Replay }
 import ./rules/heat
 import ./words { clock }
 
@@ -27,6 +28,7 @@ pub view Workbench() {
   </div>
   <Tools/>
   <Goal/>
+  if game.phase == :popped { <Replay/> }
   <Legend/>
 }
 

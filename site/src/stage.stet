@@ -76,6 +76,7 @@ fn paint(pen: CanvasRenderingContext2D, edit sheet: Sheet, time: F64) {
     hint: game.hint,
     heat_percent: game.heat_percent,
     phase: game.phase,
+    is_rewound: game.is_rewound,
     seconds: game.seconds,
     stars: game.stars,
     pointer: @pointer,

@@ -27,9 +27,9 @@ const popped_zoom = 0.48
 const popped_rise = 830.0
 const popped_growth = 1.62
 
-// All that one frame shows. `flaws` are from the last try. `lift` runs from 0, with the socks in
-// the toaster, to 1, with them in the air. `time` is in seconds, and moves only what's there for
-// decoration.
+// All that one frame shows. `flaws` are from the last try, and `is_rewound` says that the replay
+// is showing a second before the pop. `lift` runs from 0, with the socks in the toaster, to 1, with
+// them in the air. `time` is in seconds, and moves only what's there for decoration.
 pub data Scene {
   owner: Owner,
   mood: Mood,
@@ -42,6 +42,7 @@ pub data Scene {
   hint: Wire?,
   heat_percent: Int,
   phase: Phase,
+  is_rewound: Bool,
   seconds: Int,
   stars: Int,
   pointer: Point?,
@@ -93,7 +94,7 @@ fn draw_socks(pen: Pen, scene: Scene) {
 
   scene.sheet.draw(pen)
   for cloth in scene.cloths { steam.draw(pen, cloth, scene.time) }
-  if scene.phase == :popped {
+  if scene.phase == :popped and not scene.is_rewound {
     for cloth in scene.cloths { marks.draw_verdict(pen, cloth, scene.time) }
   }
 

@@ -1,6 +1,7 @@
 // Finds where a toasted sock was slowest to dry, and where it scorched first.
 import ./cloth { Cloth }
 import ./patch { Patch }
+import ./toasting { Toasting }
 
 // Ties go to the top patch, and then to the leftmost.
 spec fn wins_tie(patch: Patch, other: Patch) -> Bool {
@@ -41,4 +42,9 @@ pub fn first_scorched(cloth: Cloth) -> Patch? {
 
   first = try cloth.patches.min_by(patch => (patch.scorch == 0, patch.scorched_at else 0))
   if first.scorch > 0 { first } else { none }
+}
+
+// The second in which any of a load's socks first scorched.
+pub fn first_scorch_in(batch: Toasting) -> Int? {
+  batch.cloths.filter_map(cloth => first_scorched(cloth)?.scorched_at).min()
 }

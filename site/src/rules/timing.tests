@@ -36,3 +36,16 @@ test "the first scorch needn't be the last patch to dry" {
   expect first_scorched(cloth).map(it => (it.part, it.scorched_at)) == some((:toe, some(63)))
   expect slowest_patch(cloth).map(it => (it.part, it.dried_at)) == some((:heel, some(147)))
 }
+
+test "a load's first scorch is the earliest on any of its socks" {
+  var go = begun(:dev, wire_for(:dev, "A1 C1 C5 G2 J2 J7 L8"))
+  while not go.has_scorch() {
+    expect first_scorch_in(go) is none
+    go.tick()
+  }
+
+  second = go.seconds
+  go.finish()
+  expect first_scorch_in(go) == some(second)
+  expect first_scorched(go.cloths[0])?.scorched_at is some(later) and later > second
+}

@@ -1,4 +1,4 @@
-import ./helpers { Pulls, bent_hint, plain_sock, wire_along }
+import ./helpers { Pulls, bent_hint, plain_sock, wire_along, wire_for }
 import ./loads { Owner, load_of }
 import ./point { point }
 
@@ -99,5 +99,15 @@ test "any load toasts just as a plain grid would" (owner: Owner, pulls: Pulls) {
       == grid.map((_, cell) => if cell.water == 0 { some(cell.seconds_wet) } else { none })
     expect toasting.cloths[i].patches.map(it => it.scorched_at)
       == grid.map((_, cell) => if cell.scorch > 0 { some(cell.seconds_unmarked) } else { none })
+  }
+}
+
+test "a replay goes back and forth over a burning try" {
+  load = load_of(:pip)
+  wire = wire_for(:pip, "C1 E1 E6 I6 J2")
+  for (second, scorched) in [(0, 0), (90, 2), (62, 0), (63, 1), (147, 40)] {
+    shown = at_second(wire, load.rated_cm, load.socks, second) else panic("no circuit")
+    expect shown.seconds == second
+      and shown.cloths[0].patches.count(it => it.scorch > 0) == scorched
   }
 }
