@@ -51,8 +51,13 @@ h1 {
   letter-spacing: -0.03em;
 }
 
+/* It stays in view while the page scrolls down to the map's legend or the replay's slider. */
 #toaster {
+  position: sticky;
+  top: 0.4rem;
+  z-index: 2;
   grid-area: stage;
+  align-self: start;
   width: 100%;
   aspect-ratio: 5 / 4;
   border-radius: 18px;
@@ -158,5 +163,18 @@ button.big:active {
   main {
     grid-template: "header" "stage" "panel" / minmax(0, 48rem);
     padding: 0.6rem 0.5rem;
+  }
+}
+
+/* Above the panel, the toaster can follow the scroll only on a screen with room left under it. */
+@media (max-aspect-ratio: 3 / 4) {
+  html {
+    scroll-padding-top: calc(min(80vw, 38.4rem) + 1rem);
+  }
+
+  main {
+    display: flex;
+    flex-direction: column;
+    max-width: 49rem;
   }
 }

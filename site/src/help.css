@@ -12,6 +12,10 @@
   margin-bottom: 0.75rem;
 }
 
+.help p + p {
+  margin-top: 0.5rem;
+}
+
 .help h3 {
   margin-block: 1rem 0.4rem;
 }

@@ -36,7 +36,18 @@ view Instructions() {
   <Tips/>
   <p>
     "Each sock is judged by its worst patch. Socks that are just damp or singed earn one star. "
-    "Perfect ones earn two, or three if they pop up while the timer is still on the green."
+    "Perfect ones earn two, or three if they pop up by par, while the timer is on the green."
+  </p>
+  <p>
+    <b>"The drying map"</b>
+    " shows when each patch would dry with your wire: early (by half the par time), in time (by "
+    "par), late (by 3:00) or not at all. A ring marks each sock's slowest patch, or its wettest. "
+    "Turn it on with its switch, or press M. It can't foretell a scorch, so push the lever for that."
+  </p>
+  <p>
+    <b>"The replay"</b>
+    " comes after the pop. Drag its slider, or use the arrow keys on it, to see the socks at any "
+    "second of that try. It marks par and the first scorch."
   </p>
 }
 

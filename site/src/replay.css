@@ -26,6 +26,7 @@
   width: 100%;
   height: 100%;
   margin: 0;
+  scroll-margin-block: 1.5rem;
   touch-action: pan-y;
 }
 
