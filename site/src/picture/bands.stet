@@ -15,7 +15,9 @@ table colors_of(band: Band) -> (Str, Str) {
 
 // A path for each band is far quicker to paint than one for each patch, which matters in a drag.
 pub fn draw_spots(pen: Pen, spots: [Spot]) {
-  groups = Band.all.map(band => (band, spots.filter(spot => spot.band == band).map(spot => from_board(spot.center))))
+  groups = Band.all.map(
+    band => (band, spots.filter(spot => spot.band == band).map(spot => from_board(spot.center)))
+  )
 
   // The outline is smooth and the grid isn't, so larger squares fill the slivers between.
   for size in [44.0, 28.0] {
@@ -27,7 +29,10 @@ pub fn draw_spots(pen: Pen, spots: [Spot]) {
 
 fn fill_squares(pen: Pen, band: Band, centers: [Point], size: F64) {
   pen.begin_path()
-  for center in centers { pen.rect(center.x - size / 2.0, center.y - size / 2.0, size, size) }
+  for center in centers {
+    pen.rect(center.x - size / 2.0, center.y - size / 2.0, size, size)
+  }
+
   fill(pen, colors_of(band).0)
 }
 

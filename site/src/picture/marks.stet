@@ -39,7 +39,9 @@ fn trace_cross(pen: Pen, center: Point, arm: Point) {
 
 pub fn draw_drops(pen: Pen, patches: [Patch], scale: F64 = 1.0) {
   for patch in patches {
-    if patch.moisture > 0 { draw_flaw(pen, grade_of(patch), from_board(patch.center), drop_scale: scale) }
+    if patch.moisture > 0 {
+      draw_flaw(pen, grade_of(patch), from_board(patch.center), drop_scale: scale)
+    }
   }
 }
 

@@ -145,7 +145,10 @@ fn draw_inside(pen: Pen, scene: Scene) {
   if scene.lift < 1.0 { draw_socks(pen, scene) }
 
   // At their full size, the drops would hide the map.
-  if scene.lift == 0.0 { marks.draw_drops(pen, scene.flaws, scale: if scene.map is none { 1.0 } else { 0.6 }) }
+  if scene.lift == 0.0 {
+    marks.draw_drops(pen, scene.flaws, scale: if scene.map is none { 1.0 } else { 0.6 })
+  }
+
   element.draw_pegs(pen, is_bold: scene.map is not none)
   element.draw_glow(pen, scene.wire, scene.heat_percent, power)
   element.draw_coil(pen, scene.wire, scene.heat_percent, power)
