@@ -2,18 +2,30 @@
 import ./heat { Ember, Radiance, radiance_at }
 import ./patch { Patch, keeps_time, may_become }
 import ./peg { patches_across, patches_down }
-import ./point { point }
+import ./point { Point, point }
 import ./sock { Sock }
 
 // Each second, neighbors even out one part in this many of the difference in their heat.
 const conduction_seconds = 5
 
-// The patches run from left to right, a row at a time from the top. A stitch holds the positions of
-// two patches that are side by side.
+// A stitch holds the positions of two patches that are side by side.
 pub type Cloth {
   pub readonly patches: List<Patch> = [],
   radiances: List<Radiance> = [],
   stitches: List<(Int, Int)> = [],
+}
+  // So of several patches that tie, the first in the list is the one to name.
+  claim is_in_order(@patches)
+
+spec fn is_in_order(patches: [Patch]) -> Bool {
+  every later in 0..patches.size {
+    every earlier in 0..=later { wins_tie(patches[earlier].center, patches[later].center) }
+  }
+}
+
+// Ties go to the top patch, and then to the leftmost.
+pub spec fn wins_tie(place: Point, other: Point) -> Bool {
+  place.y < other.y or (place.y == other.y and place.x <= other.x)
 }
 
 pub spec fn Cloth.is_heated_by(self, embers: [Ember]) -> Bool {
@@ -33,7 +45,15 @@ pub fn Cloth.new(sock: Sock, embers: [Ember]) -> Cloth {
 
   var cloth = Cloth {}, positions = Map<(Int, Int), Int>()
   for y in 0..patches_down {
+    invariant is_in_order(cloth.patches)
+    invariant every patch in cloth.patches { patch.center.y < F64(y) + 0.5 }
+
     for x in 0..patches_across {
+      invariant is_in_order(cloth.patches)
+      invariant every patch in cloth.patches {
+        wins_tie(patch.center, point(F64(x) + 0.5, F64(y) + 0.5))
+      }
+
       center = point(F64(x) + 0.5, F64(y) + 0.5)
       part = sock.part_at(center) else continue
       position = cloth.patches.size

@@ -1,13 +1,7 @@
 // Finds where a toasted sock was slowest to dry, and where it scorched first.
-import ./cloth { Cloth }
+import ./cloth { Cloth, wins_tie }
 import ./patch { Patch }
 import ./toasting { Toasting }
-
-// Ties go to the top patch, and then to the leftmost.
-spec fn wins_tie(patch: Patch, other: Patch) -> Bool {
-  patch.center.y < other.center.y
-    or (patch.center.y == other.center.y and patch.center.x <= other.center.x)
-}
 
 spec fn is_slower(patch: Patch, other: Patch) -> Bool {
   patch.moisture > other.moisture
@@ -19,7 +13,8 @@ pub fn slowest_patch(cloth: Cloth) -> Patch? {
   claim (result is none) == cloth.patches.is_empty()
   claim if result is some(slowest) {
     cloth.patches.any(patch => identical(patch, slowest)) and every patch in cloth.patches {
-      is_slower(slowest, patch) or (not is_slower(patch, slowest) and wins_tie(slowest, patch))
+      is_slower(slowest, patch)
+        or (not is_slower(patch, slowest) and wins_tie(slowest.center, patch.center))
     }
   }
 
@@ -35,7 +30,7 @@ pub fn first_scorched(cloth: Cloth) -> Patch? {
       and first.scorched_at is some(soonest)
       and every patch in cloth.patches {
         if patch.scorched_at is some(second) {
-          soonest < second or (soonest == second and wins_tie(first, patch))
+          soonest < second or (soonest == second and wins_tie(first.center, patch.center))
         }
       }
   }
