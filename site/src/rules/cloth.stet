@@ -35,7 +35,10 @@ pub spec fn Cloth.is_heated_by(self, embers: [Ember]) -> Bool {
 
 pub spec fn Cloth.is_freshly_soaked(self, sock: Sock) -> Bool {
   every patch in @patches {
-    patch.moisture == sock.drops_in(patch.part) and patch.scorch == 0 and patch.heat == 0
+    patch.moisture == sock.drops_in(patch.part)
+      and patch.scorch == 0
+      and patch.heat == 0
+      and (patch.dried_at else 0) == 0
   }
 }
 

@@ -8,6 +8,8 @@ import ./timing
 import ./toasting { timer_seconds }
 import ./wire { Wire }
 
+part proofs/drying_map
+
 pub table Band | label: Str {
   early        | "Early"
   in_time      | "In time"

@@ -1,8 +1,11 @@
 // One go in the toaster, from when the lever goes down until the socks pop up.
 import ./cloth { Cloth, keeps_patch_rules }
 import ./heat
+import ./patch { Patch }
 import ./sock { Sock }
 import ./wire { Wire }
+
+part proofs/toasting
 
 pub const timer_seconds = 180
 
@@ -16,6 +19,12 @@ pub type Toasting {
   // Nothing is ever toasted by a wire that doesn't join both terminals.
   claim @wire.is_joined()
   claim 0 <= @seconds <= timer_seconds
+  // No patch has noted a second that's still to come.
+  claim every cloth in @cloths {
+    every patch in cloth.patches {
+      (patch.dried_at else 0) <= @seconds and (patch.scorched_at else 0) <= @seconds
+    }
+  }
 
 pub fn start(wire: Wire, rated_cm: Int, socks: [Sock]) -> Toasting? {
   claim (result is not none) == wire.is_joined()
@@ -53,6 +62,7 @@ pub fn Toasting.tick(edit self) {
   claim @wire == old @wire and @cloths.size == old @cloths.size
   claim every i in 0..@cloths.size { keeps_patch_rules((old @cloths)[i], @cloths[i]) }
   claim if old @has_popped() { identical(self, old self) } else { @seconds == old @seconds + 1 }
+  claim recalls(self, old self)
 
   if @has_popped() { return }
   second = @seconds + 1
@@ -60,11 +70,52 @@ pub fn Toasting.tick(edit self) {
   @seconds = second
 }
 
+// The seconds that a try's patches have noted say just which of them were dry, and which scorched,
+// at an earlier moment of it.
+pub spec fn recalls(later: Toasting, earlier: Toasting) -> Bool {
+  later.seconds >= earlier.seconds
+    and later.cloths.size == earlier.cloths.size
+    and every i, cloth in later.cloths {
+      cloth.patches.size == earlier.cloths[i].patches.size and every j, patch in cloth.patches {
+        patch_recalls(patch, earlier.cloths[i].patches[j], earlier.seconds)
+      }
+    }
+}
+
+spec fn patch_recalls(patch: Patch, then: Patch, second: Int) -> Bool {
+  identical((patch.center, patch.part), (then.center, then.part))
+    and then.dried_at == noted_by(second, patch.dried_at)
+    and then.scorched_at == noted_by(second, patch.scorched_at)
+}
+
+spec fn noted_by(second: Int, note: Int?) -> Int? {
+  if note is some(noted) and noted <= second { note } else { none }
+}
+
+// This is a tick in a form that claims can call. It's optional so that they needn't assume it
+// returns.
+fn ticked(take toasting: Toasting) -> Toasting? {
+  toasting.tick()
+  toasting
+}
+
+// What a try really comes to, one second at a time. The map and the replay are held to this.
+pub spec fn after_ticks(begun: Toasting, ticks: Int) -> Toasting? {
+  if ticks <= 0 { begun } else { ticked(try after_ticks(begun, ticks - 1)) }
+}
+
 // Toasts on until the timer reads `second`, or the socks pop up.
 pub fn Toasting.run_to(edit self, second: Int) {
   claim @has_popped() or @seconds >= second
+  claim old @seconds <= @seconds <= max(second, old @seconds)
+  claim identical(after_ticks(old self, @seconds - old @seconds), some(self))
 
-  while not @has_popped() and @seconds < second { @tick() }
+  while not @has_popped() and @seconds < second {
+    invariant old @seconds <= @seconds <= max(second, old @seconds)
+    invariant identical(after_ticks(old self, @seconds - old @seconds), some(self))
+
+    @tick()
+  }
 }
 
 pub fn Toasting.finish(edit self) {
@@ -76,6 +127,13 @@ pub fn Toasting.finish(edit self) {
 // How a try with this wire stands when the timer reads `second`, or at its pop if that's sooner.
 // There's no chance in toasting, so this serves to foretell a try and to replay one.
 pub fn at_second(wire: Wire, rated_cm: Int, socks: [Sock], second: Int) -> Toasting? {
+  claim (result is not none) == wire.is_joined()
+  claim if result is some(shown) and start(wire, rated_cm, socks) is some(begun) {
+    identical(after_ticks(begun, shown.seconds), result)
+      and shown.seconds <= max(second, 0)
+      and (shown.seconds >= second or shown.has_popped())
+  }
+
   var toasting = try start(wire, rated_cm, socks)
   toasting.run_to(second)
   toasting

@@ -1,0 +1,78 @@
+// A try comes out the same however its seconds are split up, and its patches recall all of it.
+part of toasting
+
+pub proof fn ticks_add_up(begun: Toasting, midway: Toasting, first: Int, more: Int) {
+  require first >= 0 and more >= 0 and identical(after_ticks(begun, first), some(midway))
+  claim identical(after_ticks(begun, first + more), after_ticks(midway, more))
+
+  if more > 0 { ticks_add_up(begun, midway, first, more - 1) }
+}
+
+pub proof fn a_try_recalls_its_past(earlier: Toasting, ticks: Int) {
+  claim if after_ticks(earlier, ticks) is some(later) { recalls(later, earlier) }
+
+  if ticks > 0 { a_try_recalls_its_past(earlier, ticks - 1) }
+}
+
+pub proof fn the_pop_is_final(popped: Toasting, ticks: Int) {
+  require popped.has_popped()
+  claim if after_ticks(popped, ticks) is some(later) { identical(later, popped) }
+
+  if ticks > 0 { the_pop_is_final(popped, ticks - 1) }
+}
+
+// A try that has run for some seconds, in frames of any length, is still where ticks alone take it.
+pub fn frames_make_no_difference(begun: Toasting, frames: [Int]) -> Toasting {
+  claim identical(after_ticks(begun, result.seconds - begun.seconds), some(result))
+
+  var toasting = begun
+  for second in frames {
+    invariant toasting.seconds >= begun.seconds
+    invariant identical(after_ticks(begun, toasting.seconds - begun.seconds), some(toasting))
+
+    spec before = toasting
+    toasting.run_to(second)
+    proof ticks_add_up(
+      begun,
+      before,
+      before.seconds - begun.seconds,
+      toasting.seconds - before.seconds,
+    )
+  }
+
+  toasting
+}
+
+// The replay of a second is the very try that was on show at that second, in every patch.
+pub proof fn the_replay_is_exact(
+  wire: Wire,
+  rated_cm: Int,
+  socks: [Sock],
+  then: Toasting,
+  replayed: Toasting,
+) {
+  require start(wire, rated_cm, socks) is some(begun)
+    and identical(after_ticks(begun, then.seconds), some(then))
+  require identical(at_second(wire, rated_cm, socks, then.seconds), some(replayed))
+  claim identical(replayed, then)
+
+  if start(wire, rated_cm, socks) is some(begun) and replayed.has_popped() {
+    ticks_add_up(begun, replayed, replayed.seconds, then.seconds - replayed.seconds)
+    the_pop_is_final(replayed, then.seconds - replayed.seconds)
+  }
+}
+
+// Whichever second of a try you take, its pop recalls it.
+pub proof fn the_pop_recalls_every_second(begun: Toasting, then: Toasting, popped: Toasting) {
+  require identical(after_ticks(begun, then.seconds), some(then))
+  require identical(after_ticks(begun, popped.seconds), some(popped)) and popped.has_popped()
+  claim recalls(popped, then)
+
+  if then.seconds <= popped.seconds {
+    ticks_add_up(begun, then, then.seconds, popped.seconds - then.seconds)
+    a_try_recalls_its_past(then, popped.seconds - then.seconds)
+  } else {
+    ticks_add_up(begun, popped, popped.seconds, then.seconds - popped.seconds)
+    the_pop_is_final(popped, then.seconds - popped.seconds)
+  }
+}
