@@ -219,7 +219,17 @@ fn toast_until(second: Int) {
   }
 }
 
-pub fn replay(second: Int) { @replay_second = second }
+pub fn replay(second: Int) {
+  // Looking changes nothing, saves nothing and makes no sound.
+  claim identical(
+    (@wiring, @history, @batch, @last_try),
+    old (@wiring, @history, @batch, @last_try),
+  )
+  claim never uses Storage
+  claim sound.twang never called and sound.clunk never called and sound.pop never called
+
+  @replay_second = second
+}
 
 pub fn rewire() {
   @batch = none

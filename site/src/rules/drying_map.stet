@@ -60,6 +60,11 @@ fn sock_map_of(popped: Cloth, par_seconds: Int) -> SockMap {
 
 pub fn map_of(wire: Wire, load: Load) -> DryingMap? {
   claim (result is not none) == wire.is_joined()
+  claim if result is some(map) {
+    every sock in map.socks {
+      every spot in sock.spots { spot.band == band_of(spot.dries_at, load.par_seconds) }
+    }
+  }
 
   popped = try toasting.at_second(wire, load.rated_cm, load.socks, timer_seconds)
   DryingMap { socks: popped.cloths.map(cloth => sock_map_of(cloth, load.par_seconds)) }

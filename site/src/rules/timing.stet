@@ -41,5 +41,15 @@ pub fn first_scorched(cloth: Cloth) -> Patch? {
 
 // The second in which any of a load's socks first scorched.
 pub fn first_scorch_in(batch: Toasting) -> Int? {
+  claim every cloth in batch.cloths {
+    every patch in cloth.patches {
+      if patch.scorched_at is some(second) { result is some(first) and first <= second }
+    }
+  }
+
+  claim result is none or any cloth in batch.cloths {
+    any patch in cloth.patches { patch.scorched_at == result }
+  }
+
   batch.cloths.filter_map(cloth => first_scorched(cloth)?.scorched_at).min()
 }
