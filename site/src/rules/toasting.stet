@@ -111,7 +111,6 @@ pub fn Toasting.run_to(edit self, second: Int) {
   claim identical(after_ticks(old self, @seconds - old @seconds), some(self))
 
   while not @has_popped() and @seconds < second {
-    invariant old @seconds <= @seconds <= max(second, old @seconds)
     invariant identical(after_ticks(old self, @seconds - old @seconds), some(self))
 
     @tick()

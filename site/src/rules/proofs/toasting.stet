@@ -27,9 +27,6 @@ pub fn frames_make_no_difference(begun: Toasting, frames: [Int]) -> Toasting {
 
   var toasting = begun
   for second in frames {
-    invariant toasting.seconds >= begun.seconds
-    invariant identical(after_ticks(begun, toasting.seconds - begun.seconds), some(toasting))
-
     spec before = toasting
     toasting.run_to(second)
     proof ticks_add_up(
