@@ -30,9 +30,10 @@ water than toes. Each sock is judged by its worst patch:
 
 Each try starts over with soaked socks, on which drops and crosses mark where the last try went
 wrong. A singe's cross is white and upright, and a burn's is black and slanted. Wet cloth is blue by
-its water alone, and shows its yarn once it's dry. **Hint** shows a two-star route. Your wires and best results are kept in the browser, and
-its tabs share them. When another tab changes a wire, this one takes it up and forgets its Undo
-steps, though a try that's under way keeps its own wire until you rewire.
+its water alone, and shows its yarn once it's dry. **Hint** shows a two-star route. Your wires and
+best results are kept in the browser, and its tabs share them. When another tab changes a wire, this
+one takes it up and forgets its Undo steps, though a try that's under way keeps its own wire until
+you rewire.
 
 ### The drying map
 
@@ -56,16 +57,19 @@ map. The map foretells no scorch and no stars, and the lever hides it until you 
 After the pop, a slider runs from 0:00 to the pop, and marks par and the first scorch if the try
 reached them. The socks, the timer, Water and Time show that second of that try. The verdict, the
 stars and the faces stay those of the pop, and tags and sparkles show only there. Rewiring or
-changing colleague ends the replay.
+changing colleague ends the replay. On a phone, the toaster stays in view while you scroll down to
+the slider or the legend.
 
 Map or no map, each sock's verdict tells when and where it dried last, or how many patches stayed
 wet, and when and where it first scorched. Ties are as on the map.
 
 These must always hold:
 
-- The map never lies: each patch dries at just the second that it foretold, or stays wet if it said so.
+- The map never lies: each patch dries at just the second that it foretold, or stays wet if it said
+  so.
 - The replay shows each patch exactly as it was at that second, however the slider got there.
-- Looking changes nothing: neither map nor replay alters a wire, Undo, a verdict, stars or a best time.
+- Looking changes nothing: neither map nor replay alters a wire, Undo, a verdict, stars or a best
+  time.
 
 ## Limits
 
@@ -88,11 +92,11 @@ The wire:
 - **A key's step lays one span, or takes up the last** if it goes back along it, and does no more.
 - **Its terminals stay those of its load,** through any drag, key, Undo or saved route. That Undo
   never goes back to another load is only tested.
-- **Bending keeps a joined wire joined to the same terminals,** however long the drag goes on. A bend
-  passes through the peg that it was pulled to, and a pull of two pegs moves at most two on each
-  side, and so on. Which pulls succeed is only tested, and some that have room don't.
-- **Snipping leaves exactly the wire up to the snip.** Which peg is under the pointer is only tested,
-  and so is how far a click may wobble before it's a drag.
+- **Bending keeps a joined wire joined to the same terminals,** however long the drag goes on. A
+  bend passes through the peg that it was pulled to, and a pull of two pegs moves at most two on
+  each side, and so on. Which pulls succeed is only tested, and some that have room don't.
+- **Snipping leaves exactly the wire up to the snip.** Which peg is under the pointer is only
+  tested, and so is how far a click may wobble before it's a drag.
 
 Its heat:
 
@@ -127,9 +131,24 @@ The verdict:
   or changes another load's. Its best wire is replaced just when a try has more stars, or as many
   in less time. Saving them is only tested.
 
-Like all of Stet's claims, these say nothing about a call that panics. An index, a sum or a `require`
-that Stet can't prove safe is checked at run time. Two proofs reach into game.stet, for the terminals
-and for when a try is recorded, and they rely on Stet's experimental model of a page's vars.
+The map and the replay:
+
+- **The map never lies.** At every second of a try with the same wire and load, a patch is dry just
+  if the second that the map foretold has come, so one that it calls wet never dries. Each patch is
+  in the band that the table above gives it, and there's a map just when the wire is joined.
+- **The replay is exact.** What it works out for a second is the very try that stood at that second,
+  in every patch, however the toasting was split into frames. That the page hands the map and the
+  replay the right wire, load and second is only tested.
+- **The slider's handler changes no wire, Undo step or try,** saves nothing and plays none of the
+  toaster's sounds. That the map's switch changes nothing either is only tested.
+- **A sock's slowest patch and its first scorch are the right ones,** with ties going to the top and
+  then the left, and a load's first scorch is the earliest on any sock. Counting patches, and what
+  the rings, the legend and the verdict then show, are only tested.
+
+Like all of Stet's claims, these say nothing about a call that panics. An index, a sum or a
+`require` that Stet can't prove safe is checked at run time. Some proofs reach into game.stet, for
+the terminals, the slider and when a try is recorded, and they rely on Stet's experimental model of
+a page's vars.
 
 ## What's only tested
 
@@ -140,23 +159,34 @@ and for when a try is recorded, and they rely on Stet's experimental model of a 
 - How the mouse, a finger and the keys draw, bend, snip and undo, and interrupted drags.
 - That a double click on the popped socks only rewires, and that the picture keeps its shape on
   screens of several sizes.
-- That the page hands the rules the right wire, socks, rated length and par, and shows their answers.
-  Tests read back its figures and verdicts, and sample the canvas for the wire, scorches, marks,
-  dials and stars.
+- That the page hands the rules the right wire, socks, rated length and par, and shows their
+  answers. Tests read back its figures and verdicts, and sample the canvas for the wire, scorches,
+  marks, dials, stars, the map's bands and its rings.
+- That wetter cloth is bluer, in every yarn and part.
+- That the map follows a drag, Undo and another tab, that the mouse, a finger and the keys move the
+  slider, and that a phone shows it together with the socks.
 - That the wire on show is the one that's toasting, or else the one that's saved, and that the last
   verdict is this load's. The page tests check these after every event.
-- Saving, reloading, two tabs at once, storage that's full, and saves that are damaged.
+- Saving, reloading, two tabs at once, storage that's full, and saves that are damaged or from
+  before the map.
 
 Nothing checks how the sounds sound, and the rest of the art has only been checked by eye.
+Speed was measured by hand, in Chromium with no GPU: for the largest load and a long wire, a map
+takes about 13 ms to work out and as long to paint, once for each change of wire.
 
 ## The code
 
-In site/src, rules/ has the wire, the heat, the cloth, the verdict and the loads, with no vars or
-views. game.stet has the state, picture/ paints the canvas, and the other files are mostly views. A
-change to a constant in rules/ can spoil a load's hint or par, and rules/loads.tests will say so. The
-claims and the model in rules/toasting.tests repeat many of those numbers on purpose, so that a slip
-in one is noticed. To retune the game, change both.
+In site/src, rules/ has the wire, the heat, the cloth, the verdict, the map and the loads, with no
+vars or views. game.stet has the state, forecast.stet the map's switch, picture/ paints the canvas,
+and the other files are mostly views. The map and the replay have no physics of their own: both call
+`toasting.at_second`, which toasts a spare load.
+
+A change to a constant in rules/ can spoil a load's hint or par, and rules/loads.tests will say so.
+The claims and the model in rules/toasting.tests repeat many of those numbers on purpose, so that a
+slip in one is noticed. To retune the game, change both.
 
 The page uses Stet's look, tabs, dialog, tooltips, shortcuts, icons and extra/undo. It leaves out
 toasts, since its messages belong in one line that stays by the toaster, and extra/gestures, which
-is for panning and zooming rather than drawing.
+is for panning and zooming rather than drawing. The replay has the browser's own slider, since
+widgets/range_slider is for two thumbs. The legend is four counts with nothing to sort or filter, so
+it isn't an extra/data_table.
