@@ -29,11 +29,32 @@ water than toes. Each sock is judged by its worst patch:
 | Burnt | a scorch of 100 or more | 0 |
 
 Each try starts over with soaked socks, on which drops and crosses mark where the last try went
-wrong. A singe's cross is white and upright, and a burn's is black and slanted. Wet cloth is blue by
-its water alone, and shows its yarn once it's dry. **Hint** shows a two-star route. Your wires and
-best results are kept in the browser, and its tabs share them. When another tab changes a wire, this
-one takes it up and forgets its Undo steps, though a try that's under way keeps its own wire until
-you rewire.
+wrong. A singe's cross is white and upright, and a burn's is black and slanted. The bluer the cloth,
+the wetter it is. A sock's stripes or spots show while it's wet, and its yarn's colors once it's
+dry. **Hint** shows a two-star route. Your wires and best results are kept in the browser, and its
+tabs share them. When another tab changes a wire, this one takes it up and forgets its Undo steps,
+though a try that's under way keeps its own wire until you rewire.
+
+### Mirror
+
+Marge's and Biscuit's loads are the same on both sides, so they have a **Mirror** button, with the
+key R. It takes the wire drawn so far, from either terminal, and adds its left-to-right image from
+the other: column A becomes L, B becomes K, and so on. A level run joins the two loose ends. The
+result is an ordinary wire, which can be bent or snipped on one side alone.
+
+It's enabled while you wire, from the first span until the wire is joined. In the middle of a drag,
+it ends the drag and mirrors what's drawn, and Undo then gives that half back.
+
+If the result would touch itself, Mirror is refused with "The wire can't touch itself", and the wire
+stays as it was drawn. That's when the wire is in the way of its own level run, or has crossed the
+middle. A wire that has crossed only by drawing some or all of the level run is mirrored as usual.
+
+These must always hold:
+
+- A mirrored wire is the same on the left as on the right, and keeps every span that you drew.
+- Like any wire, it never touches itself.
+- It toasts just as that wire does when it's drawn by hand.
+- One Undo takes a mirroring back.
 
 ### The drying map
 
@@ -82,6 +103,8 @@ These must always hold:
 - **Leaving a try drops it.** Choosing another colleague, restoring your best wire or reloading in
   the middle of toasting drops that try, though its wire isn't lost. Choosing a colleague or
   reloading also forgets the Undo steps.
+- **In a nearly square window, the toaster scrolls out of view** as you go down to the legend or the
+  slider. From about 3:4 to 6:5, there's no room to keep it either beside them or above them.
 
 ## What's proved
 
