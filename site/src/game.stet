@@ -5,6 +5,7 @@ import ./logbook
 import ./rules/cloth { Cloth }
 import ./rules/heat
 import ./rules/loads { Owner, load_of }
+import ./rules/mirror
 import ./rules/point { Point }
 import ./rules/routing
 import ./rules/toasting { Phase, Toasting }
@@ -79,6 +80,8 @@ pub live is_dragging = @wiring.drag is not none
 pub live can_undo = @phase == :wiring and @history.can_undo()
 pub live can_redo = @phase == :wiring and @history.can_redo()
 pub live can_clear = @phase == :wiring and @wire.pegs.size > 1
+pub live has_mirror = mirror.is_offered_to(@owner)
+pub live can_mirror = @has_mirror and @can_clear and not @wire.is_joined()
 
 // Puts another colleague's socks in the toaster.
 pub fn serve(next: Owner) {
@@ -166,6 +169,16 @@ pub fn lay_route(route: Str) {
 
 pub fn clear() {
   if @can_clear { lay(@load.bare_wire()) }
+}
+
+// What a drag has drawn becomes a step of its own, so that Undo takes back only the mirroring.
+pub fn mirror_wire() {
+  if not @can_mirror { return }
+  settle()
+  match mirror.mirrored(@wiring.laid) {
+    some(whole) => lay(whole)
+    none => @is_blocked = true
+  }
 }
 
 pub fn undo_change() {

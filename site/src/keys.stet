@@ -3,9 +3,10 @@ import widgets/shortcuts { Command }
 import ./forecast
 import ./game
 
-pub type Move = step(across: Int, down: Int) | advance | undo | redo | toggle_map
+pub type Move = step(across: Int, down: Int) | advance | undo | redo | mirror | toggle_map
 
 pub const map_key = "m"
+pub const mirror_key = "r"
 
 // These work only while the toaster has the focus, since other controls need the same keys.
 pub const at_toaster: List<Command<Move>> = [
@@ -23,6 +24,7 @@ pub const at_toaster: List<Command<Move>> = [
 pub const anywhere: List<Command<Move>> = [
   Command { id: :undo, label: "Undo", keys: "mod+z" },
   Command { id: :redo, label: "Redo", keys: "mod+shift+z" },
+  Command { id: :mirror, label: "Mirror, for Marge and Biscuit", keys: mirror_key },
   Command { id: :toggle_map, label: "Drying map on or off", keys: map_key },
 ]
 
@@ -37,6 +39,7 @@ pub fn press(event: KeyEvent, commands: [Command<Move>]) {
     :advance => if not event.repeat { game.advance() }
     :undo => game.undo_change()
     :redo => game.redo_change()
+    :mirror => game.mirror_wire()
     :toggle_map => if not event.repeat { forecast.toggle() }
   }
 }

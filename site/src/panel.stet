@@ -1,6 +1,7 @@
 // The words and buttons beside the toaster.
 import icons { Icon }
 import ./game
+import ./keys
 import ./legend { Legend }
 import ./logbook
 import ./replay { Replay }
@@ -73,6 +74,7 @@ view Tools() {
     <button disabled={not game.can_clear} on.click={game.clear()}>
       <Icon name={icons.eraser}/>"Clear"
     </button>
+    if game.has_mirror { <MirrorButton/> }
     <button
       aria-pressed={game.shows_hint}
       disabled={game.phase == :toasting}
@@ -81,6 +83,18 @@ view Tools() {
       <Icon name={icons.lightbulb}/>"Hint"
     </button>
   </div>
+}
+
+// A browser sends no click for a second finger, so in the middle of a drag the touch itself counts.
+view MirrorButton() {
+  <button
+    aria-keyshortcuts={keys.mirror_key}
+    disabled={not game.can_mirror}
+    on.pointerdown={if game.is_dragging { game.mirror_wire() }}
+    on.click={game.mirror_wire()}
+  >
+    <Icon name={icons.flip_horizontal_2}/>"Mirror"
+  </button>
 }
 
 view Goal() {
