@@ -140,6 +140,13 @@ button.big:active {
   padding-inline: 0.4rem;
 }
 
+/* Five buttons fit in a row only with their icons above their words. */
+.tools.crowded button {
+  flex-direction: column;
+  gap: 0.1rem;
+  padding: 0.25rem 0.1rem;
+}
+
 .tools button[aria-pressed="true"] {
   background: #8dffb0;
 }

@@ -39,6 +39,13 @@ view Instructions() {
     "Perfect ones earn two, or three if they pop up by par, while the timer is on the green."
   </p>
   <p>
+    <b>"Mirror"</b>
+    " saves work on Marge's socks and Biscuit's booties. Draw one side from either terminal, then "
+    "press Mirror or R. It adds the other side, and joins the loose ends with a level run. Keep to "
+    "your own half, and leave that run clear, or the wire would touch itself. To mirror a joined "
+    "wire, snip it first."
+  </p>
+  <p>
     <b>"The drying map"</b>
     " shows when each patch would dry with your wire: early (by half the par time), in time (by "
     "par), late (by 3:00) or not at all. A ring marks each sock's slowest patch, or its wettest. "

@@ -64,7 +64,7 @@ view MainButton() {
 }
 
 view Tools() {
-  <div class="tools">
+  <div class="tools" class.crowded={game.has_mirror}>
     <button disabled={not game.can_undo} on.click={game.undo_change()}>
       <Icon name={icons.undo_2}/>"Undo"
     </button>
@@ -93,7 +93,7 @@ view MirrorButton() {
     on.pointerdown={if game.is_dragging { game.mirror_wire() }}
     on.click={game.mirror_wire()}
   >
-    <Icon name={icons.flip_horizontal_2}/>"Mirror"
+    <Icon name={icons.flip_vertical_2}/>"Mirror"
   </button>
 }
 

@@ -163,3 +163,16 @@ test "a mirroring that would touch itself is refused, and keeps what the drag ha
   tab.click("Undo")
   expect length(tab) == "0 cm" and not says(tab, "can't touch itself")
 }
+
+test "the five buttons fit in one row, on a phone and beside the toaster" {
+  tab = open_for("Marge")
+  for (width, height) in [(320, 640), (390, 800), (844, 390), (1280, 800)] {
+    tab.resize(width, height)
+    expect not tab.overflows_horizontally(css("html"))
+    expect not tab.overflows_horizontally(css(".panel"))
+    for label in ["Undo", "Redo", "Clear", "Mirror", "Hint"] {
+      expect tab.bounding_box(label).y == tab.bounding_box("Undo").y
+      expect not tab.overflows_horizontally(label)
+    }
+  }
+}
