@@ -80,3 +80,11 @@ test "Dev's wool looks bluer than the silk, which holds less water" {
     }
   }
 }
+
+// The places are in two rows of the leg that hold the same water.
+test "Dev's wool shows its stripes while it's wet" {
+  tab = open_game()
+  serve(tab, "Dev")
+  (stripe, ground) = (color_at(tab, (260, 300)), color_at(tab, (260, 332)))
+  expect ground.g - stripe.g > 20 and (ground.b - ground.r - (stripe.b - stripe.r)).abs() <= 1
+}

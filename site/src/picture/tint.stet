@@ -11,6 +11,9 @@ pub fn Tint.mix(self, other: Tint, amount: F64) -> Tint {
   self + (other - self) * amount.clamp(0.0, 1.0)
 }
 
+// This takes as much from red, green and blue, so the differences between them stay.
+pub fn Tint.darker(self, amount: F64) -> Tint { self - amount }
+
 pub fn Tint.css(self) -> Text {
   "rgb({@red.to_int_clamped()} {@green.to_int_clamped()} {@blue.to_int_clamped()})"
 }

@@ -19,17 +19,28 @@ const sodden = Tint(0x2456eb)
 const toast = Tint(0xa85a1c)
 const charcoal = Tint(0x26130c)
 
+// How much darker a stripe or a spot is on wet cloth, out of 255.
+const pattern_shade = 28.0
+
 fn dry_tint(patch: Patch, yarn: Yarn) -> Tint {
   (ground, accent) = tints_of(yarn)
-  (x, y) = (patch.center.x.to_int_clamped(), patch.center.y.to_int_clamped())
   match patch.part {
-    :leg | :foot => if is_in_pattern(yarn, x, y) { ground.mix(accent, 0.7) } else { ground }
+    :leg | :foot => if is_in_pattern(patch, yarn) { ground.mix(accent, 0.7) } else { ground }
     :cuff | :heel | :toe => accent
     :darn | :bobble => darning
   }
 }
 
-fn is_in_pattern(yarn: Yarn, x: Int, y: Int) -> Bool {
+// A wet patch shows none of its yarn's hue, which would make some socks look wetter than they are.
+// Its pattern is only shaded, which leaves it just as blue.
+fn wet_tint(patch: Patch, yarn: Yarn) -> Tint {
+  blue = damp.mix(sodden, F64(patch.moisture) / 100.0)
+  if is_in_pattern(patch, yarn) { blue.darker(pattern_shade) } else { blue }
+}
+
+fn is_in_pattern(patch: Patch, yarn: Yarn) -> Bool {
+  if patch.part is not (:leg | :foot) { return false }
+  (x, y) = (patch.center.x.to_int_clamped(), patch.center.y.to_int_clamped())
   match yarn {
     :candy => (x + y) % 6 < 2
     :lemon => y % 4 < 2
@@ -41,9 +52,8 @@ fn is_in_pattern(yarn: Yarn, x: Int, y: Int) -> Bool {
 }
 
 // The first drop and the first bit of scorch each make a visible step, since either spoils a sock.
-// A wet patch shows none of its yarn, whose hue would make some socks look wetter than they are.
 pub fn tint_of(patch: Patch, yarn: Yarn) -> Tint {
-  if patch.moisture > 0 { return damp.mix(sodden, F64(patch.moisture) / 100.0) }
+  if patch.moisture > 0 { return wet_tint(patch, yarn) }
   dry = dry_tint(patch, yarn)
   if patch.scorch == 0 { return dry }
   burn = (F64(patch.scorch) / F64(burnt_scorch)).sqrt()

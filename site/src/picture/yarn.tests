@@ -22,3 +22,20 @@ test "one more drop makes any cloth bluer than all the cloth that's drier" {
     expect (bluenesses(drops + 1).min() else 0.0) > (bluenesses(drops).max() else 255.0)
   }
 }
+
+// Which stitches in a square of cloth are plainly darker than its lightest.
+fn dark_stitches(yarn: Yarn, part: Part, drops: Size) -> List<Bool> {
+  lights = List.filled_by(144, i => {
+    tint = tint_of(Patch(point(F64(i % 12), F64(i / 12)), part, drops), yarn)
+    tint.red + tint.green + tint.blue
+  })
+
+  lightest = lights.max() else panic("there's no cloth")
+  lights.map(light => light < lightest - 60.0)
+}
+
+test "wet cloth shows the same stripes or spots as dry cloth" {
+  (yarn, part, drops) = (each(Yarn.all), each(Part.leg, Part.foot), each(1, 19, 41))
+  expect dark_stitches(yarn, part, drops).has(true)
+  expect dark_stitches(yarn, part, drops) == dark_stitches(yarn, part, 0)
+}
