@@ -9,6 +9,19 @@ pub spec fn carries_on(longer: Wire, shorter: Wire) -> Bool {
     and every i in 0..shorter.pegs.size { longer.pegs[i] == shorter.pegs[i] }
 }
 
+// The peg is so many steps along the row from one peg, on the way to another.
+spec fn is_along_row(peg: Peg, from: Peg, to: Peg, steps: Int) -> Bool {
+  peg.row == from.row
+    and peg.column
+      == if to.column > from.column { from.column + steps } else { from.column - steps }
+}
+
+// The peg is in the same row as `from`, and past it, but not past `to`.
+spec fn is_between(peg: Peg, from: Peg, to: Peg) -> Bool {
+  peg.row == from.row
+    and (from.column < peg.column <= to.column or to.column <= peg.column < from.column)
+}
+
 // Leads the tip straight to a peg. This is none if anything is in the way.
 pub fn led_to(take wire: Wire, target: Peg) -> Wire? {
   claim if result is some(led) { carries_on(led, old wire) and led.tip() == target }
@@ -16,7 +29,26 @@ pub fn led_to(take wire: Wire, target: Peg) -> Wire? {
     led.pegs.size == old (wire.pegs.size + wire.tip().steps_to(target))
   }
 
-  for peg in straight_run(wire.tip(), target) {
+  // Along a row, it goes a peg at a time, and only a peg that's taken or a terminal can stop it.
+  spec from = old wire.tip()
+  spec size = old wire.pegs.size
+  claim if from.row == target.row and result is some(led) {
+    every i in size..led.pegs.size { is_along_row(led.pegs[i], from, target, i - size + 1) }
+  }
+
+  claim if from.row == target.row and result is none {
+    any peg in old wire.pegs { is_between(peg, from, target) }
+      or old wire.is_joined()
+      or (is_between(old wire.finish, from, target) and old wire.finish != target)
+  }
+
+  for at, peg in straight_run(wire.tip(), target) {
+    invariant wire.has_terminals_of(old wire) and carries_on(wire, old wire)
+    invariant wire.pegs.size == size + at
+    invariant if from.row == target.row {
+      every i in size..wire.pegs.size { is_along_row(wire.pegs[i], from, target, i - size + 1) }
+    }
+
     if not wire.extend(peg) { return none }
   }
 
@@ -26,6 +58,9 @@ pub fn led_to(take wire: Wire, target: Peg) -> Wire? {
 // The pegs after `from`, as far as `to`, that keep closest to the line between them.
 fn straight_run(from: Peg, to: Peg) -> List<Peg> {
   claim result.size == from.steps_to(to) and (result.last() else from) == to
+  claim if from.row == to.row {
+    every i, peg in result { is_along_row(peg, from, to, i + 1) }
+  }
 
   steps = from.steps_to(to)
   List.filled_by(steps, i => {
