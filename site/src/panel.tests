@@ -164,6 +164,15 @@ test "a mirroring that would touch itself is refused, and keeps what the drag ha
   expect length(tab) == "0 cm" and not says(tab, "can't touch itself")
 }
 
+test "the longest half is mirrored to a wire through every peg" {
+  set_time_limit(120s)
+  tab = open_for("Marge")
+  drag(tab, "A8 A1 B1 B8 C8 C1 D1 D8 E8 E1 F1 F8")
+  tab.click("Drying map")
+  tab.click("Mirror")
+  expect length(tab) == "475 cm" and tab.count(css(".slowest p")) == 2
+}
+
 test "the five buttons fit in one row, on a phone and beside the toaster" {
   tab = open_for("Marge")
   for (width, height) in [(320, 640), (390, 800), (844, 390), (1280, 800)] {
