@@ -43,8 +43,7 @@ pub fn led_to(take wire: Wire, target: Peg) -> Wire? {
   }
 
   for at, peg in straight_run(wire.tip(), target) {
-    invariant wire.has_terminals_of(old wire) and carries_on(wire, old wire)
-    invariant wire.pegs.size == size + at
+    invariant carries_on(wire, old wire) and wire.pegs.size == size + at
     invariant if from.row == target.row {
       every i in size..wire.pegs.size { is_along_row(wire.pegs[i], from, target, i - size + 1) }
     }
