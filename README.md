@@ -120,6 +120,11 @@ The wire:
   each side, and so on. Which pulls succeed is only tested, and some that have room don't.
 - **Snipping leaves exactly the wire up to the snip.** Which peg is under the pointer is only
   tested, and so is how far a click may wobble before it's a drag.
+- **A mirrored wire is joined, and the same on the left as on the right.** It begins with every span
+  that was drawn, and all that lies between those and their image is level. A wire that keeps to its
+  own half, with nothing between its loose end and the middle, is never refused. Which other wires
+  are refused is only tested, against a plain model, and so is that the page mirrors the wire on
+  show.
 
 Its heat:
 
@@ -180,12 +185,16 @@ a page's vars.
 - Heat spreads between patches, water boils off, and scorches follow the wire. Whole toastings, with
   wires that are bent at random, are compared patch by patch with a plain model.
 - How the mouse, a finger and the keys draw, bend, snip and undo, and interrupted drags.
+- That a mirrored wire is the very one that a hand would draw, and toasts alike, and that one Undo
+  takes it back.
+- Who has Mirror, when it's enabled, and that the buttons fit on a phone.
 - That a double click on the popped socks only rewires, and that the picture keeps its shape on
   screens of several sizes.
 - That the page hands the rules the right wire, socks, rated length and par, and shows their
   answers. Tests read back its figures and verdicts, and sample the canvas for the wire, scorches,
   marks, dials, stars, the map's bands and its rings.
-- That wetter cloth is bluer, in every yarn and part.
+- That wetter cloth is bluer, in every yarn and part, and shows the same pattern as dry cloth. Bluer
+  means that blue stands further above red and green, which a stripe's shading doesn't change.
 - That the map follows a drag, Undo and another tab, that the mouse, a finger and the keys move the
   slider, and that a phone shows it together with the socks.
 - That the wire on show is the one that's toasting, or else the one that's saved, and that the last
@@ -199,10 +208,10 @@ takes about 13 ms to work out and as long to paint, once for each change of wire
 
 ## The code
 
-In site/src, rules/ has the wire, the heat, the cloth, the verdict, the map and the loads, with no
-vars or views. game.stet has the state, forecast.stet the map's switch, picture/ paints the canvas,
-and the other files are mostly views. The map and the replay have no physics of their own: both call
-`toasting.at_second`, which toasts a spare load.
+In site/src, rules/ has the wire, its mirroring, the heat, the cloth, the verdict, the map and the
+loads, with no vars or views. game.stet has the state, forecast.stet the map's switch, picture/
+paints the canvas, and the other files are mostly views. The map and the replay have no physics of
+their own: both call `toasting.at_second`, which toasts a spare load.
 
 A change to a constant in rules/ can spoil a load's hint or par, and rules/loads.tests will say so.
 The claims and the model in rules/toasting.tests repeat many of those numbers on purpose, so that a
