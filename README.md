@@ -108,6 +108,9 @@ These must always hold:
 
 ## What's proved
 
+These are proved of the game's rules. That the page hands the rules the right wire, load and second,
+and then shows and saves their answers, is only tested.
+
 The wire:
 
 - **It never touches itself,** at a peg or between pegs, and it has no gaps. Until it's joined, a
@@ -115,31 +118,32 @@ The wire:
 - **A key's step lays one span, or takes up the last** if it goes back along it, and does no more.
 - **Its terminals stay those of its load,** through any drag, key, Undo or saved route. That Undo
   never goes back to another load is only tested.
-- **Bending keeps a joined wire joined to the same terminals,** however long the drag goes on. A
-  bend passes through the peg that it was pulled to, and a pull of two pegs moves at most two on
-  each side, and so on. Which pulls succeed is only tested, and some that have room don't.
-- **Snipping leaves exactly the wire up to the snip.** Which peg is under the pointer is only
-  tested, and so is how far a click may wobble before it's a drag.
-- **A mirrored wire is joined, and the same on the left as on the right.** It begins with every span
-  that was drawn, and all that lies between those and their image is level. A wire that keeps to its
-  own half, with nothing between its loose end and the middle, is never refused. Which other wires
-  are refused is only tested, against a plain model, and so is that the page mirrors the wire on
-  show.
+- **Bending keeps a joined wire joined to the same terminals,** however long the drag goes on. The
+  bend passes through the peg that it was pulled to. A pull of two pegs moves at most two pegs on
+  each side of the one that you hold, and so on. Which pulls succeed is only tested, and some that
+  have room don't.
+- **A click on one of its pegs leaves exactly the wire up to that peg.** Which peg a click counts
+  for is only tested, and so is how far it may wobble before it's a drag. Until the wire is joined,
+  a click between two pegs can miss it (see REVIEWS.md).
+- **A mirrored wire is joined, and the same on the left as on the right.** It's the spans that you
+  drew, a level run, and their image. Mirror never refuses a wire that keeps to its own half and
+  has nothing between its loose end and the middle. Which other wires it refuses is only tested.
 
 Its heat:
 
-- **Of two wires for a load, the longer never runs hotter,** and the embers that stand for its spans
-  and turns are no stronger than those of like spans and turns on the shorter. They're weaker
-  whenever its heat is lower.
-- **A wire of up to 150 cm runs hotter than any longer one,** even by a centimeter. From a heat of
-  399% down to 5%, a tenth more wire is always cooler.
-- Below 400%, which is the heat at half the load's rated length, the formula is the inverse square
-  of the length, in whole percents. A shorter wire has up to 600%. That the formula is given a
-  wire's exact length is only tested.
+- **Of two wires for a load, the longer never runs hotter.** A cooler wire gives off less heat from
+  each span and turn than a hotter one does from the same kind of span or turn.
+- **A wire of up to 150 cm runs hotter than any longer one,** even by a centimeter. For any wire
+  from 30 °C to just under 820 °C, a tenth more length is always cooler.
+- **Below 820 °C, twice the length gives a quarter of the heat,** apart from rounding. The reading
+  adds the room's 20 °C to that.
 - **The hot spots are just the turns of a right angle or more,** and a hairpin adds more heat than a
   right angle does.
-- Toasting uses that wire's embers from start to finish. Where they lie along the wire, how much of
-  their heat reaches a patch, and how far that warms it are only tested.
+- **The heat that falls on a patch comes from that try's wire,** and is the same from start to pop.
+
+The rest of the heat is only tested: that it goes by the wire's exact length, its reading in °C,
+where along the wire it's given off, how much reaches each patch, and that it dries or scorches
+cloth at all.
 
 Toasting:
 
@@ -153,30 +157,28 @@ Toasting:
 
 The verdict:
 
-- **A sock's verdict is the grade of its worst patch,** by the order and the numbers in the table
-  above, and a load gets just the stars that the table gives it.
-- A try is recorded only once it has popped up. That never lowers the stars that its load had won,
-  or changes another load's. Its best wire is replaced just when a try has more stars, or as many
-  in less time. Saving them is only tested.
+- **A sock's verdict is the grade of its worst patch,** by the order and the numbers in the table of
+  verdicts, and a load gets just the stars that the table gives it.
+- **A try never costs you a star,** or changes another load's result. It counts only once it has
+  popped up, and replaces your best wire just when it has more stars, or as many in less time. This
+  doesn't protect the browser's save: if that's damaged, the game starts over with no stars.
 
 The map and the replay:
 
-- **The map never lies.** At every second of a try with the same wire and load, a patch is dry just
-  if the second that the map foretold has come, so one that it calls wet never dries. Each patch is
-  in the band that the table above gives it, and there's a map just when the wire is joined.
-- **The replay is exact.** What it works out for a second is the very try that stood at that second,
-  in every patch, however the toasting was split into frames. That the page hands the map and the
-  replay the right wire, load and second is only tested.
-- **The slider's handler changes no wire, Undo step or try,** saves nothing and plays none of the
+- **The map never lies.** In a try with the same wire and load, each patch dries at just the second
+  that the map foretold, and one that it calls wet never dries. Each patch is in the band that the
+  table of bands gives it, and there's a map just when the wire is joined.
+- **The replay is exact.** For any second, it gives every patch just as it was at that second of the
+  try, however fast or slowly your screen drew it.
+- **Moving the slider changes no wire, Undo step or try,** saves nothing and plays none of the
   toaster's sounds. That the map's switch changes nothing either is only tested.
 - **A sock's slowest patch and its first scorch are the right ones,** with ties going to the top and
-  then the left, and a load's first scorch is the earliest on any sock. Counting patches, and what
-  the rings, the legend and the verdict then show, are only tested.
+  then the left, and a load's first scorch is the earliest on any sock. That the map rings that
+  patch, and the counts of patches, are only tested.
 
-Like all of Stet's claims, these say nothing about a call that panics. An index, a sum or a
-`require` that Stet can't prove safe is checked at run time. Some proofs reach into game.stet, for
-the terminals, the slider and when a try is recorded, and they rely on Stet's experimental model of
-a page's vars.
+No proof here rules out the page stopping an action with an error: what Stet can't prove safe, such
+as an index or a sum, is checked as the game runs. The proofs about the terminals, the slider and
+when a try counts also rely on Stet's model of a page's state, which is experimental.
 
 ## What's only tested
 
