@@ -64,3 +64,77 @@ Nothing was wrong in the mirroring, the heat, the verdicts, the map or the repla
 
 The three limits that you've already accepted are as README.md gives them: Noor's B8 can't be pulled
 to B3, Pip's wires of 172 and 173 cm are both 136 °C, and a reload drops a try but keeps its wire.
+
+## 2027-01-08, of da03afd (a second look)
+
+### What was tried
+
+The site that `stet release` builds, in headless Chromium, looking where the review above didn't.
+The code is the same, so its three bugs are still open. No real phone was used.
+
+- 160 wires, 20 for each of the eight loads, drawn on the page and compared with a copy of the rules
+  in Python. Lengths, heat, the map's counts, verdicts, times, stars and saved bests all agreed.
+  Every hint and par route earned its stars from both ends, and Restore and its Undo worked.
+- The popped picture of every load, dark mode, high contrast, large fonts, and upright phones with
+  the longest readings.
+- Double clicks and taps on Skip to the pop, a held Enter, Caps Lock, the Tab order, keys pressed on
+  the switch and the slider, and muting.
+- Going Back to the page, or waking a frozen tab, after another tab had played. A restart of the
+  browser's graphics. 100 tries in a row, after which the page's heap had levelled off at 4.5 MB.
+
+### Bugs, worst first
+
+None of them changes a verdict or a saved result.
+
+**1. A click on the − terminal of an empty toaster draws nothing, but throws away Redo.**
+
+- Input: Pip. Drag C1 E1 E7 J7 J2, which is 90 cm, and press Undo. Click the − terminal, J2, without
+  dragging. Press Redo.
+- Right answer: the 90 cm wire comes back, as it does after a click on the + terminal. The click
+  laid no wire and snipped none.
+- What happened: Redo was disabled, and the wire was lost. Undo was enabled instead, and pressing it
+  or then Redo left the toaster empty. Likewise, after Clear and a click on −, the first Undo seems
+  to do nothing.
+
+**2. When the browser's graphics restart, the socks and all the colleagues' faces vanish.**
+
+- Input: start Chromium with accelerated canvases (`--use-angle=swiftshader
+  --enable-unsafe-swiftshader --ignore-gpu-blocklist --enable-gpu-rasterization`), and draw Pip's
+  C1 E1 E4. Send DevTools' `Browser.crashGpuProcess`, which stands in for a reset of the graphics
+  driver. The page's canvases get `contextlost`, and then `contextrestored`.
+- Right answer: the whole picture comes back, as the toaster and the wire do.
+- What happened: the toaster had no sock in it, only drips, and drawing the rest of the wire didn't
+  bring it back. Toasting or changing colleague did. The eight faces for choosing a colleague stayed
+  blank until a reload.
+
+**3. In high contrast, colleagues who have won nothing show three stars.**
+
+- Input: open a new game with forced colors on (`forced-colors: active`, as in Windows' contrast
+  themes), light or dark.
+- Right answer: stars that were won can be told from those that weren't.
+- What happened: every colleague but the chosen one had three solid stars in the text's color. In
+  the dark theme, the Sound button was also all but invisible while the sound was on: #2d2438 on
+  black.
+
+**4. The tags on Biscuit's popped booties cover each other.**
+
+- Input: Biscuit. Draw F8 G8, and toast it. Or draw F8 E8 E2, press Mirror, and toast that.
+- Right answer: four tags that can each be read.
+- What happened: with the first wire, the front left tag read "Sog", and the rest was under its
+  neighbor. With the second, the back left tag was almost wholly under the back right one. The
+  verdicts in the panel were right, and I found no wire that hid a word under a different one.
+
+### For the owner to decide
+
+- **Should a drag from beside the first terminal wipe the wire?** On Pip's 90 cm wire above, take
+  hold just short of halfway from C1 to D1, and pull to D2. The wire is replaced by C1 D2, which is
+  7 cm. Starting over from that terminal is deliberate, and Undo mends it, but neither README.md nor
+  the instructions mention it.
+- **Should a tap be allowed to slide further?** On a phone 390 pixels wide, a tap on the wire that
+  slides 3 pixels snips it. One that slides 5 neither snips nor bends, and nothing says why.
+- **Should a one-star best wire be restorable?** It's saved, and README.md speaks of "restoring your
+  best wire" with no condition, but "Restore my best" shows only from two stars.
+
+One thing needs trying by hand: a right click in the middle of a drag, in case the browser's menu
+swallows the release. Headless Chromium shows no menu. When I withheld the release myself, the wire
+went on following the bare pointer, and the next click replaced all that the drag had drawn.
