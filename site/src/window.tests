@@ -1,0 +1,108 @@
+// Where the toaster and the controls are, in windows of every shape.
+import test_tabs { BoundingBox, BrowserTab, css, open_blank_tab }
+import ./player { canvas, length, on_canvas, peg_place, readings, says }
+
+with test_tabs
+
+// A thumb needs this many pixels between its middle and the toaster, or the window's edge.
+const thumb = 20.0
+
+data Screen { tab: BrowserTab, width: F64, height: F64, has_wheel: Bool }
+
+fn open_screen(size: (Int, Int), has_wheel: Bool) -> Screen {
+  (width, height) = size
+  tab = open_blank_tab()
+  if not has_wheel { tab.add_touch_screen() }
+  tab.resize(width, height)
+  tab.set_frame_rate(4)
+  tab.visit("/")
+  Screen { tab, width: F64(width), height: F64(height), has_wheel }
+}
+
+fn Screen.toaster(self) -> BoundingBox { @tab.bounding_box(canvas()) }
+
+fn Screen.holds(self, box: BoundingBox) -> Bool {
+  0.0 <= box.x and box.x + box.width <= @width and 0.0 <= box.y and box.y + box.height <= @height
+}
+
+// Of the places where a thumb is clear of the toaster, the one with the longest swipe ahead of it.
+fn Screen.place_to_swipe_from(self, is_going_down: Bool) -> (F64, F64) {
+  toaster = @toaster()
+  for step in 0..=40 {
+    from_edge = thumb + (@height - 2.0 * thumb) * F64(step) / 40.0
+    y = if is_going_down { @height - from_edge } else { from_edge }
+    x = @width - thumb
+    pad = BoundingBox { x: x - thumb, y: y - thumb, width: 2.0 * thumb, height: 2.0 * thumb }
+    if not pad.overlaps(toaster) { return (x, y) }
+  }
+
+  panic("the toaster leaves no room for a thumb")
+}
+
+// Scrolls down by so many pixels, or as far as one swipe goes.
+fn Screen.scroll(self, pixels: F64) {
+  page = css("html")
+  if @has_wheel { return @tab.scroll_by(page, 0, pixels) }
+  (x, y) = @place_to_swipe_from(pixels > 0.0)
+  top = @tab.bounding_box(page).y
+  @tab.finger_down(page, x, y - top)
+  @tab.finger_move(page, x, (y - pixels).clamp(0.0, @height) - top)
+  @tab.finger_up()
+}
+
+// Scrolls until the whole of a control is in the window, and out from under the toaster. A test's
+// own click or tap would get there without the wheel or a finger.
+fn Screen.reach(self, control: Str) {
+  for _ in 0..8 {
+    box = @tab.bounding_box(control)
+    if @holds(box) and not box.overlaps(@toaster()) { return }
+    @scroll(box.y + box.height - (@height - 2.0 * thumb))
+  }
+
+  panic("{control} can't be reached at {@width} by {@height}")
+}
+
+fn Screen.tap(self, control: Str) {
+  @reach(control)
+  @tab.tap(control)
+}
+
+fn face(name: Str) -> Text { css("[role=tab]", showing: name) }
+
+test "a finger alone can play on a small phone held sideways" {
+  set_time_limit(120s)
+  screen = open_screen(each((640, 360), (568, 320)), has_wheel: false)
+  tab = screen.tab
+  expect screen.holds(screen.toaster())
+  for i, peg in player.steady_route.split(' ').list() {
+    (x, y) = on_canvas(tab, peg_place(peg))
+    if i == 0 { tab.finger_down(canvas(), x, y) } else { tab.finger_move(canvas(), x, y) }
+  }
+
+  tab.finger_up()
+  screen.tap("Toast!")
+  test_tabs.wait(7s)
+  expect says(tab, "Two stars") and readings(tab)[3] == "2:49"
+  screen.reach("Replay")
+  expect screen.holds(screen.toaster())
+  for control in ["Rewire", "Hint", "Drying map"] { screen.tap(control) }
+  screen.reach(face("Frost"))
+  expect length(tab) == "90 cm" and says(tab, "Trace the dashes") and tab.is_checked("Drying map")
+}
+
+test "in a nearly square window, the toaster scrolls away with the page" {
+  screen = open_screen(each((780, 660), (800, 800)), has_wheel: true)
+  top = screen.toaster().y
+  screen.scroll(5000)
+  scrolled = -screen.tab.bounding_box(css("html")).y
+  expect scrolled > 300.0 and screen.toaster().y == top - scrolled
+  expect not screen.toaster().overlaps(screen.tab.bounding_box(css(".panel")))
+}
+
+test "on an upright phone, the toaster stays in view with the slider" {
+  screen = open_screen((360, 740), has_wheel: true)
+  player.toast(screen.tab, player.steady_route)
+  screen.scroll(5000)
+  screen.reach("Replay")
+  expect screen.holds(screen.toaster())
+}
