@@ -1,4 +1,5 @@
 // Where the toaster and the controls are, in windows of every shape.
+import random
 import test_tabs { BoundingBox, BrowserTab, css, open_blank_tab }
 import ./player { canvas, length, on_canvas, peg_place, readings, says }
 
@@ -46,15 +47,15 @@ fn Screen.scroll(self, pixels: F64) {
   (x, y) = @place_to_swipe_from(pixels > 0.0)
   top = @tab.bounding_box(page).y
   @tab.finger_down(page, x, y - top)
-  @tab.finger_move(page, x, (y - pixels).clamp(0.0, @height) - top)
+  @tab.finger_move(page, x, (y - pixels).clamp(1.0, @height - 1.0) - top)
   @tab.finger_up()
 }
 
 // Scrolls until the whole of a control is in the window, and out from under the toaster. A test's
-// own click or tap would get there without the wheel or a finger.
-fn Screen.reach(self, control: Str) {
+// own click or tap would get there without the wheel or a finger. `number` picks one of several.
+fn Screen.reach(self, control: Str, number: Int = 0) {
   for _ in 0..8 {
-    box = @tab.bounding_box(control)
+    box = @tab.bounding_boxes(control)[number]
     if @holds(box) and not box.overlaps(@toaster()) { return }
     @scroll(box.y + box.height - (@height - 2.0 * thumb))
   }
@@ -74,6 +75,9 @@ test "a finger alone can play on a small phone held sideways" {
   screen = open_screen(each((640, 360), (568, 320)), has_wheel: false)
   tab = screen.tab
   expect screen.holds(screen.toaster())
+
+  // Until the first tap, the browser would keep the test waiting at each of the wire's twangs.
+  screen.tap("Sound")
   for i, peg in player.steady_route.split(' ').list() {
     (x, y) = on_canvas(tab, peg_place(peg))
     if i == 0 { tab.finger_down(canvas(), x, y) } else { tab.finger_move(canvas(), x, y) }
@@ -105,4 +109,46 @@ test "on an upright phone, the toaster stays in view with the slider" {
   screen.scroll(5000)
   screen.reach("Replay")
   expect screen.holds(screen.toaster())
+}
+
+// These are on both sides of each change of layout, and at the extremes.
+const edge_sizes: List<(Int, Int)> = [
+  (320, 320), (320, 426), (320, 427), (559, 320), (560, 320), (560, 466), (600, 450), (640, 480),
+  (641, 320), (720, 600), (721, 600), (768, 1024), (769, 1024), (2000, 320), (320, 2000),
+]
+
+// After a perfect try, the panel has every control that it can show for that colleague.
+fn expect_all_in_reach(sizes: [(Int, Int)], has_wheel: Bool, name: Str, route: Str) {
+  var screen = open_screen((960, 700), has_wheel)
+  tab = screen.tab
+  player.serve(tab, name)
+  player.toast(tab, route)
+  figures = readings(tab)
+  for (width, height) in sizes {
+    tab.resize(width, height)
+    screen.width = F64(width)
+    screen.height = F64(height)
+    expect not tab.overflows_horizontally(css("html"))
+    for i in 0..tab.bounding_boxes(controls()).size { screen.reach(controls(), number: i) }
+    for label in ["Sound", "How to play"] { screen.reach(label) }
+    screen.scroll(-5000)
+    expect screen.holds(screen.toaster())
+
+    // A stray touch on the toaster would have rewired it.
+    expect readings(tab) == figures
+  }
+}
+
+fn controls() -> Text { css(".panel :is(button, input, [role=tab])") }
+
+test "a finger reaches every control, on both sides of each change of layout" {
+  set_time_limit(300s)
+  expect_all_in_reach(edge_sizes, has_wheel: false, "Pip", player.steady_route)
+}
+
+test "the wheel reaches every control, in windows of all shapes" {
+  set_time_limit(300s)
+  var rng = random.new(1)
+  sizes = edge_sizes + List.filled_by(25, _ => (320 + rng.below(700), 320 + rng.below(700)))
+  expect_all_in_reach(sizes, has_wheel: true, "Biscuit", "F8 C8 C2 J2 J8 G8")
 }
