@@ -35,6 +35,13 @@ dry. **Hint** shows a two-star route. Your wires and best results are kept in th
 tabs share them. When another tab changes a wire, this one takes it up and forgets its Undo steps,
 though a try that's under way keeps its own wire until you rewire.
 
+A finger on the toaster draws, so swipe anywhere else to scroll. On a phone held sideways, the whole
+toaster fits in the window.
+
+These must always hold:
+
+- The toaster never keeps a player from a control, in any window from 320 pixels each way.
+
 ### Mirror
 
 Marge's and Biscuit's loads are the same on both sides, so they have a **Mirror** button, with the
@@ -104,7 +111,8 @@ These must always hold:
   the middle of toasting drops that try, though its wire isn't lost. Choosing a colleague or
   reloading also forgets the Undo steps.
 - **In a nearly square window, the toaster scrolls out of view** as you go down to the legend or the
-  slider. From about 3:4 to 6:5, there's no room to keep it either beside them or above them.
+  slider. From about 3:4 to 6:5, there's no room to keep it either beside them or above them. Nor is
+  there in a sideways window that's under 560 pixels wide.
 
 ## What's proved
 
@@ -190,6 +198,8 @@ when a try counts also rely on Stet's model of a page's state, which is experime
 - That a mirrored wire is the very one that a hand would draw, and toasts alike, and that one Undo
   takes it back.
 - Who has Mirror, when it's enabled, and that the buttons fit on a phone.
+- That every control can be reached, by a finger in 15 sizes of window and by the wheel in 40, and
+  when the toaster stays in view or scrolls away.
 - That a double click on the popped socks only rewires, and that the picture keeps its shape on
   screens of several sizes.
 - That the page hands the rules the right wire, socks, rated length and par, and shows their

@@ -132,6 +132,10 @@ button.big:active {
   translate: 0 3px;
 }
 
+.tools {
+  container-type: inline-size;
+}
+
 .tools button {
   border: 2px solid var(--ink);
   background: var(--paper);
@@ -145,6 +149,15 @@ button.big:active {
   flex-direction: column;
   gap: 0.1rem;
   padding: 0.25rem 0.1rem;
+}
+
+/* So do four, in the narrowest panel. */
+@container (width < 21rem) {
+  .tools button {
+    flex-direction: column;
+    gap: 0.1rem;
+    padding: 0.25rem 0.1rem;
+  }
 }
 
 .tools button[aria-pressed="true"] {
@@ -166,10 +179,27 @@ button.big:active {
   }
 }
 
-@media (max-aspect-ratio: 6 / 5), (max-width: 640px) {
+/* On a small phone held sideways, the panel is as narrow as on an upright one. */
+@media (max-width: 640px) {
+  main {
+    grid-template-columns: minmax(0, calc((100dvh - 2rem) * 1.25)) 19rem;
+    column-gap: 0.75rem;
+    padding: 0.6rem 0.5rem;
+  }
+}
+
+/* With no room beside the toaster, the panel goes under it. A finger on the toaster draws and can't
+   scroll, so the toaster always leaves some of the window to swipe on. */
+@media (max-aspect-ratio: 6 / 5), (width < 560px) {
   main {
     grid-template: "header" "stage" "panel" / minmax(0, 48rem);
     padding: 0.6rem 0.5rem;
+  }
+
+  #toaster {
+    position: static;
+    justify-self: center;
+    max-width: calc((100dvh - 8rem) * 1.25);
   }
 }
 
@@ -183,5 +213,9 @@ button.big:active {
     display: flex;
     flex-direction: column;
     max-width: 49rem;
+  }
+
+  #toaster {
+    position: sticky;
   }
 }
