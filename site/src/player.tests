@@ -24,6 +24,12 @@ pub fn peg_place(peg: Str) -> (F64, F64) {
   (104.0 + 64.0 * F64(peg[0] - 'A'), 196.0 + 64.0 * F64(peg[1] - '1'))
 }
 
+// The place that's some part of the way from one peg to another.
+pub fn place_between(from: Str, to: Str, part: F64) -> (F64, F64) {
+  (a, b) = (peg_place(from), peg_place(to))
+  (a.0 + (b.0 - a.0) * part, a.1 + (b.1 - a.1) * part)
+}
+
 pub fn on_canvas(tab: BrowserTab, place: (F64, F64)) -> (F64, F64) {
   scale = tab.bounding_box(canvas()).width / 1000.0
   (place.0 * scale, place.1 * scale)

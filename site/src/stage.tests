@@ -39,6 +39,50 @@ test "a wire that would cross itself stops, and the page says why" {
   expect length(tab) == "45 cm" and says(tab, "Keep going")
 }
 
+fn open_marges_half() -> test_tabs.BrowserTab {
+  tab = open_game()
+  tab.resize(1280, 800)
+  player.serve(tab, "Marge")
+  drag(tab, "A8 C6 E6 E1")
+  tab
+}
+
+test "a click between two pegs of a loose wire snips it at the nearer" {
+  set_time_limit(120s)
+  tab = open_marges_half()
+  (x, y) = on_canvas(tab, player.place_between("B7", "C6", 0.5))
+  for across in [-2.0, 0.0, 2.0] {
+    for down in [-2.0, 0.0, 2.0] {
+      tab.point_at(canvas(), x + across, y + down)
+      tab.pointer_down()
+      tab.pointer_up()
+      expect length(tab) is "7 cm" | "14 cm" and says(tab, "Keep going")
+      tab.click("Undo")
+      expect length(tab) == "49 cm"
+    }
+  }
+
+  for (part, left) in [(0.25, "7 cm"), (0.75, "14 cm")] {
+    player.click_at(tab, player.place_between("B7", "C6", part))
+    expect length(tab) == left
+    tab.click("Undo")
+  }
+}
+
+test "a drag from between two pegs of a loose wire bends it, and a free peg beside them draws" {
+  tab = open_marges_half()
+  point_at(tab, player.place_between("B7", "C6", 0.5))
+  tab.pointer_down()
+  point_at(tab, peg_place("B5"))
+  tab.pointer_up()
+  expect length(tab) == "59 cm"
+  expect (tab.stored(:local, "sock-dryer") else "").contains("B5 C6 D6 E6 E5 E4 E3 E2 E1\"")
+  tab.click("Undo")
+  drag(tab, "B6")
+  expect length(tab) == "80 cm"
+  expect (tab.stored(:local, "sock-dryer") else "").contains("E1 D2 D3 C4 C5 B6\"")
+}
+
 test "each drag, snip or Clear is one step to undo" {
   tab = open_game()
   drag(tab, "C1")
