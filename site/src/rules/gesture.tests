@@ -1,5 +1,6 @@
-import ./helpers { peg_at, wire_along }
-import ./point { point }
+import ./helpers { Pulls, bent_hint, peg_at, wire_along }
+import ./loads { Owner }
+import ./point { heading, point }
 
 // Presses on the first of some pegs, and drags through the rest.
 fn dragged(route: Str, stops: [Str]) -> Gesture {
@@ -54,6 +55,55 @@ test "a click a little off a peg snips at that peg, whether or not the wire is j
   miss = point(each(-1.9, 0.0, 1.9), each(-1.9, 0.0, 1.9))
   for position, peg in wire.pegs {
     expect press(wire, peg.center() + miss)?.released().pegs == some(wire.pegs[..position + 1])
+  }
+}
+
+// No step at all, and then a step of length 1 in each of eight directions.
+const steps = List.filled_by(9, i => {
+  point(F64((i + 1) % 3 - 1), F64((i / 3 + 1) % 3 - 1)).normalize_or_zero()
+})
+
+// A hint that's bent at random, and then loses some spans from its end, or none.
+fn some_wire(owner: Owner, pulls: Pulls, spans_lost: u8) -> Wire {
+  whole = bent_hint(owner, pulls)
+  whole.up_to(whole.pegs.size - 1 - Int(spans_lost) % whole.pegs.size)
+}
+
+// The wire is painted half a patch to each side of its span, and a click may wobble by 0.8.
+test "a click anywhere on a wire leaves it up to that span's nearer peg, however it wobbles" (
+  owner: Owner,
+  pulls: Pulls,
+  spans_lost: u8,
+) {
+  wire = some_wire(owner, pulls, spans_lost)
+  for span in 1..wire.pegs.size {
+    (from, to) = (wire.pegs[span - 1].center(), wire.pegs[span].center())
+    for part in [0.1, 0.49, 0.51, 0.9] {
+      kept = if part < 0.5 { span } else { span + 1 }
+      for aside in [-0.5, 0.0, 0.5] {
+        place = from.mix(to, part) + heading(from, to).perpendicular() * aside
+        var click = press(wire, place) else panic("the press missed the wire")
+        for step in steps { click.drag(place + step * 0.79) }
+        expect click.released().pegs == wire.pegs[..kept] and not click.is_blocked
+      }
+    }
+  }
+}
+
+// A terminal, which is the largest peg, is painted 1.7 patches from its middle.
+test "a press on a free peg counts for that peg, however near a loose wire runs" (
+  owner: Owner,
+  pulls: Pulls,
+  spans_lost: u8,
+) {
+  wire = some_wire(owner, pulls, spans_lost)
+  if wire.is_joined() { return }
+  for column in 0..12 {
+    for row in 0..8 {
+      free = Peg(column, row)
+      if wire.pegs.has(free) { continue }
+      for step in steps { expect peg_under(wire, free.center() + step * 1.7) == free }
+    }
   }
 }
 
