@@ -17,6 +17,10 @@ Drag a wire from one terminal to the other. Drag its middle to bend it, or click
 push the lever. The socks pop up when they're dry, or after three minutes on the toaster's timer,
 which is six real seconds. The keyboard works too, and the **?** button lists its keys.
 
+Joined or not, a press on the wire takes hold of it at the nearer peg of that span. Until it's
+joined, a press on a free peg draws to that peg, even right beside the wire. A drag from the first
+terminal starts a new wire. A tap that slides more than a few pixels is a drag, and doesn't snip.
+
 A longer wire runs cooler, and a turn of a right angle or more is a hot spot. Heels hold much more
 water than toes. Each sock is judged by its worst patch:
 
@@ -41,6 +45,7 @@ toaster fits in the window.
 These must always hold:
 
 - The toaster never keeps a player from a control, in any window from 320 pixels each way.
+- A click on the wire never makes it longer.
 
 ### Mirror
 
@@ -131,8 +136,7 @@ The wire:
   each side of the one that you hold, and so on. Which pulls succeed is only tested, and some that
   have room don't.
 - **A click on one of its pegs leaves exactly the wire up to that peg.** Which peg a click counts
-  for is only tested, and so is how far it may wobble before it's a drag. Until the wire is joined,
-  a click between two pegs can miss it (see REVIEWS.md).
+  for is only tested, and so is how far it may wobble before it's a drag.
 - **A mirrored wire is joined, and the same on the left as on the right.** It's the spans that you
   drew, a level run, and their image. Mirror never refuses a wire that keeps to its own half and
   has nothing between its loose end and the middle. Which other wires it refuses is only tested.

@@ -77,6 +77,7 @@ pub live water_percent =
 pub live wire = @wiring.wire()
 pub live heat_percent = heat.heat_of(@wire, @load.rated_cm)
 pub live is_dragging = @wiring.drag is not none
+pub live pinched_peg = @wiring.drag?.pinched_peg()
 pub live can_undo = @phase == :wiring and @history.can_undo()
 pub live can_redo = @phase == :wiring and @history.can_redo()
 pub live can_clear = @phase == :wiring and @wire.pegs.size > 1

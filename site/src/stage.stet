@@ -29,7 +29,8 @@ live is_on_lever = game.phase == :wiring and @pointer is some(place) and layout.
 fn peg_in_aim() -> Peg? {
   if game.phase != :wiring { return none }
   place = layout.to_board(try @pointer)
-  if game.is_dragging { nearest_peg(place) } else { gesture.peg_under(game.wire, place) }
+  if not game.is_dragging { return gesture.peg_under(game.wire, place) }
+  game.pinched_peg else nearest_peg(place)
 }
 
 fn place_of(event: PointerEvent) -> Point { point(event.x, event.y) * (layout.width / event.width) }

@@ -69,6 +69,15 @@ test "a click between two pegs of a loose wire snips it at the nearer" {
   }
 }
 
+test "a pinch rings the peg that it would snip at, and not the free one beside it" {
+  tab = open_marges_half()
+  point_at(tab, (205, 550))
+  tab.pointer_down()
+
+  // The places are just under C6 and just over C7.
+  expect color_at(tab, (232, 535)).g > 200 and color_at(tab, (232, 561)).g < 200
+}
+
 test "a drag from between two pegs of a loose wire bends it, and a free peg beside them draws" {
   tab = open_marges_half()
   point_at(tab, player.place_between("B7", "C6", 0.5))

@@ -1,17 +1,21 @@
 // What a press and a drag do to the wire. Dragging its end draws, dragging its middle bends it, and
 // clicking its middle snips it.
 import ./peg { Peg, nearest_peg, pitch }
-import ./point { Point, distance }
+import ./point { Point, distance, distance_to_line }
 import ./routing { has_same_ends }
 import ./wire { Wire }
 
 // A drag catches a peg only from this close, which leaves room to slip by on a diagonal.
 const catch_distance = 0.45 * F64(pitch)
 
-// This is just enough to pick up a joined wire by the middle of a diagonal span.
+// A press this close to a span is on the wire. That leaves a free peg all of its `catch_distance`,
+// even beside a diagonal.
+const touch_distance = 0.25 * F64(pitch)
+
+// A joined wire has nothing left to draw, so a press this far from one of its pegs picks it up too.
 const grab_distance = 0.75 * F64(pitch)
 
-// A press on the middle counts as a click until the pointer has gone this far.
+// A press on the wire counts as a click until the pointer has gone this far.
 const click_distance = 0.2 * F64(pitch)
 
 type Grip = end | pinched(position: Int) | pulled(position: Int)
@@ -31,13 +35,29 @@ pub type Gesture {
 spec fn can_leave(grip: Grip, before: Wire, after: Wire) -> Bool {
   match grip {
     :end => after.has_terminals_at(before.start, before.finish)
-    :pinched(position) => 0 <= position < before.pegs.size - 1 and after == before
+    :pinched(position) => 0 <= position < before.pegs.size and after == before
     :pulled(position) => 0 < position < before.pegs.size - 1 and has_same_ends(after, before)
   }
 }
 
+// A span goes by the position of the peg that it ends at.
+fn distance_to_span(wire: Wire, span: Int, place: Point) -> F64 {
+  distance_to_line(place, wire.pegs[span - 1].center(), wire.pegs[span].center())
+}
+
+fn span_under(wire: Wire, place: Point) -> Int? {
+  List
+    .filled_by(wire.pegs.size - 1, i => i + 1)
+    .filter(span => distance_to_span(wire, span, place) <= touch_distance)
+    .min_by(span => distance_to_span(wire, span, place))
+}
+
 // The peg that a press here would act on.
 pub fn peg_under(wire: Wire, place: Point) -> Peg? {
+  if span_under(wire, place) is some(span) {
+    return wire.pegs[span - 1..=span].min_by(peg => distance(peg.center(), place))
+  }
+
   if not wire.is_joined() { return nearest_peg(place) }
   closest = try wire.pegs.min_by(peg => distance(peg.center(), place))
   if distance(closest.center(), place) <= grab_distance { closest } else { none }
@@ -47,16 +67,16 @@ pub fn press(wire: Wire, place: Point) -> Gesture? {
   claim (result is none) == (peg_under(wire, place) is none)
   claim if result is some(begun) { begun.before == wire }
 
-  // A press on the wire, anywhere short of its tip, pinches it just there. No other press does.
-  claim every position in 0..wire.pegs.size - 1 {
+  // A press on the wire pinches it just there. No other press does.
+  claim every position in 0..wire.pegs.size {
     (result?.grip == some(:pinched(position))) == (peg_under(wire, place) == wire.pegs[position])
   }
 
   peg = try peg_under(wire, place)
   var gesture = Gesture { before: wire, wire: routing.begun_at(wire, peg), origin: place }
-  match gesture.wire.pegs.find(peg) {
+  match wire.pegs.find(peg) {
     none => gesture.draw_to(peg)
-    some(position) => if peg != gesture.wire.tip() { gesture.grip = :pinched(position) }
+    some(position) => gesture.grip = :pinched(position)
   }
 
   gesture
@@ -68,7 +88,7 @@ pub fn Gesture.drag(edit self, place: Point) {
   // Only a pinch can turn into another grip, so a bend can't end as a snip or as a new wire.
   claim @grip == old @grip
     or (old @grip is :pinched(position)
-      and @grip == if position == 0 { :end } else { :pulled(position) })
+      and @grip == if 0 < position < @before.pegs.size - 1 { :pulled(position) } else { :end })
 
   // Each pull starts afresh from the wire as it was pressed, so bends don't pile up.
   claim if @grip is :pulled(position) and @wire != old @wire {
@@ -78,7 +98,7 @@ pub fn Gesture.drag(edit self, place: Point) {
   if @grip is :pinched(position) and distance(place, @origin) > click_distance {
     // A drag from the first terminal starts a new wire.
     if position == 0 { @wire = @wire.up_to(0) }
-    @grip = if position == 0 { :end } else { :pulled(position) }
+    @grip = if 0 < position < @before.pegs.size - 1 { :pulled(position) } else { :end }
   }
 
   target = nearest_peg(place) else return
@@ -90,11 +110,17 @@ pub fn Gesture.drag(edit self, place: Point) {
   }
 }
 
+// The peg that a click would snip at, until the press has become a drag.
+pub fn Gesture.pinched_peg(self) -> Peg? {
+  if @grip is :pinched(position) { @wire.pegs[position] } else { none }
+}
+
 // The wire that's left when the pointer lets go.
 pub fn Gesture.released(self) -> Wire {
   claim result.has_terminals_of(@wire)
   claim if @grip is :pinched(position) {
-    result.pegs == @before.pegs[..position + 1] and not result.is_joined()
+    result.pegs == @before.pegs[..position + 1]
+      and result.is_joined() == (@before.is_joined() and position == @before.pegs.size - 1)
   } else {
     result == @wire
   }

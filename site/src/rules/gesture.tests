@@ -54,7 +54,10 @@ test "a click a little off a peg snips at that peg, whether or not the wire is j
   wire = wire_along(each("C4 C2 D2 D5 F3 L4", "C4 C2 D2 D5 F3"))
   miss = point(each(-1.9, 0.0, 1.9), each(-1.9, 0.0, 1.9))
   for position, peg in wire.pegs {
-    expect press(wire, peg.center() + miss)?.released().pegs == some(wire.pegs[..position + 1])
+    // This one miss lands on another span, which is the one from D5 to E4.
+    is_on_other_span = peg == peg_at("D4") and miss == point(1.9, 1.9)
+    kept = if is_on_other_span { position + 2 } else { position + 1 }
+    expect press(wire, peg.center() + miss)?.released().pegs == some(wire.pegs[..kept])
   }
 }
 
