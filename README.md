@@ -135,8 +135,9 @@ The wire:
   bend passes through the peg that it was pulled to. A pull of two pegs moves at most two pegs on
   each side of the one that you hold, and so on. Which pulls succeed is only tested, and some that
   have room don't.
-- **A click on one of its pegs leaves exactly the wire up to that peg.** Which peg a click counts
-  for is only tested, and so is how far it may wobble before it's a drag.
+- **A click on the wire never makes it longer,** even if it wobbles. It leaves exactly the wire up
+  to one of its pegs. Measuring how near a click is to a span is only tested, and so are which peg
+  it counts for and how far it may wobble before it's a drag.
 - **A mirrored wire is joined, and the same on the left as on the right.** It's the spans that you
   drew, a level run, and their image. Mirror never refuses a wire that keeps to its own half and
   has nothing between its loose end and the middle. Which other wires it refuses is only tested.

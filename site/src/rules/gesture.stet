@@ -45,7 +45,17 @@ fn distance_to_span(wire: Wire, span: Int, place: Point) -> F64 {
   distance_to_line(place, wire.pegs[span - 1].center(), wire.pegs[span].center())
 }
 
+// This is twice as far to each side as the wire is painted.
+spec fn is_on_span(wire: Wire, span: Int, place: Point) -> Bool {
+  1 <= span < wire.pegs.size and distance_to_span(wire, span, place) <= 1.0
+}
+
 fn span_under(wire: Wire, place: Point) -> Int? {
+  claim if result is some(span) { is_on_span(wire, span, place) }
+  claim if result is none {
+    every span in 1..wire.pegs.size { not is_on_span(wire, span, place) }
+  }
+
   List
     .filled_by(wire.pegs.size - 1, i => i + 1)
     .filter(span => distance_to_span(wire, span, place) <= touch_distance)
@@ -65,7 +75,7 @@ pub fn peg_under(wire: Wire, place: Point) -> Peg? {
 
 pub fn press(wire: Wire, place: Point) -> Gesture? {
   claim (result is none) == (peg_under(wire, place) is none)
-  claim if result is some(begun) { begun.before == wire }
+  claim if result is some(begun) { begun.before == wire and identical(begun.origin, place) }
 
   // A press on the wire pinches it just there. No other press does.
   claim every position in 0..wire.pegs.size {
@@ -84,6 +94,11 @@ pub fn press(wire: Wire, place: Point) -> Gesture? {
 
 pub fn Gesture.drag(edit self, place: Point) {
   claim @before == old @before
+
+  // A click's wobble changes nothing.
+  claim if old @grip is :pinched(_) and distance(place, old @origin) <= click_distance {
+    identical(self, old self)
+  }
 
   // Only a pinch can turn into another grip, so a bend can't end as a snip or as a new wire.
   claim @grip == old @grip
@@ -131,6 +146,13 @@ pub fn Gesture.released(self) -> Wire {
 pub proof fn a_click_snips_just_there(wire: Wire, place: Point, position: Int) {
   require 0 <= position < wire.pegs.size and peg_under(wire, place) == wire.pegs[position]
   claim press(wire, place) is some(click) and click.released().pegs == wire.pegs[..position + 1]
+}
+
+pub proof fn a_click_on_the_wire_lays_none(wire: Wire, span: Int, place: Point) {
+  require is_on_span(wire, span, place)
+  claim press(wire, place) is some(click)
+    and click.grip is :pinched(_)
+    and routing.carries_on(wire, click.released())
 }
 
 fn Gesture.draw_to(edit self, target: Peg) {
