@@ -109,6 +109,30 @@ test "each drag, snip or Clear is one step to undo" {
   expect length(tab) == "90 cm"
 }
 
+test "a click on the − terminal of an empty toaster is no step to undo, and keeps Redo" {
+  tab = open_game()
+  drag(tab, player.steady_route)
+  tab.click("Undo")
+  drag(tab, "J2")
+  expect tab.is_disabled("Undo") and not tab.is_disabled("Redo")
+  tab.click("Redo")
+  expect length(tab) == "90 cm"
+  tab.click("Clear")
+  drag(tab, "J2")
+  tab.click("Undo")
+  expect length(tab) == "90 cm"
+  tab.click("Clear")
+  drag(tab, "J2 J7 E7 E1 C1")
+  expect length(tab) == "90 cm" and says(tab, "Joined!")
+}
+
+test "a click on the − terminal of an empty toaster makes the wire start there" {
+  tab = open_game()
+  drag(tab, "J2")
+  drag(tab, "J4")
+  expect length(tab) == "10 cm"
+}
+
 test "the wire doesn't follow a pointer that has let go, or a right click" {
   tab = open_game()
   drag(tab, "C1 C3")
