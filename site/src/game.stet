@@ -107,6 +107,8 @@ task follow_other_tabs {
 
 // Takes up the wire that another tab has saved for this load, unless this one is still in use.
 fn catch_up() {
+  claim if @wiring.laid.has_same_spans(old @wiring.laid) { identical(@history, old @history) }
+
   saved = logbook.wiring_for(@owner)
   if @phase != :wiring or saved.laid == @wiring.laid { return }
   cancel_drag()
@@ -144,6 +146,9 @@ fn settle() { lay(@wiring.wire()) }
 
 fn lay(new_wire: Wire) {
   proved require fits(new_wire, @wiring.owner)
+
+  // What lays no wire and removes none leaves Undo and Redo as they were.
+  claim if @wiring.laid.has_same_spans(old @wiring.laid) { identical(@history, old @history) }
 
   cancel_drag()
   if new_wire == @wiring.laid { return }

@@ -99,6 +99,16 @@ test "another tab's work on one load leaves Undo alone on the others" {
   expect length(tab) == "14 cm" and not tab.is_disabled("Undo")
 }
 
+test "another tab's click on the − terminal of an empty toaster leaves Redo alone" {
+  set_time_limit(120s)
+  (tab, other) = (open_game(), open_game())
+  drag(tab, "C1 C3")
+  tab.click("Undo")
+  drag(other, "J2")
+  tab.click("Redo")
+  expect length(tab) == "10 cm"
+}
+
 test "a tab that slept through a save doesn't overwrite it until its own wire is changed" {
   set_time_limit(120s)
   tab = open_game()

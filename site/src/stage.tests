@@ -110,6 +110,7 @@ test "each drag, snip or Clear is one step to undo" {
 }
 
 test "a click on the − terminal of an empty toaster is no step to undo, and keeps Redo" {
+  set_time_limit(120s)
   tab = open_game()
   drag(tab, player.steady_route)
   tab.click("Undo")
@@ -131,6 +132,43 @@ test "a click on the − terminal of an empty toaster makes the wire start there
   drag(tab, "J2")
   drag(tab, "J4")
   expect length(tab) == "10 cm"
+}
+
+// Each has a wire, and some clicks and drags that leave it as it is.
+const idle_gestures: List<(Text, List<Text>)> = [
+  ("C1", ["C1", "J2", "J2 J3 J2", "C1 C2 C1", "J2"]),
+  ("J2 J4", ["J4", "J4 J5 J4", "J3 K3 J3", "J2 J4", "J1"]),
+  ("C1 E1 E7 J7 J2", ["J2", "A5", "J2 J4 J2", "E3 F3 E3", "C1 E1 E7 J7 J2"]),
+]
+
+test "a click or drag that lays no wire and removes none leaves Undo and Redo as they were" {
+  set_time_limit(120s)
+  (route, gestures) = each(idle_gestures)
+  tab = open_game()
+  drag(tab, "C1 C2")
+  tab.click("Clear")
+  drag(tab, route)
+  before = length(tab)
+  drag(tab, if route == "J2 J4" { "J2 K2" } else { "C1 B1" })
+  tab.click("Undo")
+  for gesture in gestures { drag(tab, gesture) }
+  tab.click("Redo")
+  expect length(tab) == "5 cm" and tab.is_disabled("Redo")
+  tab.click("Undo")
+  expect length(tab) == before
+  tab.click("Undo")
+  expect length(tab) == if route == "C1" { "5 cm" } else { "0 cm" }
+}
+
+test "restoring a best wire that's already there, drawn from the other end, is no step to undo" {
+  set_time_limit(120s)
+  tab = open_game()
+  player.toast(tab, player.steady_route)
+  player.start_over(tab)
+  drag(tab, "J2 J7 E7 E1 C1")
+  tab.click("Restore my best (2:49)")
+  tab.click("Undo")
+  expect length(tab) == "0 cm"
 }
 
 test "the wire doesn't follow a pointer that has let go, or a right click" {
