@@ -19,7 +19,8 @@ which is six real seconds. The keyboard works too, and the **?** button lists it
 
 Joined or not, a press on the wire takes hold of it at the nearer peg of that span. Until it's
 joined, a press on a free peg draws to that peg, even right beside the wire. A drag from the first
-terminal starts a new wire. A tap that slides more than a few pixels is a drag, and doesn't snip.
+terminal starts a new wire. A tap that slides more than a few pixels is a drag, and doesn't snip. In
+an empty toaster, a click on either terminal makes the wire start there.
 
 A longer wire runs cooler, and a turn of a right angle or more is a hot spot. Heels hold much more
 water than toes. Each sock is judged by its worst patch:
@@ -46,6 +47,7 @@ These must always hold:
 
 - The toaster never keeps a player from a control, in any window from 320 pixels each way.
 - A click on the wire never makes it longer.
+- A click or drag that lays no wire and removes none leaves Undo and Redo as they were.
 
 ### Mirror
 
@@ -138,6 +140,9 @@ The wire:
 - **A click on the wire never makes it longer,** even if it wobbles. It leaves exactly the wire up
   to one of its pegs. Measuring how near a click is to a span is only tested, and so are which peg
   it counts for and how far it may wobble before it's a drag.
+- **Laying a wire with the same spans as the last leaves Undo and Redo as they were,** and so does
+  taking one up from another tab. Telling that two wires have the same spans is only tested, and so
+  is that nothing else in a click or drag touches Undo.
 - **A mirrored wire is joined, and the same on the left as on the right.** It's the spans that you
   drew, a level run, and their image. Mirror never refuses a wire that keeps to its own half and
   has nothing between its loose end and the middle. Which other wires it refuses is only tested.
@@ -190,8 +195,8 @@ The map and the replay:
   patch, and the counts of patches, are only tested.
 
 No proof here rules out the page stopping an action with an error: what Stet can't prove safe, such
-as an index or a sum, is checked as the game runs. The proofs about the terminals, the slider and
-when a try counts also rely on Stet's model of a page's state, which is experimental.
+as an index or a sum, is checked as the game runs. The proofs about the terminals, Undo, the slider
+and when a try counts also rely on Stet's model of a page's state, which is experimental.
 
 ## What's only tested
 

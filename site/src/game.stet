@@ -112,7 +112,7 @@ fn catch_up() {
   saved = logbook.wiring_for(@owner)
   if @phase != :wiring or saved.laid == @wiring.laid { return }
   cancel_drag()
-  @history.clear()
+  if not saved.laid.has_same_spans(@wiring.laid) { @history.clear() }
   @wiring = saved
 }
 
@@ -147,14 +147,20 @@ fn settle() { lay(@wiring.wire()) }
 fn lay(new_wire: Wire) {
   proved require fits(new_wire, @wiring.owner)
 
-  // What lays no wire and removes none leaves Undo and Redo as they were.
-  claim if @wiring.laid.has_same_spans(old @wiring.laid) { identical(@history, old @history) }
-
   cancel_drag()
   if new_wire == @wiring.laid { return }
-  @history.change(edit @wiring, it => it.lay(new_wire))
+  replace_wire(new_wire)
   sound.twang(new_wire.length_cm())
   save_wire()
+}
+
+// This is the only place that adds a step to undo. A wire that's just turned round isn't one.
+fn replace_wire(new_wire: Wire) {
+  proved require fits(new_wire, @wiring.owner)
+  claim if @wiring.laid.has_same_spans(old @wiring.laid) { identical(@history, old @history) }
+
+  if not new_wire.has_same_spans(@wiring.laid) { @history.record(@wiring) }
+  @wiring.lay(new_wire)
 }
 
 // Leads the wire's end to the next peg in some direction, or back to the one that it came from.
