@@ -4,12 +4,13 @@ import math { pi }
 import ../rules/cloth { Cloth }
 import ../rules/patch { Patch }
 import ../rules/point { Point, heading, point }
-import ../rules/verdict { Grade, grade_of, worst_patch }
-import ./layout { board, from_board }
+import ../rules/verdict { Grade, grade_of, verdict_on }
+import ./layout { from_board }
 import ./steam { draw_drop }
 import ./strokes {
   Pen, cream, fill, ink, inked, scatter, stroke, trace_box, trace_circle, trace_line, write,
 }
+import ./tags { Tag, ring_radius, tags_for }
 
 // A drop is for a patch that stayed wet, and a cross for one that scorched. A singe's cross is pale
 // and upright, and a burn's is black and slanted.
@@ -51,40 +52,33 @@ pub fn draw_crosses(pen: Pen, patches: [Patch]) {
   }
 }
 
-// Tags a sock's worst patch, or makes a perfect sock sparkle.
-pub fn draw_verdict(pen: Pen, cloth: Cloth, time: F64) {
-  worst = worst_patch(cloth) else return
-  if grade_of(worst) == :toasty { return draw_sparkles(pen, cloth, time) }
-  draw_drops(pen, cloth.patches)
-  spot = from_board(worst.center)
-  tag = place_for_tag(spot, cloth)
-  trace_circle(pen, spot, 14)
-  edge = spot + heading(spot, tag) * 14.0
-  pen.move_to(edge.x, edge.y)
-  pen.line_to(tag.x, tag.y)
-  stroke(pen, ink, 8)
-  stroke(pen, cream, 3.5)
-  trace_box(pen, layout.Area(tag.x - 58.0, tag.y - 21.0, 116, 42), 12)
-  inked(pen, if worst.scorch > 0 { "#ffc79a" } else { "#c4e0ff" }, width: 4)
-  write(pen, grade_of(worst).label, tag, 24, ink)
-}
-
-// Of some places around a spot, this is the one where a tag hides the least cloth.
-fn place_for_tag(spot: Point, cloth: Cloth) -> Point {
-  var places = List<Point>()
-  for across in [-110.0, 110.0, -160.0, 160.0] {
-    for down in [-30.0, 60.0, -90.0] {
-      y = (spot.y + down).clamp(board.y + 30.0, board.y + board.height - 30.0)
-      places.push(point(spot.x + across, y))
-    }
+// Tags each sock's worst patch, or makes a perfect sock sparkle.
+pub fn draw_verdicts(pen: Pen, cloths: [Cloth], time: F64) {
+  for cloth in cloths {
+    draw_drops(pen, cloth.patches)
+    if verdict_on(cloth) == :toasty { draw_sparkles(pen, cloth, time) }
   }
 
-  best = places.min_by(place => cloth.patches.count(patch => {
-    gap = (from_board(patch.center) - place).abs()
-    gap.x < 66.0 and gap.y < 29.0
-  }))
+  for tag in tags_for(cloths) {
+    draw_ring(pen, tag)
+    draw_label(pen, tag)
+  }
+}
 
-  best else spot
+fn draw_ring(pen: Pen, tag: Tag) {
+  end = tag.box.center()
+  trace_circle(pen, tag.spot, ring_radius)
+  edge = tag.spot + heading(tag.spot, end) * ring_radius
+  pen.move_to(edge.x, edge.y)
+  pen.line_to(end.x, end.y)
+  stroke(pen, ink, 8)
+  stroke(pen, cream, 3.5)
+}
+
+fn draw_label(pen: Pen, tag: Tag) {
+  trace_box(pen, tag.box, 12)
+  inked(pen, if tag.grade is :singed | :burnt { "#ffc79a" } else { "#c4e0ff" }, width: 4)
+  write(pen, tag.grade.label, tag.box.center(), 24, ink)
 }
 
 fn draw_sparkles(pen: Pen, cloth: Cloth, time: F64) {

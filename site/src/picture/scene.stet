@@ -95,7 +95,7 @@ fn draw_socks(pen: Pen, scene: Scene) {
   scene.sheet.draw(pen)
   for cloth in scene.cloths { steam.draw(pen, cloth, scene.time) }
   if scene.phase == :popped and not scene.is_rewound {
-    for cloth in scene.cloths { marks.draw_verdict(pen, cloth, scene.time) }
+    marks.draw_verdicts(pen, scene.cloths, scene.time)
   }
 
   pen.restore()
