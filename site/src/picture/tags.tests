@@ -1,4 +1,7 @@
+import random
 import ../rules/helpers { begun, wire_for }
+import ../rules/loads { Owner, load_of }
+import ../rules/sock { Piece, Sock, disc }
 
 fn are_apart(a: Area, b: Area) -> Bool {
   a.x + a.width < b.x or b.x + b.width < a.x or a.y + a.height < b.y or b.y + b.height < a.y
@@ -32,5 +35,37 @@ test "Biscuit's four tags can all be read" {
   batch.finish()
   tags = tags_for(batch.cloths)
   expect tags.map(tag => tag.grade.label).join(" ") == labels
+  expect_legible(tags)
+}
+
+// A soaked sock of this shape whose worst patch is at `place`, since a darn holds the most water.
+fn worst_at(place: Point, shape: [Piece]) -> Cloth {
+  pieces = shape.map(piece => Piece { ..piece, part: :leg }) + [disc(:darn, place, 0.1)]
+  Cloth(Sock { name: "Sock", fabric: :cotton, yarn: :mint, pieces }, [])
+}
+
+test "a load's tags can all be read, wherever its worst patches are" (owner: Owner, seed: u32) {
+  var rng = random.new(seed), cloths = List<Cloth>()
+  for sock in load_of(owner).socks {
+    patches = Cloth(sock, []).patches
+    cloths.push(worst_at(patches[rng.below(patches.size)].center, sock.pieces))
+  }
+
+  tags = tags_for(cloths)
+  expect tags.size == cloths.size
+  expect_legible(tags)
+}
+
+// This is for loads that are yet to be made. Tags have the least room at the board's edges.
+test "four tags can be read, however their patches are crowded together" (seed: u32) {
+  var rng = random.new(seed), cloths = List<Cloth>()
+  (left, top) = (rng.below(3) * 18, rng.below(3) * 14)
+  for _ in 0..4 {
+    place = point(F64(left + rng.below(12)) + 0.5, F64(top + rng.below(4)) + 0.5)
+    cloths.push(worst_at(place, []))
+  }
+
+  tags = tags_for(cloths)
+  expect tags.size == 4
   expect_legible(tags)
 }
