@@ -33,6 +33,9 @@ water than toes. Each sock is judged by its worst patch:
 | Soggy | 10 drops or more | 0 |
 | Burnt | a scorch of 100 or more | 0 |
 
+A popped sock that isn't toasty has a tag, which points to a ring around its worst patch. Each tag
+is whole, in the picture, and clear of the other tags and of every ring.
+
 Each try starts over with soaked socks, on which drops and crosses mark where the last try went
 wrong. A singe's cross is white and upright, and a burn's is black and slanted. The bluer the cloth,
 the wetter it is. A sock's stripes or spots show while it's wet, and its yarn's colors once it's
@@ -215,6 +218,7 @@ and when a try counts also rely on Stet's model of a page's state, which is expe
 - That the page hands the rules the right wire, socks, rated length and par, and shows their
   answers. Tests read back its figures and verdicts, and sample the canvas for the wire, scorches,
   marks, dials, stars, the map's bands and its rings.
+- That the tags keep clear of each other and of the rings, with the worst patches drawn at random.
 - That wetter cloth is bluer, in every yarn and part, and shows the same pattern as dry cloth. Bluer
   means that blue stands further above red and green, which a stripe's shading doesn't change.
 - That the map follows a drag, Undo and another tab, that the mouse, a finger and the keys move the

@@ -1,5 +1,7 @@
 import test_tabs { BrowserTab, css, wait }
+import ./picture/tags
 import ./player { color_at, open_game, says, toast }
+import ./rules/helpers { begun, wire_for }
 
 with test_tabs
 
@@ -77,6 +79,39 @@ test "the picture shows the stars that were won, and the timer where it stopped"
 
   // At 2:49 the red hand is 22 degrees short of the top.
   expect color_at(tab, (696.5, 501)).g < 120 and color_at(tab, (704.5, 501)).g > 200
+}
+
+// Where a place on the socks is once they've popped up, and aren't bobbing.
+fn popped(x: F64, y: F64) -> (F64, F64) {
+  (500.0 + 0.7776 * (x - 456.0), 219.2 + 0.7776 * (y - 420.0))
+}
+
+test "each of Biscuit's four tags is painted from end to end, in its verdict's color" {
+  set_time_limit(120s)
+  (route, figures, advice) = each(
+    (
+      "F8 C8 C6 D6 C5 C2 F2 F3 G3 G2 J2 J5 I6 J6 J8 G8",
+      "149 cm 3:00 Damp Damp Singed Singed",
+      "One star",
+    ),
+    ("F8 E8 E2 H2 H8 G8", "85 cm 3:00 Soggy Soggy Burnt Burnt", "No stars"),
+  )
+  tab = open_game()
+  tab.set_reduced_motion(true)
+  player.serve(tab, "Biscuit")
+  toast(tab, route)
+  grades = tab.texts(css(".grade")).join(" ")
+  expect "{player.length(tab)} {player.readings(tab)[3]} {grades}" == figures and says(tab, advice)
+  var batch = begun(:biscuit, wire_for(:biscuit, route))
+  batch.finish()
+  for i, tag in tags.tags_for(batch.cloths) {
+    middle = tag.box.center()
+    for (across, down) in [(-51.0, -10.0), (51.0, 10.0)] {
+      paint = color_at(tab, popped(middle.x + across, middle.y + down))
+      expect (paint.r, paint.g, paint.b)
+        == if i < 2 { (0xc4, 0xe0, 0xff) } else { (0xff, 0xc7, 0x9a) }
+    }
+  }
 }
 
 test "a singed sock earns one star, and the advice is to cool the wire" {

@@ -22,6 +22,11 @@ pub fn Area.has(self, place: Point) -> Bool {
   @x <= place.x <= @x + @width and @y <= place.y <= @y + @height
 }
 
+pub fn Area.overlaps(self, other: Area) -> Bool {
+  gap = (@center() - other.center()).abs()
+  2.0 * gap.x < @width + other.width and 2.0 * gap.y < @height + other.height
+}
+
 pub const patch_size = 16.0
 pub const toaster = Area(26, 36, 948, 708)
 pub const lever = Area(872, 474, 90, 216)

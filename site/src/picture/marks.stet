@@ -59,10 +59,10 @@ pub fn draw_verdicts(pen: Pen, cloths: [Cloth], time: F64) {
     if verdict_on(cloth) == :toasty { draw_sparkles(pen, cloth, time) }
   }
 
-  for tag in tags_for(cloths) {
-    draw_ring(pen, tag)
-    draw_label(pen, tag)
-  }
+  // The labels go last, so that no ring's line is drawn across one.
+  tags = tags_for(cloths)
+  for tag in tags { draw_ring(pen, tag) }
+  for tag in tags { draw_label(pen, tag) }
 }
 
 fn draw_ring(pen: Pen, tag: Tag) {

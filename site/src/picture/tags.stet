@@ -1,43 +1,69 @@
 // Where the tags on popped socks go.
 import ../rules/cloth { Cloth }
-import ../rules/point { Point, point }
+import ../rules/peg { Peg, rows }
+import ../rules/point { Point, distance, point }
 import ../rules/verdict { Grade, grade_of, worst_patch }
 import ./layout { Area, board, from_board }
 
 pub const ring_radius = 14.0
+
+// A tag keeps this far from a ring or another tag, which leaves a gap between their outlines.
+const clearance = 8.0
 
 // A label in a box, which points to a ring around a sock's worst patch.
 pub data Tag { grade: Grade, spot: Point, box: Area }
 
 // A perfect sock has no tag.
 pub fn tags_for(cloths: [Cloth]) -> List<Tag> {
-  var tags = List<Tag>()
-  for cloth in cloths {
+  var flaws = List<(Int, Grade, Point)>()
+  for i, cloth in cloths {
     worst = worst_patch(cloth) else continue
-    if grade_of(worst) == :toasty { continue }
-    spot = from_board(worst.center)
-    tags.push(Tag { grade: grade_of(worst), spot, box: box_at(place_for_tag(spot, cloth)) })
+    if grade_of(worst) != :toasty { flaws.push((i, grade_of(worst), from_board(worst.center))) }
+  }
+
+  var taken = flaws.map(((_, _, spot)) => Area(spot.x, spot.y, 0, 0).grown(ring_radius))
+  var tags = List<Tag>()
+  for (i, grade, spot) in flaws {
+    box = box_beside(spot, cloths[i], taken) else box_further_off(spot, taken)
+    taken.push(box)
+    tags.push(Tag { grade, spot, box })
   }
 
   tags
 }
 
-fn box_at(center: Point) -> Area { Area(center.x - 58.0, center.y - 21.0, 116, 42) }
+fn box_at(x: F64, y: F64) -> Area { Area(x - 58.0, y - 21.0, 116, 42) }
 
-// Of some places around a spot, this is the one where a tag hides the least cloth.
-fn place_for_tag(spot: Point, cloth: Cloth) -> Point {
-  var places = List<Point>()
+fn is_free(box: Area, taken: [Area]) -> Bool {
+  not taken.any(other => other.overlaps(box.grown(clearance)))
+}
+
+// Of some places around a spot, this is the free one where a tag hides the least cloth.
+fn box_beside(spot: Point, cloth: Cloth, taken: [Area]) -> Area? {
+  var boxes = List<Area>()
   for across in [-110.0, 110.0, -160.0, 160.0] {
     for down in [-30.0, 60.0, -90.0] {
       y = (spot.y + down).clamp(board.y + 30.0, board.y + board.height - 30.0)
-      places.push(point(spot.x + across, y))
+      boxes.push(box_at(spot.x + across, y))
     }
   }
 
-  best = places.min_by(place => cloth.patches.count(patch => {
-    gap = (from_board(patch.center) - place).abs()
+  boxes.filter(box => is_free(box, taken)).min_by(box => cloth.patches.count(patch => {
+    gap = (from_board(patch.center) - box.center()).abs()
     gap.x < 66.0 and gap.y < 29.0
   }))
+}
 
-  best else spot
+// The nearest free place on either side that's level with a row of pegs. Of those sixteen, each
+// other sock's ring can take two, and so can its tag.
+fn box_further_off(spot: Point, taken: [Area]) -> Area {
+  var boxes = List<Area>()
+  for across in [-160.0, 160.0] {
+    for row in 0..rows {
+      boxes.push(box_at(spot.x + across, from_board(Peg(0, row).center()).y))
+    }
+  }
+
+  boxes.filter(box => is_free(box, taken)).min_by(box => distance(box.center(), spot))
+    else panic("there's always room for the tags of four socks")
 }
