@@ -6,6 +6,8 @@ import { withGame } from "./support/chromium.mjs"
 const easyToSee = 4.5
 const unseen = 1.5
 
+const controls = "button, input, [role=tab]"
+
 // This runs in the page. It gives each element's name, the most contrast among its contents, and
 // the contrast between its middle and its corner.
 async function measure(png, selector) {
@@ -109,14 +111,24 @@ async function play(theme, send) {
     expect(shown.join("") === right, `the stars are ${shown.join("")}, and not ${right}`)
   }
 
+  await boxOf("#toaster")
+  await expectStars(0)
+  await expectEasyToSee(controls, "in a new game")
   await draw("C1 E1 E7 J7 J2")
-  await click("Toast!")
-  await click("Skip to the pop")
-  await click("Marge")
-  await expectStars(2)
-  await expectEasyToSee("[aria-label=Sound]", "with the sound on")
-  await click("Sound")
-  await expectEasyToSee("[aria-label=Sound]", "with the sound off")
+
+  // Between them, these show each button in every state that it has. The pointer is left on the one
+  // that was clicked, so each is also seen under it.
+  for (const words of [
+    "Sound", "Sound", "Hint", "Drying map", "Clear", "Undo", "Toast!", "Skip to the pop", "Hint",
+    "Marge", "Pip", "Restore my best",
+  ]) {
+    await click(words)
+    await expectEasyToSee(controls, `after ${words}`)
+    if (["Skip to the pop", "Marge"].includes(words)) await expectStars(2)
+  }
+
+  await click("How to play")
+  await expectEasyToSee("dialog button", "in the instructions")
 }
 
 for (const theme of ["light", "dark"]) {
