@@ -44,7 +44,8 @@ tabs share them. When another tab changes a wire, this one takes it up and forge
 though a try that's under way keeps its own wire until you rewire.
 
 A finger on the toaster draws, so swipe anywhere else to scroll. On a phone held sideways, the whole
-toaster fits in the window.
+toaster fits in the window. In high contrast, light or dark, a star that you've won is solid and any
+other is an outline, and every button is easy to see. A disabled one has a dashed border.
 
 These must always hold:
 
@@ -225,6 +226,8 @@ and when a try counts also rely on Stet's model of a page's state, which is expe
   slider, and that a phone shows it together with the socks.
 - That the wire on show is the one that's toasting, or else the one that's saved, and that the last
   verdict is this load's. The page tests check these after every event.
+- High contrast, by the pixels of each star and button in both of Chromium's themes. A page test
+  can't turn it on, so this is test/high-contrast.mjs, which `stet test --scripts` runs.
 - Saving, reloading, two tabs at once, storage that's full, and saves that are damaged or from
   before the map.
 

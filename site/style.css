@@ -219,3 +219,20 @@ button.big:active {
     position: sticky;
   }
 }
+
+/* The browser doesn't force its colors on a button that's pressed, so ours would show through. */
+@media (forced-colors: active) {
+  main > header > button[aria-pressed="true"],
+  .tools button[aria-pressed="true"] {
+    border-color: ButtonText;
+    background: Highlight;
+    color: HighlightText;
+  }
+
+  /* Dashes mark a disabled button, since fading would make it hard to read. */
+  button.big:disabled,
+  .tools button:disabled {
+    border-style: dashed;
+    opacity: 1;
+  }
+}

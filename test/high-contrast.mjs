@@ -116,6 +116,9 @@ async function play(theme, send) {
   await expectEasyToSee(controls, "in a new game")
   await draw("C1 E1 E7 J7 J2")
 
+  // With no more frames, the socks can't pop up by themselves while a slow machine is looking.
+  await run(() => { window.requestAnimationFrame = () => 0 })
+
   // Between them, these show each button in every state that it has. The pointer is left on the one
   // that was clicked, so each is also seen under it.
   for (const words of [

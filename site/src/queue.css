@@ -84,3 +84,27 @@
   line-height: 1.3;
   text-align: center;
 }
+
+/* With only one color for the stars, those that aren't won are outlines. */
+@media (forced-colors: active) {
+  .queue :global([role="tab"]) {
+    color: ButtonText;
+  }
+
+  .queue :global([role="tab"][aria-selected="true"]) {
+    border-color: ButtonText;
+    background: Highlight;
+    color: HighlightText;
+  }
+
+  .stars,
+  .won {
+    color: inherit;
+    forced-color-adjust: none;
+  }
+
+  .stars span:not(.won) {
+    -webkit-text-fill-color: transparent;
+    -webkit-text-stroke-width: 0.06em;
+  }
+}
