@@ -41,7 +41,8 @@ wrong. A singe's cross is white and upright, and a burn's is black and slanted. 
 the wetter it is. A sock's stripes or spots show while it's wet, and its yarn's colors once it's
 dry. **Hint** shows a two-star route. Your wires and best results are kept in the browser, and its
 tabs share them. When another tab changes a wire, this one takes it up and forgets its Undo steps,
-though a try that's under way keeps its own wire until you rewire.
+though a try that's under way keeps its own wire until you rewire. **Restore my best** brings back
+your best wire for a load, once that has won at least two stars.
 
 A finger on the toaster draws, so swipe anywhere else to scroll. On a phone held sideways, the whole
 toaster fits in the window. In high contrast, light or dark, a star that you've won is solid and any
@@ -124,6 +125,8 @@ These must always hold:
 - **In a nearly square window, the toaster scrolls out of view** as you go down to the legend or the
   slider. From about 3:4 to 6:5, there's no room to keep it either beside them or above them. Nor is
   there in a sideways window that's under 560 pixels wide.
+- **If the browser's graphics restart,** the socks and the faces can vanish. A reload brings them
+  back.
 
 ## What's proved
 
