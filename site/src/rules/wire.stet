@@ -50,7 +50,9 @@ pub fn Wire.is_joined(self) -> Bool {
 
 // Whether a player would see the same wire in both, whichever terminal each was begun at.
 pub fn Wire.has_same_spans(self, other: Wire) -> Bool {
-  (@pegs.size == 1 and other.pegs.size == 1) or @pegs == other.pegs or @pegs == other.pegs.reversed()
+  (@pegs.size == 1 and other.pegs.size == 1)
+    or @pegs == other.pegs
+    or @pegs == other.pegs.reversed()
 }
 
 fn Wire.would_touch(self, peg: Peg) -> Bool {
