@@ -1,9 +1,10 @@
 // The steps that page tests take, as a player would.
 import test_tabs { BrowserTab, TestColor, css, open_tab, wait }
+import ./rules/helpers { route_within_par }
 
 // These dry Pip's sock perfectly, and the second does it within par.
 pub const steady_route = "C1 E1 E7 J7 J2"
-pub const quick_route = "C1 D1 E2 F2 E3 F3 E4 E6 D6 E7 F6 F7 G6 H7 H6 I6 I5 J4 J2"
+pub const quick_route = route_within_par(:pip)
 
 // This burns Pip's sock, and the next burns one of Marge's and leaves the other wet.
 pub const burning_route = "C1 E1 E6 I6 J2"

@@ -1,7 +1,7 @@
 import test_tabs { BrowserTab, css, wait }
 import ./picture/tags
 import ./player { color_at, open_game, says, toast }
-import ./rules/helpers { begun, wire_for }
+import ./rules/helpers { route_within_par, toasted }
 
 with test_tabs
 
@@ -28,7 +28,7 @@ test "a later load goes by its own rated length and par, in words, in the pictur
   tab = open_game()
   player.serve(tab, "Marge")
   expect tab.is_visible("Three stars: perfect by 2:35")
-  toast(tab, "A8 C6 D7 D6 E6 E4 D3 E3 E2 F3 G3 H2 H3 I3 F6 H6 I7 I6 J7 K7 L8")
+  toast(tab, route_within_par(:marge))
   expect player.readings(tab) == ["149 cm", "274 °C", "0%", "2:12"]
   expect says(tab, "Three stars: perfectly dry, and within 2:35!")
   expect painted_stars(tab) == [true, true, true]
@@ -102,9 +102,7 @@ test "each of Biscuit's four tags is painted from end to end, in its verdict's c
   toast(tab, route)
   grades = tab.texts(css(".grade")).join(" ")
   expect "{player.length(tab)} {player.readings(tab)[3]} {grades}" == figures and says(tab, advice)
-  var batch = begun(:biscuit, wire_for(:biscuit, route))
-  batch.finish()
-  for i, tag in tags.tags_for(batch.cloths) {
+  for i, tag in tags.tags_for(toasted(:biscuit, route).cloths) {
     middle = tag.box.center()
     for (across, down) in [(-51.0, -10.0), (51.0, 10.0)] {
       paint = color_at(tab, popped(middle.x + across, middle.y + down))

@@ -1,5 +1,5 @@
 import random
-import ../rules/helpers { begun, wire_for }
+import ../rules/helpers { toasted }
 import ../rules/loads { Owner, load_of }
 import ../rules/sock { Piece, Sock, disc }
 
@@ -31,9 +31,7 @@ const booties_toasted: List<(Text, Text)> = [
 
 test "Biscuit's four tags can all be read" {
   (route, labels) = each(booties_toasted)
-  var batch = begun(:biscuit, wire_for(:biscuit, route))
-  batch.finish()
-  tags = tags_for(batch.cloths)
+  tags = tags_for(toasted(:biscuit, route).cloths)
   expect tags.map(tag => tag.grade.label).join(" ") == labels
   expect_legible(tags)
 }

@@ -1,9 +1,10 @@
+// Wires, socks and tries that the tests share.
 import ./loads { Owner, load_of }
 import ./peg { Peg }
 import ./point { point }
 import ./routing
 import ./sock { Fabric, Sock, knit }
-import ./toasting { Toasting }
+import ./toasting { Toasting, timer_seconds }
 import ./wire { Wire }
 
 pub fn peg_at(name: Str) -> Peg { Peg.from_name(name) else panic("there's no such peg") }
@@ -39,4 +40,32 @@ pub fn bent_hint(owner: Owner, pulls: Pulls) -> Wire {
 // A try whose lever has just gone down.
 pub fn begun(owner: Owner, wire: Wire) -> Toasting {
   toasting.start(wire, load_of(owner).rated_cm, load_of(owner).socks) else panic("no circuit")
+}
+
+pub fn run_to_pop(take under_way: Toasting) -> Toasting {
+  under_way.run_to(timer_seconds)
+  under_way
+}
+
+// A load's try along this route, once it has popped up.
+pub fn toasted(owner: Owner, route: Str) -> Toasting {
+  run_to_pop(begun(owner, wire_for(owner, route)))
+}
+
+// The wire runs down the leg and the foot. The longer it's rated for, the hotter it runs.
+pub fn toasted_plain_sock(rated_cm: Int) -> Toasting {
+  wire = wire_along("H4 H7 I7 L4")
+  run_to_pop(toasting.start(wire, rated_cm, [plain_sock()]) else panic("no circuit"))
+}
+
+// Each of these earns three stars.
+pub table route_within_par(owner: Owner) -> Str {
+  :pip     => "C1 D1 E2 F2 E3 F3 E4 E6 D6 E7 F6 F7 G6 H7 H6 I6 I5 J4 J2"
+  :marge   => "A8 C6 D7 D6 E6 E4 D3 E3 E2 F3 G3 H2 H3 I3 F6 H6 I7 I6 J7 K7 L8"
+  :biscuit => "F8 E8 D7 C8 C7 B6 C6 C3 D3 D2 E3 H3 I2 I3 J3 J7 K6 K7 J8 G8"
+  :dev     => "A1 C1 C2 D2 E3 C3 D4 B6 C6 C7 D6 D7 F7 G6 F6 G5 G3 H3 I2 J3 I3 I4 J5 J7 K7 K8 L8"
+  :noor    => "A8 C6 B6 B5 A4 B3 C3 C2 D2 D3 H3 H1 I2 I3 K3 I5 I6 H6 G7 G6 F6 E5 E7 D8"
+  :sunny   => "A1 B2 B3 C2 D2 C3 G3 H4 H3 I2 K4 K5 I7 I6 G6 F5 F6 E6 D5 C6 C5 B6 C7 B7 A8"
+  :otto    => "F4 E3 E1 F2 H2 H1 I1 J2 K1 K5 J5 I6 I7 H6 G7 C7 B8 B3 D5 D6 F6 G5"
+  :boss    => "A4 B5 B6 C6 C8 D7 E7 D6 D3 C2 D2 D1 E1 F2 F5 G6 G7 I5 I3 H2 I1 I2 K4 K7 L8"
 }

@@ -1,6 +1,6 @@
 import ./cloth { Cloth }
 import ./gesture
-import ./helpers { begun, wire_for }
+import ./helpers { begun, run_to_pop, wire_for }
 import ./loads { load_of }
 
 fn mirror_of(owner: Owner, half: Str) -> Wire? { mirrored(wire_for(owner, half)) }
@@ -22,11 +22,7 @@ test "a mirrored wire is the one that a hand would draw, and toasts just as that
   for stop in stops { hand.drag(stop) }
   wire = mirror_of(owner, half) else panic("it was refused")
   expect wire == hand.released()
-
-  var by_mirror = begun(owner, wire), by_hand = begun(owner, hand.released())
-  by_mirror.finish()
-  by_hand.finish()
-  expect by_mirror == by_hand
+  expect run_to_pop(begun(owner, wire)) == run_to_pop(begun(owner, hand.released()))
 }
 
 test "a wire may have drawn any part of its level run" {

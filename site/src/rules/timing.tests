@@ -1,22 +1,15 @@
-import ./helpers { begun, wire_for }
-import ./loads { Owner }
+import ./helpers { begun, route_within_par, run_to_pop, toasted, wire_for }
 import ./point { point }
 
-fn socks_after(owner: Owner, route: Str) -> List<Cloth> {
-  var go = begun(owner, wire_for(owner, route))
-  go.finish()
-  go.cloths
-}
-
 test "Pip's hint dries the cuff's top right corner last, and scorches nothing" {
-  cloth = socks_after(:pip, "C1 E1 E7 J7 J2")[0]
+  cloth = toasted(:pip, "C1 E1 E7 J7 J2").cloths[0]
   slowest = slowest_patch(cloth) else panic("no patches")
   expect (slowest.center, slowest.part, slowest.dried_at) == (point(23.5, 4.5), :cuff, some(169))
   expect first_scorched(cloth) is none and count_wet(cloth) == 0
 }
 
 test "of four patches that dry last together, the top one is named" {
-  cloth = socks_after(:pip, "C1 D1 E2 F2 E3 F3 E4 E6 D6 E7 F6 F7 G6 H7 H6 I6 I5 J4 J2")[0]
+  cloth = toasted(:pip, route_within_par(:pip)).cloths[0]
   last = cloth.patches.filter(patch => patch.dried_at == some(99))
   expect last.size == 4 and last.any(patch => patch.part != :cuff)
   expect slowest_patch(cloth)?.part == some(:cuff)
@@ -24,7 +17,7 @@ test "of four patches that dry last together, the top one is named" {
 
 // This wire is too far away to take a drop from the hiking sock's heel.
 test "of the wettest patches, the leftmost in the top row is named" {
-  cloth = socks_after(:dev, "A1 H1 J3 J7 L8")[0]
+  cloth = toasted(:dev, "A1 H1 J3 J7 L8").cloths[0]
   wettest = cloth.patches.filter(patch => patch.moisture == 72).map(patch => patch.center)
   corner = wettest.min_by(center => (center.y, center.x)) else panic("the heel has dried")
   expect wettest.count(center => center.y == corner.y) > 1
@@ -32,7 +25,7 @@ test "of the wettest patches, the leftmost in the top row is named" {
 }
 
 test "the first scorch needn't be the last patch to dry" {
-  cloth = socks_after(:pip, "C1 E1 E6 I6 J2")[0]
+  cloth = toasted(:pip, "C1 E1 E6 I6 J2").cloths[0]
   expect first_scorched(cloth).map(it => (it.part, it.scorched_at)) == some((:toe, some(63)))
   expect slowest_patch(cloth).map(it => (it.part, it.dried_at)) == some((:heel, some(147)))
 }
@@ -44,8 +37,7 @@ test "a load's first scorch is the earliest on any of its socks" {
     go.tick()
   }
 
-  second = go.seconds
-  go.finish()
-  expect first_scorch_in(go) == some(second)
-  expect first_scorched(go.cloths[0])?.scorched_at is some(later) and later > second
+  (second, popped) = (go.seconds, run_to_pop(go))
+  expect first_scorch_in(popped) == some(second)
+  expect first_scorched(popped.cloths[0])?.scorched_at is some(later) and later > second
 }

@@ -107,6 +107,7 @@ pub spec fn after_ticks(begun: Toasting, ticks: Int) -> Toasting? {
 // Toasts on until the timer reads `second`, or the socks pop up.
 pub fn Toasting.run_to(edit self, second: Int) {
   claim @has_popped() or @seconds >= second
+  claim if second >= timer_seconds { @has_popped() }
   claim old @seconds <= @seconds <= max(second, old @seconds)
   claim identical(after_ticks(old self, @seconds - old @seconds), some(self))
 
@@ -115,12 +116,6 @@ pub fn Toasting.run_to(edit self, second: Int) {
 
     @tick()
   }
-}
-
-pub fn Toasting.finish(edit self) {
-  claim @has_popped()
-
-  @run_to(timer_seconds)
 }
 
 // How a try with this wire stands when the timer reads `second`, or at its pop if that's sooner.

@@ -1,17 +1,13 @@
-import ./helpers { Pulls, bent_hint, plain_sock, wire_along, wire_for }
+import ./helpers {
+  Pulls, begun, bent_hint, plain_sock, run_to_pop, toasted_plain_sock, wire_along, wire_for,
+}
 import ./loads { Owner, load_of }
 import ./point { point }
-
-fn toasted(rated_cm: Int) -> Toasting {
-  var toasting = start(wire_along("H4 H7 I7 L4"), rated_cm, [plain_sock()]) else panic("no circuit")
-  toasting.finish()
-  toasting
-}
 
 expect start(wire_along("K4"), 55, [plain_sock()]) is none
 
 test "a cool wire runs out the timer, with a dry toe and a wet heel" {
-  toasting = toasted(70)
+  toasting = toasted_plain_sock(70)
   patches = toasting.cloths[0].patches
   expect toasting.seconds == 180
   expect patches.any(patch => patch.part == :toe and patch.moisture == 0)
@@ -19,7 +15,7 @@ test "a cool wire runs out the timer, with a dry toe and a wet heel" {
 }
 
 test "a hot wire pops the sock up early, with the route printed on it" {
-  toasting = toasted(165)
+  toasting = toasted_plain_sock(165)
   expect toasting.seconds < 180 and toasting.cloths[0].moisture() == 0
   for patch in toasting.cloths[0].patches {
     // Along the leg, the wire is 14 patches from the top.
@@ -88,8 +84,7 @@ test "any load toasts just as a plain grid would" (owner: Owner, pulls: Pulls) {
     seconds += 1
   }
 
-  var toasting = start(wire, load.rated_cm, load.socks) else panic("no circuit")
-  toasting.finish()
+  toasting = run_to_pop(begun(owner, wire))
   expect toasting.seconds == seconds
   expect toasting.has_scorch() == grids.any(grid => grid.any((_, cell) => cell.scorch > 0))
   for i, grid in grids {

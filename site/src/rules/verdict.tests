@@ -1,16 +1,6 @@
 import ./heat { Radiance }
-import ./helpers { plain_sock, wire_along }
-import ./loads { load_of }
+import ./helpers { toasted, toasted_plain_sock }
 import ./point { point }
-import ./routing
-import ./toasting
-
-fn toasted(rated_cm: Int) -> Cloth {
-  var go =
-    toasting.start(wire_along("H4 H7 I7 L4"), rated_cm, [plain_sock()]) else panic("no circuit")
-  go.finish()
-  go.cloths[0]
-}
 
 expect grade_of(Patch(point(0, 0), :leg, 0)) == :toasty
 expect grade_of(Patch(point(0, 0), :leg, each(1, 9))) == :damp
@@ -28,27 +18,19 @@ expect grade_of(scorched(each(1, 99))) == :singed
 expect grade_of(scorched(100)) == :burnt
 
 test "a sock with a dry toe is still soggy if its heel is" {
-  cloth = toasted(70)
+  cloth = toasted_plain_sock(70).cloths[0]
   expect verdict_on(cloth) == :soggy and worst_patch(cloth)?.part == some(:heel)
 }
 
 test "a burn is worse than a wet heel" {
-  cloth = toasted(115)
+  cloth = toasted_plain_sock(115).cloths[0]
   expect cloth.patches.any(patch => grade_of(patch) == :soggy)
   expect verdict_on(cloth) == :burnt
 }
 
-fn pips_sock_after(route: Str) -> Toasting {
-  load = load_of(:pip)
-  wire = routing.led_along(load.bare_wire(), route) else panic("the route is blocked")
-  var go = toasting.start(wire, load.rated_cm, load.socks) else panic("no circuit")
-  go.finish()
-  go
-}
-
 // The kinds of flaw that a route leaves in Pip's sock, from A to Z, and then its verdict and stars.
 fn judged(route: Str) -> (Text, Text, Int) {
-  go = pips_sock_after(route)
+  go = toasted(:pip, route)
   found = Grade.all.filter(grade => flaws_in(go).any(patch => grade_of(patch) == grade))
   names = found.map(grade => "{grade.name}").sorted()
   (names.join(" "), verdict_on(go.cloths[0]).label, stars_for(go, 130))
@@ -66,6 +48,6 @@ test judged {
 }
 
 test "a sock that pops up on the very second of par has met it" {
-  go = pips_sock_after("C1 E1 E7 J7 J2")
+  go = toasted(:pip, "C1 E1 E7 J7 J2")
   expect (go.seconds, stars_for(go, 169), stars_for(go, 168)) == (169, 3, 2)
 }
