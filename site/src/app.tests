@@ -1,5 +1,8 @@
 import test_tabs { css, wait }
-import ./player { color_at, length, open_game, says, serve, steady_route, toast }
+import ./player {
+  biscuits_route, canvas, click_at, color_at, drag, length, lever, open_for, open_game, peg_place,
+  says, serve, steady_route, toast,
+}
 
 with test_tabs
 
@@ -16,7 +19,7 @@ test "a load can be dried on a phone's screen" {
   tab = open_game()
   tab.resize(360, 740)
   serve(tab, "Biscuit")
-  toast(tab, "F8 C8 C2 J2 J8 G8")
+  toast(tab, biscuits_route)
   expect says(tab, "Two stars") and not tab.overflows_horizontally(css("html"))
 }
 
@@ -26,7 +29,7 @@ test "with reduced motion, the socks are back in the toaster at once" {
   toast(tab, steady_route)
   tab.click("Rewire")
   wait(250ms)
-  player.drag(tab, "E3")
+  drag(tab, "E3")
   expect length(tab) == "20 cm"
 }
 
@@ -34,9 +37,9 @@ test "with reduced motion, a double click on the popped socks doesn't snip the w
   tab = open_game()
   tab.set_reduced_motion(true)
   toast(tab, steady_route)
-  player.drag(tab, "E3")
+  drag(tab, "E3")
   wait(250ms)
-  player.drag(tab, "E3")
+  drag(tab, "E3")
   expect says(tab, "Joined!") and length(tab) == "90 cm"
 }
 
@@ -45,33 +48,32 @@ test "a double click on the popped socks only rewires, wherever it is and howeve
   set_time_limit(120s)
   tab = open_game()
   tab.set_reduced_motion(each(false, true))
-  player.drag(tab, steady_route)
-  for place in [player.peg_place("E3"), player.peg_place("C1"), player.lever] {
+  drag(tab, steady_route)
+  for place in [peg_place("E3"), peg_place("C1"), lever] {
     for gap in [0ms, 400ms] {
-      for _ in 0..2 { tab.press_in(player.canvas(), "enter") }
+      for _ in 0..2 { tab.press_in(canvas(), "enter") }
       wait(750ms)
-      player.click_at(tab, place)
+      click_at(tab, place)
       wait(gap)
-      player.click_at(tab, place)
+      click_at(tab, place)
       expect says(tab, "Joined!") and length(tab) == "90 cm"
     }
   }
 
   wait(1s)
-  player.drag(tab, "E3")
+  drag(tab, "E3")
   expect length(tab) == "20 cm"
 }
 
 test "clicking about at random breaks nothing" {
   set_time_limit(120s)
   tab = open_game()
-  player.drag(tab, steady_route)
+  drag(tab, steady_route)
   tab.run_random_steps(40)
 }
 
 test "Dev's wool looks bluer than the silk, which holds less water" {
-  tab = open_game()
-  serve(tab, "Dev")
+  tab = open_for("Dev")
   wool = [(256.0, 300.0), (256.0, 332.0)].map(place => color_at(tab, place))
   silk = [(672.0, 428.0), (704.0, 492.0)].map(place => color_at(tab, place))
   for wetter in wool {
@@ -83,8 +85,7 @@ test "Dev's wool looks bluer than the silk, which holds less water" {
 
 // The places are in two rows of the leg that hold the same water.
 test "Dev's wool shows its stripes while it's wet" {
-  tab = open_game()
-  serve(tab, "Dev")
+  tab = open_for("Dev")
   (stripe, ground) = (color_at(tab, (260, 300)), color_at(tab, (260, 332)))
   expect ground.g - stripe.g > 20 and (ground.b - ground.r - (stripe.b - stripe.r)).abs() <= 1
 }

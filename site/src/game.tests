@@ -1,23 +1,25 @@
-import test_tabs { wait }
-import ./player { length, open_game, readings, says, toast }
+import test_tabs { css, wait }
+import ./player {
+  click_lever, color_at, drag, length, open_game, readings, says, start_over, steady_route, toast,
+}
 
 with test_tabs
 
 test "the lever does nothing until the wire is joined" {
   tab = open_game()
-  player.drag(tab, "C1 J1")
-  player.click_lever(tab)
+  drag(tab, "C1 J1")
+  click_lever(tab)
   expect tab.is_disabled("Toast!") and says(tab, "Keep going")
-  player.drag(tab, "J2")
-  player.click_lever(tab)
+  drag(tab, "J2")
+  click_lever(tab)
   expect says(tab, "Toasting")
 }
 
 test "the water only goes down, the wire is locked, and the sock pops up when it's dry" {
   tab = open_game()
-  player.drag(tab, player.steady_route)
+  drag(tab, steady_route)
   tab.click("Toast!")
-  player.drag(tab, "E3")
+  drag(tab, "E3")
   expect length(tab) == "90 cm" and tab.is_disabled("Undo") and tab.is_disabled("Clear")
   var water = 100
   for _ in 0..5 {
@@ -33,8 +35,8 @@ test "the water only goes down, the wire is locked, and the sock pops up when it
 
 test "Redo can't change a wire that's toasting, and the last verdict goes when the lever does" {
   tab = open_game()
-  toast(tab, player.steady_route)
-  player.start_over(tab)
+  toast(tab, steady_route)
+  start_over(tab)
   tab.click("Undo")
   expect tab.is_visible("Toasty") and not tab.is_disabled("Redo")
   tab.click("Toast!")
@@ -44,14 +46,14 @@ test "Redo can't change a wire that's toasting, and the last verdict goes when t
 
 test "a hint or a restored wire puts fresh socks in the toaster" {
   tab = open_game()
-  toast(tab, player.steady_route)
+  toast(tab, steady_route)
   tab.click(each("Hint", "Restore my best (2:49)"))
   expect readings(tab) == ["90 cm", "450 °C", "100%", "0:00"]
 }
 
 test "the toaster waits while its tab is hidden" {
   tab = open_game()
-  player.drag(tab, "C1 J2")
+  drag(tab, "C1 J2")
   tab.click("Toast!")
   wait(1s)
   tab.hide()
@@ -71,15 +73,15 @@ test "rewiring keeps the wire, and starts on a fresh load" {
 
 test "a double click on the popped socks goes back to the wire without snipping it" {
   tab = open_game()
-  toast(tab, player.steady_route)
-  player.drag(tab, "E3")
-  player.drag(tab, "E3")
+  toast(tab, steady_route)
+  drag(tab, "E3")
+  drag(tab, "E3")
   expect says(tab, "Joined!") and length(tab) == "90 cm"
 }
 
 test "a double click on Toast doesn't skip the toasting" {
   tab = open_game()
-  player.drag(tab, "C1 J2")
+  drag(tab, "C1 J2")
   tab.double_click("Toast!")
   expect says(tab, "Toasting")
 }
@@ -87,9 +89,9 @@ test "a double click on Toast doesn't skip the toasting" {
 test "the hint shows a route to trace, for just the load that it was asked for" {
   tab = open_game()
   on_route = (278.0, 196.0)
-  expect player.color_at(tab, on_route).g < 200
+  expect color_at(tab, on_route).g < 200
   tab.click("Hint")
-  expect player.color_at(tab, on_route).g == 255 and length(tab) == "0 cm"
+  expect color_at(tab, on_route).g == 255 and length(tab) == "0 cm"
   expect says(tab, "Trace the dashes")
   player.serve(tab, "Marge")
   expect not says(tab, "Trace the dashes")
@@ -97,13 +99,13 @@ test "the hint shows a route to trace, for just the load that it was asked for" 
 
 test "Hint replaces the warning about a refused move, until another is refused" {
   tab = open_game()
-  warning = test_tabs.css(".advice.danger")
+  warning = css(".advice.danger")
   player.serve(tab, "Noor")
-  player.drag(tab, "A8 D8")
-  player.drag(tab, "B8 B3")
+  drag(tab, "A8 D8")
+  drag(tab, "B8 B3")
   expect says(tab, "can't touch itself") and tab.count(warning) == 1
   tab.click("Hint")
   expect says(tab, "Trace the dashes") and tab.count(warning) == 0
-  player.drag(tab, "B8 B3")
+  drag(tab, "B8 B3")
   expect says(tab, "can't touch itself") and tab.count(warning) == 1
 }

@@ -1,5 +1,7 @@
 import test_tabs
-import ./player { canvas, hold, length, open_game, says }
+import ./player {
+  canvas, drag, hold, length, open_game, peg_place, point_at, says, says_wire_ends, steady_route,
+}
 
 with test_tabs
 
@@ -10,8 +12,7 @@ test "a wire can be laid and toasted with the keys alone" {
   expect length(tab) == "0 cm" and not says(tab, "can't touch itself")
   for key in ["a", "down", "s", "w", "q", "q"] { tab.press(key) }
   expect says(tab, "can't touch itself")
-  expect tab.attribute(canvas(), "aria-label")
-    == some("The toaster. The wire ends at C2, and has to reach J2.")
+  expect says_wire_ends(tab, "C2", "J2")
   for _ in 0..6 { tab.press("right") }
   for key in ["left", "right", "right", "enter", "left", "ctrl+z"] { tab.press(key) }
   expect length(tab) == "68 cm" and says(tab, "Toasting")
@@ -26,10 +27,10 @@ test "a key that would close a triangle is refused, and takes up none of the wir
 
 test "Undo in the middle of a drag ends the drag" {
   tab = open_game()
-  player.drag(tab, "C1 C3")
+  drag(tab, "C1 C3")
   hold(tab, "C3 C6")
   tab.press("ctrl+z")
-  player.point_at(tab, player.peg_place("F6"))
+  point_at(tab, peg_place("F6"))
   tab.pointer_up()
   expect length(tab) == "10 cm"
   tab.press("ctrl+shift+z")
@@ -38,21 +39,21 @@ test "Undo in the middle of a drag ends the drag" {
 
 test "an arrow key is ignored in the middle of a drag, and Redo keeps what it has drawn" {
   tab = open_game()
-  player.drag(tab, "C1 H1")
+  drag(tab, "C1 H1")
   tab.click("Undo")
   hold(tab, "C1 C3")
   tab.press("right")
-  player.point_at(tab, player.peg_place("C4"))
+  point_at(tab, peg_place("C4"))
   expect length(tab) == "15 cm"
   tab.press("ctrl+shift+z")
-  player.point_at(tab, player.peg_place("C5"))
+  point_at(tab, peg_place("C5"))
   tab.pointer_up()
   expect length(tab) == "15 cm"
 }
 
 test "Enter while the wire is being held toasts with it, and doesn't snip it" {
   tab = open_game()
-  player.drag(tab, player.steady_route)
+  drag(tab, steady_route)
   hold(tab, "E3")
   tab.press("enter")
   tab.pointer_up()

@@ -1,11 +1,10 @@
-import test_tabs { BrowserTab, css, wait }
-import ./player { color_at, drag, length, open_game, serve, steady_route }
+import test_tabs { BrowserTab, css }
+import ./player {
+  band_counts, burning_route, canvas, color_at, drag, grades, hold, length, lopsided_route,
+  open_game, peg_place, point_at, save_key, serve, slowest_lines, stars_won, steady_route,
+}
 
 with test_tabs
-
-fn counts(tab: BrowserTab) -> Text { tab.texts(css(".bands .count")).join(" ") }
-
-fn slowest(tab: BrowserTab) -> List<Text> { tab.texts(css(".slowest p")) }
 
 const asks_to_join = "Join the wire to both terminals to see its map."
 
@@ -13,38 +12,40 @@ test "the map follows a drag, Undo and a snip, and wins no star" {
   set_time_limit(120s)
   tab = open_game()
   drag(tab, steady_route)
-  expect not tab.is_checked("Drying map") and counts(tab) == ""
+  expect not tab.is_checked("Drying map") and band_counts(tab) == ""
   tab.click("Drying map")
   expect tab.texts(css(".bands li"))
     == ["38 Early by 1:05", "208 In time by 2:10", "36 Late by 3:00", "0 Stays wet at 3:00"]
-  expect slowest(tab) == ["Only sock: slowest on the cuff, at 2:49"]
-  player.hold(tab, "E4 F4")
-  expect length(tab) == "94 cm" and counts(tab) == "34 230 18 0"
-  expect slowest(tab) == ["Only sock: slowest on the cuff, at 2:40"]
+  expect slowest_lines(tab) == ["Only sock: slowest on the cuff, at 2:49"]
+  hold(tab, "E4 F4")
+  expect length(tab) == "94 cm" and band_counts(tab) == "34 230 18 0"
+  expect slowest_lines(tab) == ["Only sock: slowest on the cuff, at 2:40"]
   tab.pointer_up()
   tab.click("Undo")
-  expect counts(tab) == "38 208 36 0" and not tab.is_visible(asks_to_join)
+  expect band_counts(tab) == "38 208 36 0" and not tab.is_visible(asks_to_join)
   drag(tab, "E5")
-  expect counts(tab) == "– – – –" and slowest(tab).is_empty() and tab.is_visible(asks_to_join)
-  expect tab.count(css(".stars .won")) == 0
+  expect band_counts(tab) == "– – – –"
+    and slowest_lines(tab).is_empty()
+    and tab.is_visible(asks_to_join)
+  expect stars_won(tab) == 0
 }
 
 test "the map doesn't warn of a scorch, and the lever hides it until you rewire" {
   set_time_limit(120s)
   tab = open_game()
   tab.click("Drying map")
-  drag(tab, player.burning_route)
-  expect counts(tab) == "142 136 4 0"
-  expect slowest(tab) == ["Only sock: slowest on the heel, at 2:27"]
-  expect not tab.has_text(css(".legend"), "corch") and tab.count(css(".grade")) == 0
+  drag(tab, burning_route)
+  expect band_counts(tab) == "142 136 4 0"
+  expect slowest_lines(tab) == ["Only sock: slowest on the heel, at 2:27"]
+  expect not tab.has_text(css(".legend"), "corch") and grades(tab).is_empty()
   for button in ["Toast!", "Skip to the pop"] {
     tab.click(button)
-    expect counts(tab) == "" and tab.is_visible("The map comes back when you rewire.")
+    expect band_counts(tab) == "" and tab.is_visible("The map comes back when you rewire.")
   }
 
-  expect tab.texts(css(".grade")) == ["Burnt"]
+  expect grades(tab) == ["Burnt"]
   tab.click("Rewire")
-  expect counts(tab) == "142 136 4 0"
+  expect band_counts(tab) == "142 136 4 0"
 }
 
 test "each sock gets a line, and the bands go by its own load's par" {
@@ -52,15 +53,15 @@ test "each sock gets a line, and the bands go by its own load's par" {
   tab = open_game()
   tab.click("Drying map")
   serve(tab, "Marge")
-  drag(tab, player.lopsided_route)
-  expect counts(tab) == "146 188 8 150"
+  drag(tab, lopsided_route)
+  expect band_counts(tab) == "146 188 8 150"
   expect tab.texts(css(".bands small"))[..2] == ["by 1:17", "by 2:35"]
-  expect slowest(tab)
+  expect slowest_lines(tab)
     == ["Left sock: slowest on the heel, at 2:15", "Right sock: 150 patches stay wet"]
   serve(tab, "Dev")
   drag(tab, "A1 C1 C6 B6 C7 D6 D2 H2 H4 E7 F7 J3 J8 L8")
-  expect counts(tab) == "107 382 40 0"
-  expect slowest(tab)
+  expect band_counts(tab) == "107 382 40 0"
+  expect slowest_lines(tab)
     == ["Hiking sock: slowest on the heel, at 3:00", "Dress sock: slowest on the heel, at 2:56"]
   serve(tab, "Pip")
   expect tab.is_visible(asks_to_join)
@@ -71,12 +72,12 @@ const old_save = `{"serving":"pip","routes":{"pip":"C1 D1 E1"},"scores":{"pip":{
 test "an old save opens with the map off, and the switch outlasts a reload" {
   set_time_limit(120s)
   tab = open_game()
-  tab.store(:local, "sock-dryer", old_save)
+  tab.store(:local, save_key, old_save)
   tab.reload()
-  expect length(tab) == "10 cm" and tab.count(css(".stars .won")) == 2
+  expect length(tab) == "10 cm" and stars_won(tab) == 2
   expect not tab.is_checked("Drying map")
   tab.click("Drying map")
-  expect tab.stored(:local, "sock-dryer") == some(old_save)
+  expect tab.stored(:local, save_key) == some(old_save)
   serve(tab, "Noor")
   tab.reload()
   expect tab.is_checked("Drying map") and tab.is_visible(asks_to_join)
@@ -86,12 +87,12 @@ test "M flips the switch once however long it's held, and leaves a drag and Undo
   set_time_limit(120s)
   tab = open_game()
   drag(tab, steady_route)
-  player.hold(tab, "E4 G4")
+  hold(tab, "E4 G4")
   tab.key_down("m")
   tab.key_repeat("m")
   tab.key_up("m")
-  player.point_at(tab, player.peg_place("F4"))
-  expect tab.is_checked("Drying map") and counts(tab) == "34 230 18 0"
+  point_at(tab, peg_place("F4"))
+  expect tab.is_checked("Drying map") and band_counts(tab) == "34 230 18 0"
   tab.pointer_up()
   tab.click("Undo")
   tab.press_in("Drying map", "m")
@@ -105,9 +106,9 @@ test "two tabs share the switch, and the map follows a wire from the other" {
   (first, second) = (open_game(), open_game())
   drag(first, steady_route)
   second.click("Drying map")
-  expect counts(first) == "38 208 36 0" and not first.is_disabled("Undo")
+  expect band_counts(first) == "38 208 36 0" and not first.is_disabled("Undo")
   drag(first, "E4 F4")
-  expect counts(second) == "34 230 18 0"
+  expect band_counts(second) == "34 230 18 0"
 }
 
 // The band whose ground is near a patch's center, and whether a pattern runs through the center.
@@ -142,8 +143,8 @@ test "the map is painted on the sock in mid-drag, and goes with a snip or the le
   expect painted(tab, 23.5, 14.5) == ("late", true) and is_ringed(tab, 23.5, 4.5)
   expect painted(tab, 28.5, 23.5) == ("in time", true)
   expect painted(tab, 32.5, 21.5) == ("early", false)
-  expect color_at(tab, player.peg_place("F4")).g == 0xae
-  player.hold(tab, "E4 D4")
+  expect color_at(tab, peg_place("F4")).g == 0xae
+  hold(tab, "E4 D4")
   expect painted(tab, 23.5, 14.5) == ("wet", true) and not is_ringed(tab, 23.5, 4.5)
   tab.pointer_up()
   drag(tab, "E7")
@@ -160,8 +161,9 @@ test "on a phone, the legend fits, and keeps its height when the wire is joined"
   serve(tab, "Biscuit")
   tab.click("Drying map")
   height = tab.bounding_box(css(".legend")).height
-  tab.focus(player.canvas())
+  tab.focus(canvas())
   tab.press("right")
-  expect slowest(tab).size == 4 and (tab.bounding_box(css(".legend")).height - height).abs() < 1.0
+  expect slowest_lines(tab).size == 4
+    and (tab.bounding_box(css(".legend")).height - height).abs() < 1.0
   expect not tab.overflows_horizontally(css("html"))
 }

@@ -1,10 +1,11 @@
 import json
-import test_tabs { BrowserTab, css }
-import ./player { drag, length, open_game, quick_route, serve, start_over, steady_route, toast }
+import test_tabs { BrowserTab, css, wait }
+import ./player {
+  biscuits_route, canvas, drag, hold, length, open_for, open_game, quick_route, save_key, serve,
+  stars_won, start_over, steady_route, toast,
+}
 
 with test_tabs
-
-fn stars_won(tab: BrowserTab) -> Int { tab.count(css(".stars .won")) }
 
 test "each colleague's wire is kept, even after a reload" {
   set_time_limit(120s)
@@ -43,8 +44,8 @@ test "tabs that toast at the same time keep each other's stars and wires" {
   second.click("Toast!")
   for tab in [first, second] { tab.click("Skip to the pop") }
   serve(first, "Biscuit")
-  test_tabs.wait(1s)
-  toast(first, "F8 C8 C2 J2 J8 G8")
+  wait(1s)
+  toast(first, biscuits_route)
   second.click("Rewire")
   second.click("Undo")
   second.click("Redo")
@@ -67,7 +68,7 @@ test "a tab that was left open doesn't wipe the wire that was drawn in another" 
 fn draw_elsewhere(tab: BrowserTab, route: Str, is_heard: Bool = true) {
   var progress = Progress {}
   progress.routes["pip"] = route
-  tab.store(:local, "sock-dryer", json.encode(progress), is_heard: is_heard)
+  tab.store(:local, save_key, json.encode(progress), is_heard: is_heard)
 }
 
 test "whatever a tab is doing, it goes on from another tab's wire, and can't undo that" {
@@ -75,7 +76,7 @@ test "whatever a tab is doing, it goes on from another tab's wire, and can't und
   tab = open_game()
   for doing in ["nothing", "dragging", "toasting", "reading the verdict"] {
     drag(tab, "C1 J2")
-    if doing == "dragging" { player.hold(tab, "E1 E3") }
+    if doing == "dragging" { hold(tab, "E1 E3") }
     if doing is "toasting" | "reading the verdict" { tab.click("Toast!") }
     if doing == "reading the verdict" { tab.click("Skip to the pop") }
     draw_elsewhere(tab, steady_route)
@@ -84,7 +85,7 @@ test "whatever a tab is doing, it goes on from another tab's wire, and can't und
     if doing is "toasting" | "reading the verdict" {
       expect length(tab) == "37 cm"
       tab.click("Rewire")
-      test_tabs.wait(1s)
+      wait(1s)
     }
 
     expect length(tab) == "90 cm" and tab.is_disabled("Undo")
@@ -92,10 +93,9 @@ test "whatever a tab is doing, it goes on from another tab's wire, and can't und
 }
 
 test "another tab's work on one load leaves Undo alone on the others" {
-  tab = open_game()
-  serve(tab, "Dev")
+  tab = open_for("Dev")
   drag(tab, "A1 C3")
-  tab.store(:local, "sock-dryer", `{"routes":{"pip":"C1 C2","dev":"A1 B2 C3"}}`)
+  tab.store(:local, save_key, `{"routes":{"pip":"C1 C2","dev":"A1 B2 C3"}}`)
   expect length(tab) == "14 cm" and not tab.is_disabled("Undo")
 }
 
@@ -111,13 +111,12 @@ test "another tab's click on the − terminal of an empty toaster leaves Redo al
 
 test "a tab that slept through a save doesn't overwrite it until its own wire is changed" {
   set_time_limit(120s)
-  tab = open_game()
-  serve(tab, "Dev")
+  tab = open_for("Dev")
   draw_elsewhere(tab, "C1 C2", is_heard: false)
   serve(tab, "Pip")
   expect length(tab) == "5 cm"
   draw_elsewhere(tab, steady_route, is_heard: false)
-  for key in ["ctrl+z", "ctrl+shift+z", "enter"] { tab.press_in(player.canvas(), key) }
+  for key in ["ctrl+z", "ctrl+shift+z", "enter"] { tab.press_in(canvas(), key) }
   drag(tab, "C2")
   tab.reload()
   expect length(tab) == "90 cm"
@@ -143,7 +142,7 @@ test "when nothing can be saved, wires, stars and Undo still last for the visit"
 
 test "a saved wire that crosses itself is dropped, and so is a save that's nonsense" {
   tab = open_game()
-  tab.store(:local, "sock-dryer", each(`{"routes":{"pip":"C1 D2 D1 C2"}}`, "[oops"))
+  tab.store(:local, save_key, each(`{"routes":{"pip":"C1 D2 D1 C2"}}`, "[oops"))
   tab.reload()
   expect length(tab) == "0 cm"
 }
@@ -160,7 +159,7 @@ test "the office celebrates once the last load is perfectly dry" {
   }
 
   tab = open_game()
-  tab.store(:local, "sock-dryer", json.encode(so_far))
+  tab.store(:local, save_key, json.encode(so_far))
   expect stars_won(tab) == 15 and tab.count(css(".finale")) == 0
   toast(tab, quick_route)
   expect tab.texts(css(".finale")) == ["The whole office has dry feet! You've won 17 of 24 stars."]

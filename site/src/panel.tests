@@ -1,21 +1,12 @@
 import test_tabs { BrowserTab, css }
-import ./player { drag, hold, length, open_game, readings, says, serve }
+import ./player {
+  band_counts, canvas, drag, has_saved, hold, length, marges_half, on_canvas, open_for, open_game,
+  peg_place, point_at, readings, says, serve, slowest_lines, timings,
+}
 
 with test_tabs
 
-const marges_half = "A8 C6 E6 E1"
 const marges_whole = "A8 B7 C6 D6 E6 E5 E4 E3 E2 E1 F1 G1 H1 H2 H3 H4 H5 H6 I6 J6 K7 L8"
-
-fn open_for(name: Str) -> BrowserTab {
-  tab = open_game()
-  serve(tab, name)
-  tab
-}
-
-// Whether some load's saved wire runs through just these pegs.
-fn has_saved(tab: BrowserTab, route: Str) -> Bool {
-  (tab.stored(:local, "sock-dryer") else "").contains("\"{route}\"")
-}
 
 fn toast_it(tab: BrowserTab) {
   tab.click("Toast!")
@@ -33,10 +24,10 @@ test "a mirrored wire has a map, and dries both of Marge's socks alike" {
   tab.click("Mirror")
   expect readings(tab)[..2] == ["113 cm", "462 °C"] and tab.is_disabled("Mirror")
   expect has_saved(tab, marges_whole)
-  expect tab.texts(css(".bands .count")) == ["154", "338", "0", "0"]
+  expect band_counts(tab) == "154 338 0 0"
   toast_it(tab)
   expect says(tab, "Three stars")
-  expect tab.texts(css(".timings")) == List.filled(2, "Dried last on the heel at 2:30.")
+  expect timings(tab) == List.filled(2, "Dried last on the heel at 2:30.")
 }
 
 test "one Undo takes a mirroring back, and what Redo gives is there after a reload" {
@@ -96,7 +87,7 @@ test "R in the middle of a drag ends it, and Undo gives back what it had drawn" 
   hold(tab, "G8 J8 J3 I2")
   tab.press("r")
   expect length(tab) == "119 cm"
-  player.point_at(tab, player.peg_place("I1"))
+  point_at(tab, peg_place("I1"))
   tab.pointer_up()
   expect has_saved(tab, "G8 H8 I8 J8 J7 J6 J5 J4 J3 I2 H2 G2 F2 E2 D2 C3 C4 C5 C6 C7 C8 D8 E8 F8")
   tab.click("Undo")
@@ -108,10 +99,10 @@ test "R in the middle of a drag ends it, and Undo gives back what it had drawn" 
 
 test "a second finger can press Mirror in the middle of a drag" {
   tab = open_for("Biscuit")
-  (x, y) = player.on_canvas(tab, player.peg_place("F8"))
-  (_, top) = player.on_canvas(tab, player.peg_place("F7"))
-  tab.finger_down(player.canvas(), x, y)
-  tab.finger_move(player.canvas(), x, top)
+  (x, y) = on_canvas(tab, peg_place("F8"))
+  (_, top) = on_canvas(tab, peg_place("F7"))
+  tab.finger_down(canvas(), x, y)
+  tab.finger_move(canvas(), x, top)
   tab.finger_down("Mirror", 20, 20, finger: 2)
   tab.finger_up(finger: 2)
   expect length(tab) == "15 cm"
@@ -135,7 +126,7 @@ test "Pip has no Mirror, and R doesn't even end a drag" {
   expect not tab.is_visible("Mirror") and length(tab) == "25 cm" and says(tab, "Keep going")
   hold(tab, "E4 E5")
   tab.press("r")
-  player.point_at(tab, player.peg_place("E6"))
+  point_at(tab, peg_place("E6"))
   tab.pointer_up()
   expect length(tab) == "35 cm"
   serve(tab, "Marge")
@@ -148,7 +139,7 @@ test "a mirrored wire is bent on one side alone, and R doesn't interrupt that" {
   tab.click("Mirror")
   hold(tab, "E3 F3")
   tab.press("r")
-  player.point_at(tab, player.peg_place("D3"))
+  point_at(tab, peg_place("D3"))
   tab.pointer_up()
   expect has_saved(tab, marges_whole.replace("E3", "D3"))
 }
@@ -170,7 +161,7 @@ test "the longest half is mirrored to a wire through every peg" {
   drag(tab, "A8 A1 B1 B8 C8 C1 D1 D8 E8 E1 F1 F8")
   tab.click("Drying map")
   tab.click("Mirror")
-  expect length(tab) == "475 cm" and tab.count(css(".slowest p")) == 2
+  expect length(tab) == "475 cm" and slowest_lines(tab).size == 2
 }
 
 test "the five buttons fit in one row, on a phone and beside the toaster" {

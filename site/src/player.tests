@@ -1,4 +1,4 @@
-// The steps that page tests take, as a player would.
+// The steps that page tests take, as a player would, and what they read back.
 import test_tabs { BrowserTab, TestColor, css, open_tab, wait }
 import ./rules/helpers { route_within_par }
 
@@ -10,13 +10,28 @@ pub const quick_route = route_within_par(:pip)
 pub const burning_route = "C1 E1 E6 I6 J2"
 pub const lopsided_route = "A8 C6 E6 E1 H1 L5 L8"
 
+// The first dries Biscuit's booties perfectly, and the second is one side of a wire for Marge.
+pub const biscuits_route = "F8 C8 C2 J2 J8 G8"
+pub const marges_half = "A8 C6 E6 E1"
+
+pub const save_key = "sock-dryer"
+
 pub fn canvas() -> Text { css("#toaster") }
 
+// A colleague's face in the queue.
+pub fn face(name: Str) -> Text { css("[role=tab]", showing: name) }
+
 // A small window and few frames keep the tests quick.
-pub fn open_game(address: Str = "/") -> BrowserTab {
-  tab = open_tab(address)
+pub fn open_game() -> BrowserTab {
+  tab = open_tab("/")
   tab.resize(960, 700)
   tab.set_frame_rate(4)
+  tab
+}
+
+pub fn open_for(name: Str) -> BrowserTab {
+  tab = open_game()
+  serve(tab, name)
   tab
 }
 
@@ -53,19 +68,6 @@ pub fn drag(tab: BrowserTab, route: Str) {
   tab.pointer_up()
 }
 
-// The color at a place in the next frame.
-pub fn color_at(tab: BrowserTab, place: (F64, F64)) -> TestColor {
-  wait(250ms)
-  (x, y) = on_canvas(tab, place)
-  tab.color_at(canvas(), x, y)
-}
-
-pub fn readings(tab: BrowserTab) -> List<Text> { tab.texts(css(".readings dd")) }
-
-pub fn length(tab: BrowserTab) -> Text { readings(tab)[0] }
-
-pub fn says(tab: BrowserTab, words: Str) -> Bool { tab.has_text(css(".advice"), words) }
-
 pub fn click_at(tab: BrowserTab, place: (F64, F64)) {
   point_at(tab, place)
   tab.pointer_down()
@@ -91,4 +93,41 @@ pub fn start_over(tab: BrowserTab) {
   wait(1s)
 }
 
-pub fn serve(tab: BrowserTab, name: Str) { tab.click(css("[role=tab]", showing: name)) }
+pub fn serve(tab: BrowserTab, name: Str) { tab.click(face(name)) }
+
+// The color at a place in the next frame.
+pub fn color_at(tab: BrowserTab, place: (F64, F64)) -> TestColor {
+  wait(250ms)
+  (x, y) = on_canvas(tab, place)
+  tab.color_at(canvas(), x, y)
+}
+
+pub fn readings(tab: BrowserTab) -> List<Text> { tab.texts(css(".readings dd")) }
+
+pub fn length(tab: BrowserTab) -> Text { readings(tab)[0] }
+
+pub fn says(tab: BrowserTab, words: Str) -> Bool { tab.has_text(css(".advice"), words) }
+
+// This is what the toaster tells a screen reader.
+pub fn says_wire_ends(tab: BrowserTab, tip: Str, terminal: Str) -> Bool {
+  tab.attribute(canvas(), "aria-label")
+    == some("The toaster. The wire ends at {tip}, and has to reach {terminal}.")
+}
+
+pub fn band_counts(tab: BrowserTab) -> Text { tab.texts(css(".bands .count")).join(" ") }
+
+pub fn slowest_lines(tab: BrowserTab) -> List<Text> { tab.texts(css(".slowest p")) }
+
+pub fn grades(tab: BrowserTab) -> List<Text> { tab.texts(css(".grade")) }
+
+// Each sock's grade, and then what its worst patch shows.
+pub fn verdicts(tab: BrowserTab) -> List<Text> { tab.texts(css(".grade, .finding")) }
+
+pub fn timings(tab: BrowserTab) -> List<Text> { tab.texts(css(".timings")) }
+
+pub fn stars_won(tab: BrowserTab) -> Int { tab.count(css(".stars .won")) }
+
+// Whether some load's saved wire runs through just these pegs.
+pub fn has_saved(tab: BrowserTab, route: Str) -> Bool {
+  (tab.stored(:local, save_key) else "").contains("\"{route}\"")
+}

@@ -1,5 +1,8 @@
 import test_tabs { wait }
-import ./player { drag, open_game, readings, says, serve, start_over, steady_route, toast }
+import ./player {
+  drag, face, hold, length, open_game, peg_place, point_at, readings, says, says_wire_ends, serve,
+  start_over, steady_route, toast,
+}
 
 with test_tabs
 
@@ -34,20 +37,19 @@ test "changing colleagues in the middle of toasting leaves nothing behind" {
 test "a wire doesn't follow into the next load, by a drag that's still held or by Undo" {
   tab = open_game()
   drag(tab, "C1 C3")
-  player.hold(tab, "C3 C5")
-  tab.press_in(test_tabs.css("[role=tab]", showing: "Marge"), "enter")
-  player.point_at(tab, player.peg_place("F5"))
+  hold(tab, "C3 C5")
+  tab.press_in(face("Marge"), "enter")
+  point_at(tab, peg_place("F5"))
   tab.pointer_up()
   tab.press("ctrl+z")
-  expect tab.attribute(player.canvas(), "aria-label")
-    == some("The toaster. The wire ends at A8, and has to reach L8.")
+  expect says_wire_ends(tab, "A8", "L8")
   serve(tab, "Pip")
-  expect player.length(tab) == "10 cm"
+  expect length(tab) == "10 cm"
 }
 
 test "resting on a face in the queue shows whose it is" {
   tab = open_game()
-  tab.hover(test_tabs.css("[role=tab]", showing: "Otto"))
+  tab.hover(face("Otto"))
   wait(500ms)
   expect tab.is_visible("Otto, the caretaker")
 }

@@ -1,5 +1,8 @@
 import test_tabs { BrowserTab, css, wait }
-import ./player { burning_route, color_at, length, open_game, readings, says, toast }
+import ./player {
+  burning_route, canvas, color_at, drag, length, open_game, quick_route, readings, save_key, says,
+  serve, stars_won, steady_route, timings, toast,
+}
 
 with test_tabs
 
@@ -16,13 +19,13 @@ test "the slider shows any second of a try, while its verdict stays" {
   expect tab.value("Replay") == "147" and tab.attribute("Replay", "max") == some("147")
   expect marks(tab) == ["First scorch 1:03", "Par 2:10"]
   judgment = css(".report, .advice, .speaker, .queue .sr-only")
-  at_pop = (tab.texts(judgment), tab.stored(:local, "sock-dryer"))
+  at_pop = (tab.texts(judgment), tab.stored(:local, save_key))
   for (second, shown) in [
     (0, "100% 0:00"), (90, "10% 1:30"), (62, "26% 1:02"), (63, "25% 1:03"), (147, "0% 2:27"),
   ] {
     slide_to(tab, second)
     expect water_and_time(tab) == shown and tab.is_visible("Burnt") and tab.is_visible("Rewire")
-    expect (tab.texts(judgment), tab.stored(:local, "sock-dryer")) == at_pop
+    expect (tab.texts(judgment), tab.stored(:local, save_key)) == at_pop
   }
 }
 
@@ -57,26 +60,26 @@ test "rewiring ends the replay with the pop's marks, and the next one starts at 
   expect tab.count(css(".replay")) == 0 and water_and_time(tab) == "100% 0:00"
   expect color_at(tab, (608, 508)).b < 60 and tab.texts(css(".key span")) == ["singed", "burnt"]
   tab.click("Undo")
-  player.drag(tab, player.steady_route)
+  drag(tab, steady_route)
   tab.click("Toast!")
   expect tab.count(css(".replay")) == 0
   tab.click("Skip to the pop")
   expect water_and_time(tab) == "0% 2:49" and marks(tab) == ["Par 2:10"]
   slide_to(tab, 30)
-  player.serve(tab, "Dev")
+  serve(tab, "Dev")
   expect tab.count(css(".replay")) == 0 and water_and_time(tab) == "100% 0:00"
 }
 
 test "a perfect try within par has no marks, and replaying it costs no star and no time" {
   set_time_limit(120s)
   tab = open_game()
-  toast(tab, player.quick_route)
-  expect tab.texts(css(".timings")) == ["Dried last on the cuff at 1:39."] and marks(tab).is_empty()
+  toast(tab, quick_route)
+  expect timings(tab) == ["Dried last on the cuff at 1:39."] and marks(tab).is_empty()
   slide_to(tab, 60)
   expect water_and_time(tab) == "21% 1:00" and says(tab, "Three stars")
   expect tab.is_visible("Next socks") and color_at(tab, (915, 536)).r == 255
   tab.reload()
-  expect tab.count(css(".stars .won")) == 3 and tab.is_visible("Restore my best (1:39)")
+  expect stars_won(tab) == 3 and tab.is_visible("Restore my best (1:39)")
 }
 
 test "the replay keeps to its own try when another tab changes the wire" {
@@ -84,7 +87,7 @@ test "the replay keeps to its own try when another tab changes the wire" {
   (tab, other) = (open_game(), open_game())
   toast(tab, burning_route)
   slide_to(tab, 62)
-  player.drag(other, player.steady_route)
+  drag(other, steady_route)
   expect water_and_time(tab) == "26% 1:02"
   slide_to(tab, 90)
   expect water_and_time(tab) == "10% 1:30" and length(tab) == "77 cm"
@@ -133,7 +136,7 @@ test "on a small phone, either way up, the socks and the slider are in view toge
   for (width, height) in [(360, 600), (844, 390)] {
     tab.resize(width, height)
     tab.tap("Replay")
-    (toaster, slider) = (tab.bounding_box(player.canvas()), tab.bounding_box("Replay"))
+    (toaster, slider) = (tab.bounding_box(canvas()), tab.bounding_box("Replay"))
     expect toaster.y >= 0.0
       and slider.y + slider.height <= F64(height)
       and not toaster.overlaps(slider)

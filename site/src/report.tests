@@ -1,11 +1,12 @@
 import test_tabs { BrowserTab, css, wait }
 import ./picture/tags
-import ./player { color_at, open_game, says, toast }
+import ./player {
+  burning_route, color_at, drag, grades, length, lopsided_route, open_for, open_game, quick_route,
+  readings, says, serve, start_over, steady_route, timings, toast, verdicts,
+}
 import ./rules/helpers { route_within_par, toasted }
 
 with test_tabs
-
-fn verdicts(tab: BrowserTab) -> List<Text> { tab.texts(css(".grade, .finding")) }
 
 fn painted_stars(tab: BrowserTab) -> List<Bool> {
   [(784.0, 536.0), (849.0, 507.0), (915.0, 536.0)].map(place => color_at(tab, place).r == 255)
@@ -14,22 +15,21 @@ fn painted_stars(tab: BrowserTab) -> List<Bool> {
 test "a perfect sock earns two stars, or three within par" {
   tab = open_game()
   expect verdicts(tab).is_empty()
-  toast(tab, player.steady_route)
+  toast(tab, steady_route)
   expect verdicts(tab) == ["Toasty", "Only sock: dry, without a mark"]
   expect says(tab, "Two stars") and says(tab, "2:10")
-  player.start_over(tab)
-  toast(tab, player.quick_route)
+  start_over(tab)
+  toast(tab, quick_route)
   expect says(tab, "Three stars")
 }
 
 // This is too slow for Pip's par of 2:10, and at Pip's rated length it would show 176 °C.
 test "a later load goes by its own rated length and par, in words, in the picture and when saved" {
   set_time_limit(120s)
-  tab = open_game()
-  player.serve(tab, "Marge")
+  tab = open_for("Marge")
   expect tab.is_visible("Three stars: perfect by 2:35")
   toast(tab, route_within_par(:marge))
-  expect player.readings(tab) == ["149 cm", "274 °C", "0%", "2:12"]
+  expect readings(tab) == ["149 cm", "274 °C", "0%", "2:12"]
   expect says(tab, "Three stars: perfectly dry, and within 2:35!")
   expect painted_stars(tab) == [true, true, true]
   expect tab.texts(css(".queue .sr-only"))[..2]
@@ -59,12 +59,11 @@ test "a short wire prints its route on the sock" {
 }
 
 test "each sock gets its own verdict" {
-  tab = open_game()
-  player.serve(tab, "Dev")
+  tab = open_for("Dev")
 
   // This wire runs down the silk sock, and never comes near the wool one's heel.
   toast(tab, "A1 H1 J3 J7 L8")
-  expect tab.texts(css(".grade")) == ["Soggy", "Burnt"]
+  expect grades(tab) == ["Soggy", "Burnt"]
   expect verdicts(tab)[1] == "Hiking sock: 72 drops in a heel patch"
   expect verdicts(tab)[3].starts_with("Dress sock: worst on the ")
 
@@ -74,7 +73,7 @@ test "each sock gets its own verdict" {
 
 test "the picture shows the stars that were won, and the timer where it stopped" {
   tab = open_game()
-  toast(tab, player.steady_route)
+  toast(tab, steady_route)
   expect painted_stars(tab) == [true, true, false]
 
   // At 2:49 the red hand is 22 degrees short of the top.
@@ -98,10 +97,10 @@ test "each of Biscuit's four tags is painted from end to end, in its verdict's c
   )
   tab = open_game()
   tab.set_reduced_motion(true)
-  player.serve(tab, "Biscuit")
+  serve(tab, "Biscuit")
   toast(tab, route)
-  grades = tab.texts(css(".grade")).join(" ")
-  expect "{player.length(tab)} {player.readings(tab)[3]} {grades}" == figures and says(tab, advice)
+  labels = grades(tab).join(" ")
+  expect "{length(tab)} {readings(tab)[3]} {labels}" == figures and says(tab, advice)
   for i, tag in tags.tags_for(toasted(:biscuit, route).cloths) {
     middle = tag.box.center()
     for (across, down) in [(-51.0, -10.0), (51.0, 10.0)] {
@@ -122,7 +121,7 @@ test "a damp sock is called Damp, unless it also has a scorch" {
   tab = open_game()
   toast(tab, "C1 E1 D2 E3 E7 J7 J2")
   expect verdicts(tab)[0] == "Damp" and says(tab, "One star. Bring the wire nearer the wet")
-  player.start_over(tab)
+  start_over(tab)
   toast(tab, "C1 E1 E7 F7 G6 H7 J7 J2")
   expect verdicts(tab)[0] == "Singed" and says(tab, "One star. Move the wire away from the scorch")
 }
@@ -130,13 +129,13 @@ test "a damp sock is called Damp, unless it also has a scorch" {
 test "the last few drops still show as water" {
   tab = open_game()
   toast(tab, "C1 D1 E2 E7 G7 H6 F6 F2 J2")
-  expect player.readings(tab)[2] == "1%" and says(tab, "away from the scorch, and toward the wet")
+  expect readings(tab)[2] == "1%" and says(tab, "away from the scorch, and toward the wet")
 }
 
 test "crosses show where the last try scorched, even once its wire has gone" {
   tab = open_game()
   toast(tab, "C1 C3 J3 J2")
-  player.start_over(tab)
+  start_over(tab)
   expect color_at(tab, (384, 316)).b < 60 and color_at(tab, (384, 380)).b > 200
 }
 
@@ -145,7 +144,7 @@ test "a singe and a burn have unlike crosses, over the wire and under the hint" 
   set_time_limit(120s)
   tab = open_game()
   tab.resize(1280, 800)
-  player.serve(tab, "Dev")
+  serve(tab, "Dev")
   toast(tab, "A1 C1 C3 F6 F7 H4 J2 J7 L8")
   tab.click("Hint")
   wait(1s)
@@ -158,16 +157,14 @@ test "a singe and a burn have unlike crosses, over the wire and under the hint" 
   expect [0.0, 7.0, 14.0].all(along => color_at(tab, (160.0 + along, 196)).g < 230)
 }
 
-fn timings(tab: BrowserTab) -> List<Text> { tab.texts(css(".timings")) }
-
 test "a verdict tells when and where the sock dried last and first scorched, until the next try" {
   set_time_limit(120s)
   tab = open_game()
-  toast(tab, player.burning_route)
+  toast(tab, burning_route)
   burnt = "Dried last on the heel at 2:27. First scorched on the toe at 1:03."
   expect timings(tab) == [burnt]
-  player.start_over(tab)
-  player.drag(tab, player.steady_route)
+  start_over(tab)
+  drag(tab, steady_route)
   expect timings(tab) == [burnt]
   tab.click("Toast!")
   expect timings(tab).is_empty()
@@ -176,10 +173,9 @@ test "a verdict tells when and where the sock dried last and first scorched, unt
 }
 
 test "a sock that didn't dry gets a count of its wet patches" {
-  tab = open_game()
-  player.serve(tab, "Marge")
-  toast(tab, player.lopsided_route)
-  expect tab.texts(css(".grade")) == ["Burnt", "Soggy"]
+  tab = open_for("Marge")
+  toast(tab, lopsided_route)
+  expect grades(tab) == ["Burnt", "Soggy"]
   expect timings(tab) == [
     "Dried last on the heel at 2:15. First scorched on the heel at 2:21.",
     "150 patches stayed wet.",

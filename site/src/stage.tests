@@ -1,6 +1,7 @@
-import test_tabs
+import test_tabs { BrowserTab, open_blank_tab }
 import ./player {
-  canvas, color_at, drag, hold, length, on_canvas, open_game, peg_place, point_at, readings, says,
+  canvas, click_at, color_at, drag, has_saved, length, marges_half, on_canvas, open_for, open_game,
+  peg_place, place_between, point_at, readings, says, start_over, steady_route, toast,
 }
 
 with test_tabs
@@ -39,18 +40,12 @@ test "a wire that would cross itself stops, and the page says why" {
   expect length(tab) == "45 cm" and says(tab, "Keep going")
 }
 
-fn open_marges_half() -> test_tabs.BrowserTab {
-  tab = open_game()
-  tab.resize(1280, 800)
-  player.serve(tab, "Marge")
-  drag(tab, "A8 C6 E6 E1")
-  tab
-}
-
 test "a click between two pegs of a loose wire snips it at the nearer" {
   set_time_limit(120s)
-  tab = open_marges_half()
-  (x, y) = on_canvas(tab, player.place_between("B7", "C6", 0.5))
+  tab = open_for("Marge")
+  tab.resize(1280, 800)
+  drag(tab, marges_half)
+  (x, y) = on_canvas(tab, place_between("B7", "C6", 0.5))
   for across in [-2.0, 0.0, 2.0] {
     for down in [-2.0, 0.0, 2.0] {
       tab.point_at(canvas(), x + across, y + down)
@@ -63,14 +58,16 @@ test "a click between two pegs of a loose wire snips it at the nearer" {
   }
 
   for (part, left) in [(0.25, "7 cm"), (0.75, "14 cm")] {
-    player.click_at(tab, player.place_between("B7", "C6", part))
+    click_at(tab, place_between("B7", "C6", part))
     expect length(tab) == left
     tab.click("Undo")
   }
 }
 
 test "a pinch rings the peg that it would snip at, and not the free one beside it" {
-  tab = open_marges_half()
+  tab = open_for("Marge")
+  tab.resize(1280, 800)
+  drag(tab, marges_half)
   point_at(tab, (205, 550))
   tab.pointer_down()
 
@@ -79,24 +76,28 @@ test "a pinch rings the peg that it would snip at, and not the free one beside i
 }
 
 test "a drag from between two pegs of a loose wire bends it, and a free peg beside them draws" {
-  tab = open_marges_half()
-  point_at(tab, player.place_between("B7", "C6", 0.5))
+  tab = open_for("Marge")
+  tab.resize(1280, 800)
+  drag(tab, marges_half)
+  point_at(tab, place_between("B7", "C6", 0.5))
   tab.pointer_down()
   point_at(tab, peg_place("B5"))
   tab.pointer_up()
   expect length(tab) == "59 cm"
-  expect (tab.stored(:local, "sock-dryer") else "").contains("B5 C6 D6 E6 E5 E4 E3 E2 E1\"")
+
+  // The press is as near to B7 as to C6, so it may hold either.
+  expect ["A7", "B7"].any(peg => has_saved(tab, "A8 {peg} B6 B5 C6 D6 E6 E5 E4 E3 E2 E1"))
   tab.click("Undo")
   drag(tab, "B6")
   expect length(tab) == "80 cm"
-  expect (tab.stored(:local, "sock-dryer") else "").contains("E1 D2 D3 C4 C5 B6\"")
+  expect has_saved(tab, "A8 B7 C6 D6 E6 E5 E4 E3 E2 E1 D2 D3 C4 C5 B6")
 }
 
 test "each drag, snip or Clear is one step to undo" {
   tab = open_game()
   drag(tab, "C1")
   expect tab.is_disabled("Undo") and tab.is_disabled("Redo") and tab.is_disabled("Clear")
-  drag(tab, player.steady_route)
+  drag(tab, steady_route)
   drag(tab, "E3")
   tab.click("Clear")
   expect length(tab) == "0 cm"
@@ -112,7 +113,7 @@ test "each drag, snip or Clear is one step to undo" {
 test "a click on the − terminal of an empty toaster is no step to undo, and keeps Redo" {
   set_time_limit(120s)
   tab = open_game()
-  drag(tab, player.steady_route)
+  drag(tab, steady_route)
   tab.click("Undo")
   drag(tab, "J2")
   expect tab.is_disabled("Undo") and not tab.is_disabled("Redo")
@@ -163,8 +164,8 @@ test "a click or drag that lays no wire and removes none leaves Undo and Redo as
 test "restoring a best wire that's already there, drawn from the other end, is no step to undo" {
   set_time_limit(120s)
   tab = open_game()
-  player.toast(tab, player.steady_route)
-  player.start_over(tab)
+  toast(tab, steady_route)
+  start_over(tab)
   drag(tab, "J2 J7 E7 E1 C1")
   tab.click("Restore my best (2:49)")
   tab.click("Undo")
@@ -207,18 +208,18 @@ test "the thermometer falls as the wire gets longer" {
   expect color_at(tab, (917, 300)).b < 150
   drag(tab, "C1 C4 J4 J2")
   expect color_at(tab, (917, 300)).b > 200 and color_at(tab, (917, 320)).b < 150
-  drag(tab, player.steady_route)
+  drag(tab, steady_route)
   expect color_at(tab, (917, 320)).b > 200 and color_at(tab, (917, 360)).b < 150
 }
 
-fn shows_base(tab: test_tabs.BrowserTab) -> Bool {
+fn shows_base(tab: BrowserTab) -> Bool {
   base = color_at(tab, (200, 728))
   (base.r, base.g, base.b) == (0x3d, 0xa3, 0x9d)
 }
 
 // The page has 8 pixels to each side, and a canvas is 300 by 150 until it's given a size.
 test "the whole toaster shows on a canvas that's just 300 pixels wide" {
-  tab = test_tabs.open_blank_tab()
+  tab = open_blank_tab()
   tab.resize(316, 700)
   tab.set_frame_rate(4)
   tab.visit("/")
@@ -232,7 +233,7 @@ const screens: List<(Int, Int, F64)> = [
 
 test "the picture keeps its shape on whatever screen it opens, and when that changes" {
   set_time_limit(120s)
-  tab = test_tabs.open_blank_tab()
+  tab = open_blank_tab()
   tab.set_frame_rate(4)
   for i, (width, height, ratio) in screens {
     tab.resize(width, height, pixel_ratio: ratio)

@@ -1,7 +1,10 @@
 // Where the toaster and the controls are, in windows of every shape.
 import random
-import test_tabs { BoundingBox, BrowserTab, css, open_blank_tab }
-import ./player { canvas, length, on_canvas, peg_place, readings, says }
+import test_tabs { BoundingBox, BrowserTab, css, open_blank_tab, wait }
+import ./player {
+  biscuits_route, canvas, face, length, on_canvas, peg_place, readings, says, serve, steady_route,
+  toast,
+}
 
 with test_tabs
 
@@ -68,8 +71,6 @@ fn Screen.tap(self, control: Str) {
   @tab.tap(control)
 }
 
-fn face(name: Str) -> Text { css("[role=tab]", showing: name) }
-
 test "a finger alone can play on a small phone held sideways" {
   set_time_limit(120s)
   screen = open_screen(each((640, 360), (568, 320)), has_wheel: false)
@@ -78,14 +79,14 @@ test "a finger alone can play on a small phone held sideways" {
 
   // Until the first tap, the browser would keep the test waiting at each of the wire's twangs.
   screen.tap("Sound")
-  for i, peg in player.steady_route.split(' ').list() {
+  for i, peg in steady_route.split(' ').list() {
     (x, y) = on_canvas(tab, peg_place(peg))
     if i == 0 { tab.finger_down(canvas(), x, y) } else { tab.finger_move(canvas(), x, y) }
   }
 
   tab.finger_up()
   screen.tap("Toast!")
-  test_tabs.wait(7s)
+  wait(7s)
   expect says(tab, "Two stars") and readings(tab)[3] == "2:49"
   screen.reach("Replay")
   expect screen.holds(screen.toaster())
@@ -105,7 +106,7 @@ test "in a nearly square window, the toaster scrolls away with the page" {
 
 test "on an upright phone, the toaster stays in view with the slider" {
   screen = open_screen((360, 740), has_wheel: true)
-  player.toast(screen.tab, player.steady_route)
+  toast(screen.tab, steady_route)
   screen.scroll(5000)
   screen.reach("Replay")
   expect screen.holds(screen.toaster())
@@ -121,8 +122,8 @@ const edge_sizes: List<(Int, Int)> = [
 fn expect_all_in_reach(sizes: [(Int, Int)], has_wheel: Bool, name: Str, route: Str) {
   var screen = open_screen((960, 700), has_wheel)
   tab = screen.tab
-  player.serve(tab, name)
-  player.toast(tab, route)
+  serve(tab, name)
+  toast(tab, route)
   figures = readings(tab)
   for (width, height) in sizes {
     tab.resize(width, height)
@@ -143,12 +144,12 @@ fn controls() -> Text { css(".panel :is(button, input, [role=tab])") }
 
 test "a finger reaches every control, on both sides of each change of layout" {
   set_time_limit(300s)
-  expect_all_in_reach(edge_sizes, has_wheel: false, "Pip", player.steady_route)
+  expect_all_in_reach(edge_sizes, has_wheel: false, "Pip", steady_route)
 }
 
 test "the wheel reaches every control, in windows of all shapes" {
   set_time_limit(300s)
   var rng = random.new(1)
   sizes = edge_sizes + List.filled_by(25, _ => (320 + rng.below(700), 320 + rng.below(700)))
-  expect_all_in_reach(sizes, has_wheel: true, "Biscuit", "F8 C8 C2 J2 J8 G8")
+  expect_all_in_reach(sizes, has_wheel: true, "Biscuit", biscuits_route)
 }
