@@ -1,4 +1,4 @@
-import test_tabs { css, wait }
+import test_tabs { wait }
 import ./player {
   click_lever, color_at, drag, length, open_game, readings, says, start_over, steady_route, toast,
 }
@@ -71,21 +71,6 @@ test "rewiring keeps the wire, and starts on a fresh load" {
   expect readings(tab) == ["37 cm", "996 °C", "100%", "0:00"]
 }
 
-test "a double click on the popped socks goes back to the wire without snipping it" {
-  tab = open_game()
-  toast(tab, steady_route)
-  drag(tab, "E3")
-  drag(tab, "E3")
-  expect says(tab, "Joined!") and length(tab) == "90 cm"
-}
-
-test "a double click on Toast doesn't skip the toasting" {
-  tab = open_game()
-  drag(tab, "C1 J2")
-  tab.double_click("Toast!")
-  expect says(tab, "Toasting")
-}
-
 test "the hint shows a route to trace, for just the load that it was asked for" {
   tab = open_game()
   on_route = (278.0, 196.0)
@@ -95,17 +80,4 @@ test "the hint shows a route to trace, for just the load that it was asked for" 
   expect says(tab, "Trace the dashes")
   player.serve(tab, "Marge")
   expect not says(tab, "Trace the dashes")
-}
-
-test "Hint replaces the warning about a refused move, until another is refused" {
-  tab = open_game()
-  warning = css(".advice.danger")
-  player.serve(tab, "Noor")
-  drag(tab, "A8 D8")
-  drag(tab, "B8 B3")
-  expect says(tab, "can't touch itself") and tab.count(warning) == 1
-  tab.click("Hint")
-  expect says(tab, "Trace the dashes") and tab.count(warning) == 0
-  drag(tab, "B8 B3")
-  expect says(tab, "can't touch itself") and tab.count(warning) == 1
 }

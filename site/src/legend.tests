@@ -1,7 +1,7 @@
 import test_tabs { BrowserTab, css }
 import ./player {
-  band_counts, burning_route, canvas, color_at, drag, grades, hold, length, lopsided_route,
-  open_game, peg_place, point_at, save_key, serve, slowest_lines, stars_won, steady_route,
+  band_counts, burning_route, color_at, drag, grades, hold, length, lopsided_route, open_game,
+  peg_place, point_at, save_key, serve, slowest_lines, stars_won, steady_route,
 }
 
 with test_tabs
@@ -152,18 +152,4 @@ test "the map is painted on the sock in mid-drag, and goes with a snip or the le
   for _ in 0..2 { tab.click("Undo") }
   tab.click("Toast!")
   expect painted(tab, 23.5, 14.5).0 == "no map" and not is_ringed(tab, 23.5, 4.5)
-}
-
-test "on a phone, the legend fits, and keeps its height when the wire is joined" {
-  set_time_limit(120s)
-  tab = open_game()
-  tab.resize(320, 740)
-  serve(tab, "Biscuit")
-  tab.click("Drying map")
-  height = tab.bounding_box(css(".legend")).height
-  tab.focus(canvas())
-  tab.press("right")
-  expect slowest_lines(tab).size == 4
-    and (tab.bounding_box(css(".legend")).height - height).abs() < 1.0
-  expect not tab.overflows_horizontally(css("html"))
 }

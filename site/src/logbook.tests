@@ -1,5 +1,5 @@
 import json
-import test_tabs { BrowserTab, css, wait }
+import test_tabs { BrowserTab, wait }
 import ./player {
   biscuits_route, canvas, drag, hold, length, open_for, open_game, quick_route, save_key, serve,
   stars_won, start_over, steady_route, toast,
@@ -145,22 +145,4 @@ test "a saved wire that crosses itself is dropped, and so is a save that's nonse
   tab.store(:local, save_key, each(`{"routes":{"pip":"C1 D2 D1 C2"}}`, "[oops"))
   tab.reload()
   expect length(tab) == "0 cm"
-}
-
-test "the office celebrates once the last load is perfectly dry" {
-  set_time_limit(120s)
-  var so_far = Progress {}
-  for owner in Owner.all {
-    so_far.record(owner, Score {
-      stars: if owner == :pip { 1 } else { 2 },
-      seconds: 170,
-      route: "",
-    })
-  }
-
-  tab = open_game()
-  tab.store(:local, save_key, json.encode(so_far))
-  expect stars_won(tab) == 15 and tab.count(css(".finale")) == 0
-  toast(tab, quick_route)
-  expect tab.texts(css(".finale")) == ["The whole office has dry feet! You've won 17 of 24 stars."]
 }

@@ -1,8 +1,10 @@
-import test_tabs { wait }
+import json
+import test_tabs { css, wait }
 import ./player {
-  drag, face, hold, length, open_game, peg_place, point_at, readings, says, says_wire_ends, serve,
-  start_over, steady_route, toast,
+  drag, face, hold, length, open_game, peg_place, point_at, quick_route, readings, save_key, says,
+  says_wire_ends, serve, stars_won, start_over, steady_route, toast,
 }
+import ./rules/progress { Progress, Score }
 
 with test_tabs
 
@@ -52,4 +54,22 @@ test "resting on a face in the queue shows whose it is" {
   tab.hover(face("Otto"))
   wait(500ms)
   expect tab.is_visible("Otto, the caretaker")
+}
+
+test "the office celebrates once the last load is perfectly dry" {
+  set_time_limit(120s)
+  var so_far = Progress {}
+  for owner in Owner.all {
+    so_far.record(owner, Score {
+      stars: if owner == :pip { 1 } else { 2 },
+      seconds: 170,
+      route: "",
+    })
+  }
+
+  tab = open_game()
+  tab.store(:local, save_key, json.encode(so_far))
+  expect stars_won(tab) == 15 and tab.count(css(".finale")) == 0
+  toast(tab, quick_route)
+  expect tab.texts(css(".finale")) == ["The whole office has dry feet! You've won 17 of 24 stars."]
 }

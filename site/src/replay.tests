@@ -1,7 +1,7 @@
 import test_tabs { BrowserTab, css, wait }
 import ./player {
-  burning_route, canvas, color_at, drag, length, open_game, quick_route, readings, save_key, says,
-  serve, stars_won, steady_route, timings, toast,
+  burning_route, color_at, drag, length, open_game, quick_route, readings, save_key, says, serve,
+  stars_won, steady_route, timings, toast,
 }
 
 with test_tabs
@@ -127,19 +127,4 @@ test "keys, the mouse and a finger move the slider both ways, and none of them r
 
   tab.finger_up()
   expect tab.is_visible("Rewire") and length(tab) == "77 cm"
-}
-
-test "on a small phone, either way up, the socks and the slider are in view together" {
-  set_time_limit(120s)
-  tab = open_game()
-  toast(tab, burning_route)
-  for (width, height) in [(360, 600), (844, 390)] {
-    tab.resize(width, height)
-    tab.tap("Replay")
-    (toaster, slider) = (tab.bounding_box(canvas()), tab.bounding_box("Replay"))
-    expect toaster.y >= 0.0
-      and slider.y + slider.height <= F64(height)
-      and not toaster.overlaps(slider)
-    expect readings(tab)[3] != "2:27" and not tab.overflows_horizontally(css("html"))
-  }
 }

@@ -1,7 +1,7 @@
-import test_tabs { BrowserTab, open_blank_tab }
+import test_tabs { wait }
 import ./player {
-  canvas, click_at, color_at, drag, has_saved, length, marges_half, on_canvas, open_for, open_game,
-  peg_place, place_between, point_at, readings, says, start_over, steady_route, toast,
+  canvas, click_at, color_at, drag, has_saved, length, lever, marges_half, on_canvas, open_for,
+  open_game, peg_place, place_between, point_at, readings, says, start_over, steady_route, toast,
 }
 
 with test_tabs
@@ -212,33 +212,52 @@ test "the thermometer falls as the wire gets longer" {
   expect color_at(tab, (917, 320)).b > 200 and color_at(tab, (917, 360)).b < 150
 }
 
-fn shows_base(tab: BrowserTab) -> Bool {
-  base = color_at(tab, (200, 728))
-  (base.r, base.g, base.b) == (0x3d, 0xa3, 0x9d)
+test "with reduced motion, the socks are back in the toaster at once" {
+  tab = open_game()
+  tab.set_reduced_motion(true)
+  toast(tab, steady_route)
+  tab.click("Rewire")
+  wait(250ms)
+  drag(tab, "E3")
+  expect length(tab) == "20 cm"
 }
 
-// The page has 8 pixels to each side, and a canvas is 300 by 150 until it's given a size.
-test "the whole toaster shows on a canvas that's just 300 pixels wide" {
-  tab = open_blank_tab()
-  tab.resize(316, 700)
-  tab.set_frame_rate(4)
-  tab.visit("/")
-  expect shows_base(tab)
-}
-
-// Each has a width, a height and a pixel ratio. The first two are small windows on sharp screens.
-const screens: List<(Int, Int, F64)> = [
-  (216, 700, 1.5), (256, 700, 1.25), (390, 800, 3.0), (844, 390, 2.0), (1280, 800, 1.0),
-]
-
-test "the picture keeps its shape on whatever screen it opens, and when that changes" {
+// The places are the middle of the wire, its first terminal and the lever.
+test "a double click on the popped socks only rewires, wherever it is and however quick" {
   set_time_limit(120s)
-  tab = open_blank_tab()
-  tab.set_frame_rate(4)
-  for i, (width, height, ratio) in screens {
-    tab.resize(width, height, pixel_ratio: ratio)
-    if i > 0 { expect shows_base(tab) }
-    tab.visit("/")
-    expect shows_base(tab)
+  tab = open_game()
+  tab.set_reduced_motion(each(false, true))
+  drag(tab, steady_route)
+  for place in [peg_place("E3"), peg_place("C1"), lever] {
+    for gap in [0ms, 250ms, 400ms] {
+      for _ in 0..2 { tab.press_in(canvas(), "enter") }
+      wait(750ms)
+      click_at(tab, place)
+      wait(gap)
+      click_at(tab, place)
+      expect says(tab, "Joined!") and length(tab) == "90 cm"
+    }
   }
+
+  wait(1s)
+  drag(tab, "E3")
+  expect length(tab) == "20 cm"
+}
+
+test "Dev's wool looks bluer than the silk, which holds less water" {
+  tab = open_for("Dev")
+  wool = [(256.0, 300.0), (256.0, 332.0)].map(place => color_at(tab, place))
+  silk = [(672.0, 428.0), (704.0, 492.0)].map(place => color_at(tab, place))
+  for wetter in wool {
+    for drier in silk {
+      expect wetter.b - wetter.r > drier.b - drier.r and wetter.b - wetter.g > drier.b - drier.g
+    }
+  }
+}
+
+// The places are in two rows of the leg that hold the same water.
+test "Dev's wool shows its stripes while it's wet" {
+  tab = open_for("Dev")
+  (stripe, ground) = (color_at(tab, (260, 300)), color_at(tab, (260, 332)))
+  expect ground.g - stripe.g > 20 and (ground.b - ground.r - (stripe.b - stripe.r)).abs() <= 1
 }

@@ -2,8 +2,8 @@
 import random
 import test_tabs { BoundingBox, BrowserTab, css, open_blank_tab, wait }
 import ./player {
-  biscuits_route, canvas, face, length, on_canvas, peg_place, readings, says, serve, steady_route,
-  toast,
+  biscuits_route, burning_route, canvas, color_at, face, length, on_canvas, open_for, open_game,
+  peg_place, readings, says, serve, slowest_lines, steady_route, toast,
 }
 
 with test_tabs
@@ -152,4 +152,85 @@ test "the wheel reaches every control, in windows of all shapes" {
   var rng = random.new(1)
   sizes = edge_sizes + List.filled_by(25, _ => (320 + rng.below(700), 320 + rng.below(700)))
   expect_all_in_reach(sizes, has_wheel: true, "Biscuit", biscuits_route)
+}
+
+test "a load can be dried on a phone's screen" {
+  tab = open_game()
+  tab.resize(360, 740)
+  serve(tab, "Biscuit")
+  toast(tab, biscuits_route)
+  expect says(tab, "Two stars") and not tab.overflows_horizontally(css("html"))
+}
+
+test "the five buttons fit in one row, on a phone and beside the toaster" {
+  tab = open_for("Marge")
+  for (width, height) in [(320, 640), (390, 800), (844, 390), (1280, 800)] {
+    tab.resize(width, height)
+    expect not tab.overflows_horizontally(css("html"))
+    expect not tab.overflows_horizontally(css(".panel"))
+    for label in ["Undo", "Redo", "Clear", "Mirror", "Hint"] {
+      expect tab.bounding_box(label).y == tab.bounding_box("Undo").y
+      expect not tab.overflows_horizontally(label)
+    }
+  }
+}
+
+test "on a phone, the legend fits, and keeps its height when the wire is joined" {
+  set_time_limit(120s)
+  tab = open_game()
+  tab.resize(320, 740)
+  serve(tab, "Biscuit")
+  tab.click("Drying map")
+  height = tab.bounding_box(css(".legend")).height
+  tab.focus(canvas())
+  tab.press("right")
+  expect slowest_lines(tab).size == 4
+    and (tab.bounding_box(css(".legend")).height - height).abs() < 1.0
+  expect not tab.overflows_horizontally(css("html"))
+}
+
+test "on a small phone, either way up, the socks and the slider are in view together" {
+  set_time_limit(120s)
+  tab = open_game()
+  toast(tab, burning_route)
+  for (width, height) in [(360, 600), (844, 390)] {
+    tab.resize(width, height)
+    tab.tap("Replay")
+    (toaster, slider) = (tab.bounding_box(canvas()), tab.bounding_box("Replay"))
+    expect toaster.y >= 0.0
+      and slider.y + slider.height <= F64(height)
+      and not toaster.overlaps(slider)
+    expect readings(tab)[3] != "2:27" and not tab.overflows_horizontally(css("html"))
+  }
+}
+
+fn shows_base(tab: BrowserTab) -> Bool {
+  base = color_at(tab, (200, 728))
+  (base.r, base.g, base.b) == (0x3d, 0xa3, 0x9d)
+}
+
+// The page has 8 pixels to each side, and a canvas is 300 by 150 until it's given a size.
+test "the whole toaster shows on a canvas that's just 300 pixels wide" {
+  tab = open_blank_tab()
+  tab.resize(316, 700)
+  tab.set_frame_rate(4)
+  tab.visit("/")
+  expect shows_base(tab)
+}
+
+// Each has a width, a height and a pixel ratio. The first two are small windows on sharp screens.
+const screens: List<(Int, Int, F64)> = [
+  (216, 700, 1.5), (256, 700, 1.25), (390, 800, 3.0), (844, 390, 2.0), (1280, 800, 1.0),
+]
+
+test "the picture keeps its shape on whatever screen it opens, and when that changes" {
+  set_time_limit(120s)
+  tab = open_blank_tab()
+  tab.set_frame_rate(4)
+  for i, (width, height, ratio) in screens {
+    tab.resize(width, height, pixel_ratio: ratio)
+    if i > 0 { expect shows_base(tab) }
+    tab.visit("/")
+    expect shows_base(tab)
+  }
 }

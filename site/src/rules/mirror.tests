@@ -41,8 +41,8 @@ test "a wire that crosses the middle in any other way is refused" {
   expect mirror_of(:biscuit, "F8 G7") is none
 }
 
-// The model knows nothing of a wire's order. It puts the ticket's three parts on the board as a set
-// of spans, and asks whether they make one line that doesn't touch itself.
+// The model knows nothing of a wire's order. It puts the drawn wire, its image and the level run on
+// the board as a set of spans, and asks whether they make one line that doesn't touch itself.
 type Place = (Int, Int)
 type Spans = Set<(Place, Place)>
 
