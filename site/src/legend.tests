@@ -9,7 +9,6 @@ with test_tabs
 const asks_to_join = "Join the wire to both terminals to see its map."
 
 test "the map follows a drag, Undo and a snip, and wins no star" {
-  set_time_limit(120s)
   tab = open_game()
   drag(tab, steady_route)
   expect not tab.is_checked("Drying map") and band_counts(tab) == ""
@@ -31,7 +30,6 @@ test "the map follows a drag, Undo and a snip, and wins no star" {
 }
 
 test "the map doesn't warn of a scorch, and the lever hides it until you rewire" {
-  set_time_limit(120s)
   tab = open_game()
   tab.click("Drying map")
   drag(tab, burning_route)
@@ -49,7 +47,6 @@ test "the map doesn't warn of a scorch, and the lever hides it until you rewire"
 }
 
 test "each sock gets a line, and the bands go by its own load's par" {
-  set_time_limit(120s)
   tab = open_game()
   tab.click("Drying map")
   serve(tab, "Marge")
@@ -70,7 +67,6 @@ test "each sock gets a line, and the bands go by its own load's par" {
 const old_save = `{"serving":"pip","routes":{"pip":"C1 D1 E1"},"scores":{"pip":{"stars":2,"seconds":169,"route":"C1 E1 E7 J7 J2"}}}`
 
 test "an old save opens with the map off, and the switch outlasts a reload" {
-  set_time_limit(120s)
   tab = open_game()
   tab.store(:local, save_key, old_save)
   tab.reload()
@@ -84,7 +80,6 @@ test "an old save opens with the map off, and the switch outlasts a reload" {
 }
 
 test "M flips the switch once however long it's held, and leaves a drag and Undo alone" {
-  set_time_limit(120s)
   tab = open_game()
   drag(tab, steady_route)
   hold(tab, "E4 G4")
@@ -134,7 +129,6 @@ fn is_ringed(tab: BrowserTab, x: F64, y: F64) -> Bool {
 }
 
 test "the map is painted on the sock in mid-drag, and goes with a snip or the lever" {
-  set_time_limit(120s)
   tab = open_game()
   tab.resize(1280, 800)
   drag(tab, steady_route)

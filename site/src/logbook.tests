@@ -8,7 +8,6 @@ import ./player {
 with test_tabs
 
 test "each colleague's wire is kept, even after a reload" {
-  set_time_limit(120s)
   tab = open_game()
   drag(tab, "J2 J5")
   serve(tab, "Dev")
@@ -24,7 +23,6 @@ test "each colleague's wire is kept, even after a reload" {
 }
 
 test "the best result outlasts a worse one, and its wire can be brought back" {
-  set_time_limit(120s)
   tab = open_game()
   toast(tab, steady_route)
   start_over(tab)
@@ -72,7 +70,6 @@ fn draw_elsewhere(tab: BrowserTab, route: Str, is_heard: Bool = true) {
 }
 
 test "whatever a tab is doing, it goes on from another tab's wire, and can't undo that" {
-  set_time_limit(120s)
   tab = open_game()
   for doing in ["nothing", "dragging", "toasting", "reading the verdict"] {
     drag(tab, "C1 J2")
@@ -110,7 +107,6 @@ test "another tab's click on the − terminal of an empty toaster leaves Redo al
 }
 
 test "a tab that slept through a save doesn't overwrite it until its own wire is changed" {
-  set_time_limit(120s)
   tab = open_for("Dev")
   draw_elsewhere(tab, "C1 C2", is_heard: false)
   serve(tab, "Pip")
@@ -128,7 +124,6 @@ test "a tab that slept through a save doesn't overwrite it until its own wire is
 }
 
 test "when nothing can be saved, wires, stars and Undo still last for the visit" {
-  set_time_limit(120s)
   tab = open_game()
   drag(tab, "C1 C3")
   tab.set_storage_full(true)

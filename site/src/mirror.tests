@@ -17,7 +17,6 @@ fn toast_it(tab: BrowserTab) {
 }
 
 test "a mirrored wire has a map, and dries both of Marge's socks alike" {
-  set_time_limit(120s)
   tab = open_for("Marge")
   tab.click("Drying map")
   drag(tab, marges_half)
@@ -157,7 +156,6 @@ test "a mirroring that would touch itself is refused, and keeps what the drag ha
 }
 
 test "the longest half is mirrored to a wire through every peg" {
-  set_time_limit(120s)
   tab = open_for("Marge")
   drag(tab, "A8 A1 B1 B8 C8 C1 D1 D8 E8 E1 F1 F8")
   tab.click("Drying map")

@@ -57,7 +57,6 @@ test "resting on a face in the queue shows whose it is" {
 }
 
 test "the office celebrates once the last load is perfectly dry" {
-  set_time_limit(120s)
   var so_far = Progress {}
   for owner in Owner.all {
     so_far.record(owner, Score {

@@ -13,7 +13,6 @@ fn water_and_time(tab: BrowserTab) -> Text { readings(tab)[2..].join(" ") }
 fn slide_to(tab: BrowserTab, second: Int) { tab.type("Replay", "{second}") }
 
 test "the slider shows any second of a try, while its verdict stays" {
-  set_time_limit(120s)
   tab = open_game()
   toast(tab, burning_route)
   expect tab.value("Replay") == "147" and tab.attribute("Replay", "max") == some("147")
@@ -35,7 +34,6 @@ const tag = (667.0, 268.0)
 const hand = (700.0, 520.0)
 
 test "the sock and the dial go back with the slider, and the tag shows only at the pop" {
-  set_time_limit(120s)
   tab = open_game()
   tab.set_reduced_motion(true)
   toast(tab, burning_route)
@@ -51,7 +49,6 @@ test "the sock and the dial go back with the slider, and the tag shows only at t
 }
 
 test "rewiring ends the replay with the pop's marks, and the next one starts at its own pop" {
-  set_time_limit(120s)
   tab = open_game()
   toast(tab, burning_route)
   slide_to(tab, 30)
@@ -71,7 +68,6 @@ test "rewiring ends the replay with the pop's marks, and the next one starts at 
 }
 
 test "a perfect try within par has no marks, and replaying it costs no star and no time" {
-  set_time_limit(120s)
   tab = open_game()
   toast(tab, quick_route)
   expect timings(tab) == ["Dried last on the cuff at 1:39."] and marks(tab).is_empty()
@@ -96,7 +92,6 @@ test "the replay keeps to its own try when another tab changes the wire" {
 }
 
 test "keys, the mouse and a finger move the slider both ways, and none of them rewires" {
-  set_time_limit(120s)
   tab = open_game()
   toast(tab, burning_route)
   for (key, time) in [

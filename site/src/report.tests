@@ -25,7 +25,6 @@ test "a perfect sock earns two stars, or three within par" {
 
 // This is too slow for Pip's par of 2:10, and at Pip's rated length it would show 176 °C.
 test "a later load goes by its own rated length and par, in words, in the picture and when saved" {
-  set_time_limit(120s)
   tab = open_for("Marge")
   expect tab.is_visible("Three stars: perfect by 2:35")
   toast(tab, route_within_par(:marge))
@@ -141,7 +140,6 @@ test "crosses show where the last try scorched, even once its wire has gone" {
 
 // The wire runs right through the first two of these patches, and the hint runs over burnt ones.
 test "a singe and a burn have unlike crosses, over the wire and under the hint" {
-  set_time_limit(120s)
   tab = open_game()
   tab.resize(1280, 800)
   serve(tab, "Dev")
@@ -158,7 +156,6 @@ test "a singe and a burn have unlike crosses, over the wire and under the hint" 
 }
 
 test "a verdict tells when and where the sock dried last and first scorched, until the next try" {
-  set_time_limit(120s)
   tab = open_game()
   toast(tab, burning_route)
   burnt = "Dried last on the heel at 2:27. First scorched on the toe at 1:03."

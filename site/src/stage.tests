@@ -111,7 +111,6 @@ test "each drag, snip or Clear is one step to undo" {
 }
 
 test "a click on the − terminal of an empty toaster is no step to undo, and keeps Redo" {
-  set_time_limit(120s)
   tab = open_game()
   drag(tab, steady_route)
   tab.click("Undo")
@@ -162,7 +161,6 @@ test "a click or drag that lays no wire and removes none leaves Undo and Redo as
 }
 
 test "restoring a best wire that's already there, drawn from the other end, is no step to undo" {
-  set_time_limit(120s)
   tab = open_game()
   toast(tab, steady_route)
   start_over(tab)

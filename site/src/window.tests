@@ -176,7 +176,6 @@ test "the five buttons fit in one row, on a phone and beside the toaster" {
 }
 
 test "on a phone, the legend fits, and keeps its height when the wire is joined" {
-  set_time_limit(120s)
   tab = open_game()
   tab.resize(320, 740)
   serve(tab, "Biscuit")
@@ -190,7 +189,6 @@ test "on a phone, the legend fits, and keeps its height when the wire is joined"
 }
 
 test "on a small phone, either way up, the socks and the slider are in view together" {
-  set_time_limit(120s)
   tab = open_game()
   toast(tab, burning_route)
   for (width, height) in [(360, 600), (844, 390)] {
@@ -224,7 +222,6 @@ const screens: List<(Int, Int, F64)> = [
 ]
 
 test "the picture keeps its shape on whatever screen it opens, and when that changes" {
-  set_time_limit(120s)
   tab = open_blank_tab()
   tab.set_frame_rate(4)
   for i, (width, height, ratio) in screens {
