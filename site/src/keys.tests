@@ -1,6 +1,7 @@
 import test_tabs
 import ./player {
   canvas, drag, hold, length, open_game, peg_place, point_at, says, says_wire_ends, steady_route,
+  warns,
 }
 
 with test_tabs
@@ -9,9 +10,9 @@ test "a wire can be laid and toasted with the keys alone" {
   tab = open_game()
   tab.focus(canvas())
   tab.press("up")
-  expect length(tab) == "0 cm" and not says(tab, "can't touch itself")
+  expect length(tab) == "0 cm" and not warns(tab)
   for key in ["a", "down", "s", "w", "q", "q"] { tab.press(key) }
-  expect says(tab, "can't touch itself")
+  expect warns(tab)
   expect says_wire_ends(tab, "C2", "J2")
   for _ in 0..6 { tab.press("right") }
   for key in ["left", "right", "right", "enter", "left", "ctrl+z"] { tab.press(key) }
@@ -22,7 +23,7 @@ test "a key that would close a triangle is refused, and takes up none of the wir
   tab = open_game()
   tab.focus(canvas())
   for key in ["right", "right", "down", "q"] { tab.press(key) }
-  expect length(tab) == "15 cm" and says(tab, "can't touch itself")
+  expect length(tab) == "15 cm" and warns(tab)
 }
 
 test "Undo in the middle of a drag ends the drag" {

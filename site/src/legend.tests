@@ -1,7 +1,8 @@
 import test_tabs { BrowserTab, css }
 import ./player {
-  band_counts, burning_route, color_at, drag, grades, hold, length, lopsided_route, open_game,
-  peg_place, point_at, save_key, serve, slowest_lines, stars_won, steady_route,
+  band_counts, burning_route, color_at, drag, grades, hold, length, lopsided_route, open_for,
+  open_game, peg_place, point_at, readings, save_key, says, serve, slowest_lines, stars_won,
+  steady_route,
 }
 
 with test_tabs
@@ -146,4 +147,17 @@ test "the map is painted on the sock in mid-drag, and goes with a snip or the le
   for _ in 0..2 { tab.click("Undo") }
   tab.click("Toast!")
   expect painted(tab, 23.5, 14.5).0 == "no map" and not is_ringed(tab, 23.5, 4.5)
+}
+
+test "Otto's map foretells the second of the pop, and the replay goes back from there" {
+  tab = open_for("Otto")
+  tab.click("Drying map")
+  drag(tab, "F4 E3 E2 L2 K3 K7 A7 B6 B4 C3 E5 G5")
+  expect band_counts(tab) == "162 478 4 0"
+  expect slowest_lines(tab)
+    == ["Old sock: slowest on the cuff, at 2:46", "Older sock: slowest on the cuff, at 2:30"]
+  for button in ["Toast!", "Skip to the pop"] { tab.click(button) }
+  expect readings(tab) == ["172 cm", "422 °C", "0%", "2:46"] and says(tab, "Two stars")
+  tab.type("Replay", "90")
+  expect readings(tab)[2..] == ["22%", "1:30"]
 }

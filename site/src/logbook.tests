@@ -1,8 +1,8 @@
 import json
 import test_tabs { BrowserTab, wait }
 import ./player {
-  biscuits_route, canvas, drag, hold, length, open_for, open_game, quick_route, save_key, serve,
-  stars_won, start_over, steady_route, toast,
+  biscuits_route, canvas, drag, hold, length, open_for, open_game, quick_route, save_key,
+  says_wire_ends, serve, stars_won, start_over, steady_route, toast,
 }
 
 with test_tabs
@@ -140,4 +140,15 @@ test "a saved wire that crosses itself is dropped, and so is a save that's nonse
   tab.store(:local, save_key, each(`{"routes":{"pip":"C1 D2 D1 C2"}}`, "[oops"))
   tab.reload()
   expect length(tab) == "0 cm"
+}
+
+test "an empty wire still starts at − after a reload, until Clear puts it back at +" {
+  tab = open_game()
+  drag(tab, "J2")
+  tab.reload()
+  tab.focus(canvas())
+  for _ in 0..2 { tab.press("down") }
+  expect length(tab) == "10 cm" and says_wire_ends(tab, "J4", "C1")
+  tab.click("Clear")
+  expect says_wire_ends(tab, "C1", "J2")
 }

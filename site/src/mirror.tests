@@ -2,7 +2,7 @@
 import test_tabs { BrowserTab }
 import ./player {
   band_counts, canvas, drag, has_saved, hold, length, marges_half, on_canvas, open_for, open_game,
-  peg_place, point_at, readings, says, serve, slowest_lines, timings,
+  peg_place, point_at, readings, says, serve, slowest_lines, timings, warns,
 }
 
 with test_tabs
@@ -150,9 +150,9 @@ test "a mirroring that would touch itself is refused, and keeps what the drag ha
   hold(tab, half)
   tab.press("r")
   tab.pointer_up()
-  expect length(tab) == half_length and says(tab, "can't touch itself")
+  expect length(tab) == half_length and warns(tab)
   tab.click("Undo")
-  expect length(tab) == "0 cm" and not says(tab, "can't touch itself")
+  expect length(tab) == "0 cm" and not warns(tab)
 }
 
 test "the longest half is mirrored to a wire through every peg" {
@@ -161,4 +161,15 @@ test "the longest half is mirrored to a wire through every peg" {
   tab.click("Drying map")
   tab.click("Mirror")
   expect length(tab) == "475 cm" and slowest_lines(tab).size == 2
+}
+
+test "a key's step takes away the warning of a refused Mirror, and makes room for it" {
+  tab = open_for("Biscuit")
+  drag(tab, "F8 C8")
+  tab.click("Mirror")
+  expect length(tab) == "15 cm" and warns(tab)
+  tab.press_in(canvas(), "up")
+  expect length(tab) == "20 cm" and not warns(tab)
+  tab.click("Mirror")
+  expect length(tab) == "75 cm" and says(tab, "Joined!")
 }

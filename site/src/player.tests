@@ -108,6 +108,8 @@ pub fn length(tab: BrowserTab) -> Text { readings(tab)[0] }
 
 pub fn says(tab: BrowserTab, words: Str) -> Bool { tab.has_text(css(".advice"), words) }
 
+pub fn warns(tab: BrowserTab) -> Bool { says(tab, "The wire can't touch itself") }
+
 // This is what the toaster tells a screen reader.
 pub fn says_wire_ends(tab: BrowserTab, tip: Str, terminal: Str) -> Bool {
   tab.attribute(canvas(), "aria-label")

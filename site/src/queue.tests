@@ -1,8 +1,8 @@
 import json
 import test_tabs { css, wait }
 import ./player {
-  drag, face, hold, length, open_game, peg_place, point_at, quick_route, readings, save_key, says,
-  says_wire_ends, serve, stars_won, start_over, steady_route, toast,
+  drag, face, hold, length, open_for, open_game, peg_place, point_at, quick_route, readings,
+  save_key, says, says_wire_ends, serve, stars_won, start_over, steady_route, timings, toast,
 }
 import ./rules/progress { Progress, Score }
 
@@ -71,4 +71,11 @@ test "the office celebrates once the last load is perfectly dry" {
   expect stars_won(tab) == 15 and tab.count(css(".finale")) == 0
   toast(tab, quick_route)
   expect tab.texts(css(".finale")) == ["The whole office has dry feet! You've won 17 of 24 stars."]
+}
+
+test "Mr. Frost is the last in the queue, so his dry stocking brings no Next socks" {
+  tab = open_for("Frost")
+  toast(tab, "A4 D1 D4 B6 C6 C7 D6 E7 E2 H2 H6 G7 I7 I2 L5 L8")
+  expect readings(tab) == ["212 cm", "298 °C", "0%", "2:48"] and says(tab, "Two stars")
+  expect timings(tab) == ["Dried last on the heel at 2:48."] and not tab.is_visible("Next socks")
 }

@@ -2,6 +2,7 @@ import test_tabs { wait }
 import ./player {
   canvas, click_at, color_at, drag, has_saved, length, lever, marges_half, on_canvas, open_for,
   open_game, peg_place, place_between, point_at, readings, says, start_over, steady_route, toast,
+  warns,
 }
 
 with test_tabs
@@ -35,7 +36,7 @@ test "even a short wire runs cooler once it's made longer" {
 test "a wire that would cross itself stops, and the page says why" {
   tab = open_game()
   drag(tab, "C1 C5 E5 E3 B3")
-  expect length(tab) == "40 cm" and says(tab, "can't touch itself")
+  expect length(tab) == "40 cm" and warns(tab)
   drag(tab, "E3 E2")
   expect length(tab) == "45 cm" and says(tab, "Keep going")
 }
@@ -258,4 +259,21 @@ test "Dev's wool shows its stripes while it's wet" {
   tab = open_for("Dev")
   (stripe, ground) = (color_at(tab, (260, 300)), color_at(tab, (260, 332)))
   expect ground.g - stripe.g > 20 and (ground.b - ground.r - (stripe.b - stripe.r)).abs() <= 1
+}
+
+test "a click on the first terminal empties the toaster, and a drag from it starts a new wire" {
+  tab = open_game()
+  drag(tab, steady_route)
+  for (gesture, left) in [("C1", "0 cm"), ("C1 C3", "10 cm")] {
+    drag(tab, gesture)
+    expect length(tab) == left
+    tab.click("Undo")
+    expect length(tab) == "90 cm"
+  }
+
+  // A key can't lead a joined wire on, which is no mistake, but it can take up the last span.
+  tab.press_in(canvas(), "up")
+  expect length(tab) == "90 cm" and says(tab, "Joined!")
+  tab.press("down")
+  expect length(tab) == "85 cm" and says(tab, "Keep going") and tab.is_disabled("Toast!")
 }

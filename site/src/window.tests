@@ -112,6 +112,17 @@ test "on an upright phone, the toaster stays in view with the slider" {
   expect screen.holds(screen.toaster())
 }
 
+test "a sideways window keeps the toaster beside the panel, unless it's under 560 pixels wide" {
+  screen = open_screen((each(560, 559), 320), has_wheel: true)
+  screen.scroll(5000)
+  (toaster, panel) = (screen.toaster(), screen.tab.bounding_box(css(".panel")))
+  if screen.width == 560.0 {
+    expect screen.holds(toaster) and toaster.x + toaster.width <= panel.x
+  } else {
+    expect toaster.y + toaster.height <= min(panel.y, 0.0)
+  }
+}
+
 // These are on both sides of each change of layout, and at the extremes.
 const edge_sizes: List<(Int, Int)> = [
   (320, 320), (320, 426), (320, 427), (559, 320), (560, 320), (560, 466), (600, 450), (640, 480),
