@@ -1,14 +1,14 @@
 // The colleagues, and what they have to say.
 import ./rules/loads { Owner }
-import ./rules/toasting { Toasting }
+import ./rules/toasting { Try }
 import ./rules/verdict { flaws_in }
 
 pub type Mood = hopeful | nervous | delighted | glum | aghast
 
-pub fn mood_about(batch: Toasting) -> Mood {
-  if batch.has_scorch() { return :aghast }
-  if not batch.has_popped() { return :nervous }
-  if flaws_in(batch).is_empty() { :delighted } else { :glum }
+pub fn mood_about(this_try: Try) -> Mood {
+  if this_try.has_scorch() { return :aghast }
+  if not this_try.has_popped() { return :nervous }
+  if flaws_in(this_try).is_empty() { :delighted } else { :glum }
 }
 
 pub table name_of(owner: Owner) -> Str {

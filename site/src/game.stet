@@ -8,7 +8,7 @@ import ./rules/loads { Owner, load_of }
 import ./rules/mirror
 import ./rules/point { Point }
 import ./rules/routing
-import ./rules/toasting { Phase, Toasting }
+import ./rules/toasting { Phase, Try }
 import ./rules/verdict
 import ./rules/wire { Wire }
 import ./rules/wiring { Wiring, fits }
@@ -24,10 +24,10 @@ var history = undo.History<Wiring>()
 pub var is_blocked = false
 
 // This is none while the player is working on the wire.
-var batch: Toasting? = none
+var current_try: Try? = none
 
-// The latest batch to pop up, which is kept until the lever goes down again.
-pub var last_try: Toasting? = none
+// The latest try to pop up, which is kept until the lever goes down again.
+pub var last_try: Try? = none
 
 // Where the replay's slider is. It counts only after the pop, which sets it.
 var replay_second = 0
@@ -35,7 +35,9 @@ var replay_second = 0
 pub var shows_hint = false
 
 // The wire on show is the one that's toasting, and a verdict is never shown for another load.
-tested claim if @batch is some(batch) { batch.wire == @wiring.laid and @wiring.drag is none }
+tested claim if @current_try is some(current_try) {
+  current_try.wire == @wiring.laid and @wiring.drag is none
+}
 
 tested claim if @last_try is some(last_try) {
   last_try.wire.pegs.has(@load.start) and last_try.wire.pegs.has(@load.finish)
@@ -44,9 +46,9 @@ tested claim if @last_try is some(last_try) {
 // The wire that a player works on is the one that's saved, whichever tab changed it last.
 tested claim if @phase == :wiring { @wiring.laid == logbook.wiring_for(@owner).laid }
 
-pub live phase = match @batch {
+pub live phase = match @current_try {
   none => Phase.wiring
-  some(batch) => if batch.has_popped() { Phase.popped } else { Phase.toasting }
+  some(current_try) => if current_try.has_popped() { Phase.popped } else { Phase.toasting }
 }
 
 pub live owner = @wiring.owner
@@ -55,18 +57,20 @@ live wet_cloths = @load.socks.map(sock => Cloth(sock, []))
 
 // The try as the socks and the readings show it. A replay toasts that try's wire afresh, so it
 // doesn't matter where the slider has been.
-live shown = if @is_rewound and @batch is some(batch) {
-  toasting.at_second(batch.wire, @load.rated_cm, @load.socks, @replay_second)
+live shown = if @is_rewound and @current_try is some(current_try) {
+  toasting.at_second(current_try.wire, @load.rated_cm, @load.socks, @replay_second)
 } else {
-  @batch
+  @current_try
 }
 
-pub live is_rewound = @phase == :popped and @batch is some(batch) and @replay_second < batch.seconds
+pub live is_rewound =
+  @phase == :popped and @current_try is some(current_try) and @replay_second < current_try.seconds
+
 pub live cloths = @shown?.cloths else @wet_cloths
 pub live flaws = @last_try.map(verdict.flaws_in) else []
 pub live stars = @last_try.map(it => verdict.stars_for(it, @load.par_seconds)) else 0
 pub live hint = if @shows_hint { routing.led_along(@load.bare_wire(), @load.hint) } else { none }
-pub live mood = @batch.map(cast.mood_about) else Mood.hopeful
+pub live mood = @current_try.map(cast.mood_about) else Mood.hopeful
 pub live next_owner = Owner.all.get(Int(@owner) + 1)
 pub live seconds = @shown?.seconds else 0
 
@@ -88,7 +92,7 @@ pub live can_mirror = @has_mirror and @can_clear and not @wire.is_joined()
 pub fn serve(next: Owner) {
   if next == @owner { return }
   cancel_drag()
-  @batch = none
+  @current_try = none
   @last_try = none
   @shows_hint = false
   @history.clear()
@@ -214,8 +218,8 @@ pub fn toggle_hint() {
 pub fn push_lever() {
   if @phase != :wiring { return }
   settle()
-  @batch = toasting.start(@wiring.laid, @load.rated_cm, @load.socks)
-  if @batch is none { return }
+  @current_try = toasting.start(@wiring.laid, @load.rated_cm, @load.socks)
+  if @current_try is none { return }
   @last_try = none
   sound.clunk()
 }
@@ -235,11 +239,11 @@ task keep_toasting {
 }
 
 fn toast_until(second: Int) {
-  if edit @batch is some(batch) { batch.run_to(second) }
-  if @batch is some(batch) and batch.has_popped() {
-    @last_try = batch
-    @replay_second = batch.seconds
-    logbook.note_result(@owner, batch)
+  if edit @current_try is some(current_try) { current_try.run_to(second) }
+  if @current_try is some(current_try) and current_try.has_popped() {
+    @last_try = current_try
+    @replay_second = current_try.seconds
+    logbook.note_result(@owner, current_try)
     sound.pop(@stars)
   }
 }
@@ -247,8 +251,8 @@ fn toast_until(second: Int) {
 pub fn replay(second: Int) {
   // Looking changes nothing, saves nothing and makes no sound.
   claim identical(
-    (@wiring, @history, @batch, @last_try),
-    old (@wiring, @history, @batch, @last_try),
+    (@wiring, @history, @current_try, @last_try),
+    old (@wiring, @history, @current_try, @last_try),
   )
   claim never uses Storage
   claim sound.twang never called and sound.clunk never called and sound.pop never called
@@ -257,7 +261,7 @@ pub fn replay(second: Int) {
 }
 
 pub fn rewire() {
-  @batch = none
+  @current_try = none
   catch_up()
 }
 

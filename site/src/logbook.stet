@@ -3,7 +3,7 @@ import storage
 import ./rules/loads { Owner, load_of }
 import ./rules/progress { Progress, Score }
 import ./rules/routing
-import ./rules/toasting { Toasting }
+import ./rules/toasting { Try }
 import ./rules/verdict { stars_for }
 import ./rules/wire { Wire }
 import ./rules/wiring { Wiring }
@@ -25,13 +25,13 @@ pub fn note_wire(owner: Owner, wire: Wire) {
   })
 }
 
-pub fn note_result(owner: Owner, batch: Toasting) {
-  proved require batch.has_popped()
+pub fn note_result(owner: Owner, this_try: Try) {
+  proved require this_try.has_popped()
 
   score = Score {
-    stars: stars_for(batch, load_of(owner).par_seconds),
-    seconds: batch.seconds,
-    route: routing.route_of(batch.wire),
+    stars: stars_for(this_try, load_of(owner).par_seconds),
+    seconds: this_try.seconds,
+    route: routing.route_of(this_try.wire),
   }
 
   @slot.change(it => it.record(owner, score))

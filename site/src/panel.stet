@@ -10,7 +10,7 @@ import ./words { clock }
 
 live advice = match game.phase {
   :toasting => "Toasting… The socks pop up when they're dry, or at 3:00."
-  :popped => game.last_try.map(batch => words.outcome(batch, game.load.par_seconds)) else ""
+  :popped => game.last_try.map(it => words.outcome(it, game.load.par_seconds)) else ""
   :wiring if game.is_blocked => "The wire can't touch itself. Find another way round."
   :wiring if game.shows_hint => "Trace the dashes for two stars. The third is up to you."
   :wiring if game.wire.is_joined() => "Joined! Drag the wire to bend it, or click it to snip it."

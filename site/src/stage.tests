@@ -11,7 +11,7 @@ fn degrees(reading: Str) -> Int {
   reading.strip_suffix(" °C")?.to_int() else panic("the reading isn't a temperature")
 }
 
-test "a wire is drawn in two goes, and runs cooler once it's bent longer" {
+test "a wire is drawn in two drags, and runs cooler once it's bent longer" {
   tab = open_game()
   expect color_at(tab, (328, 196)).r < 100
   drag(tab, "C1 E1")

@@ -3,7 +3,7 @@ import ./rules/cloth { Cloth }
 import ./rules/drying_map { SockMap }
 import ./rules/patch { Patch }
 import ./rules/timing
-import ./rules/toasting { Toasting }
+import ./rules/toasting { Try }
 import ./rules/verdict { stars_for }
 
 pub fn clock(seconds: Int) -> Text { "{seconds / 60}:{(seconds % 60).zero_pad(2)}" }
@@ -41,11 +41,11 @@ pub fn outlook(sock: SockMap) -> Text {
   }
 }
 
-pub fn outcome(batch: Toasting, par_seconds: Int) -> Text {
-  is_wet = batch.cloths.any(cloth => cloth.moisture() > 0)
-  match stars_for(batch, par_seconds) {
-    0 => "No stars. {remedy(is_wet, batch.has_scorch())}"
-    1 => "One star. {remedy(is_wet, batch.has_scorch())}"
+pub fn outcome(this_try: Try, par_seconds: Int) -> Text {
+  is_wet = this_try.cloths.any(cloth => cloth.moisture() > 0)
+  match stars_for(this_try, par_seconds) {
+    0 => "No stars. {remedy(is_wet, this_try.has_scorch())}"
+    1 => "One star. {remedy(is_wet, this_try.has_scorch())}"
     2 => "Two stars: perfectly dry! Do it within {clock(par_seconds)} for the third."
     else => "Three stars: perfectly dry, and within {clock(par_seconds)}!"
   }

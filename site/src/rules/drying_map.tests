@@ -41,13 +41,13 @@ test "each patch dries at just the second that was foretold" (owner: Owner, pull
   set_time_limit(120s)
   wire = bent_hint(owner, pulls)
   map = map_of(wire, load_of(owner)) else panic("no circuit")
-  var go = begun(owner, wire)
+  var this_try = begun(owner, wire)
   for second in 0..=180 {
     for i, sock in map.socks {
-      expect go.cloths[i].patches.map(patch => patch.moisture == 0)
+      expect this_try.cloths[i].patches.map(patch => patch.moisture == 0)
         == sock.spots.map(spot => spot.dries_at is some(foretold) and foretold <= second)
     }
 
-    go.tick()
+    this_try.tick()
   }
 }

@@ -4,7 +4,7 @@ import ./peg { Peg }
 import ./point { point }
 import ./routing
 import ./sock { Fabric, Sock, knit }
-import ./toasting { Toasting, timer_seconds }
+import ./toasting { Try, timer_seconds }
 import ./wire { Wire }
 
 pub fn peg_at(name: Str) -> Peg { Peg.from_name(name) else panic("there's no such peg") }
@@ -38,22 +38,20 @@ pub fn bent_hint(owner: Owner, pulls: Pulls) -> Wire {
 }
 
 // A try whose lever has just gone down.
-pub fn begun(owner: Owner, wire: Wire) -> Toasting {
+pub fn begun(owner: Owner, wire: Wire) -> Try {
   toasting.start(wire, load_of(owner).rated_cm, load_of(owner).socks) else panic("no circuit")
 }
 
-pub fn run_to_pop(take under_way: Toasting) -> Toasting {
-  under_way.run_to(timer_seconds)
-  under_way
+pub fn run_to_pop(take this_try: Try) -> Try {
+  this_try.run_to(timer_seconds)
+  this_try
 }
 
 // A load's try along this route, once it has popped up.
-pub fn toasted(owner: Owner, route: Str) -> Toasting {
-  run_to_pop(begun(owner, wire_for(owner, route)))
-}
+pub fn toasted(owner: Owner, route: Str) -> Try { run_to_pop(begun(owner, wire_for(owner, route))) }
 
 // The wire runs down the leg and the foot. The longer it's rated for, the hotter it runs.
-pub fn toasted_plain_sock(rated_cm: Int) -> Toasting {
+pub fn toasted_plain_sock(rated_cm: Int) -> Try {
   wire = wire_along("H4 H7 I7 L4")
   run_to_pop(toasting.start(wire, rated_cm, [plain_sock()]) else panic("no circuit"))
 }

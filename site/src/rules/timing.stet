@@ -1,7 +1,7 @@
 // Finds where a toasted sock was slowest to dry, and where it scorched first.
 import ./cloth { Cloth, wins_tie }
 import ./patch { Patch }
-import ./toasting { Toasting }
+import ./toasting { Try }
 
 spec fn is_slower(patch: Patch, other: Patch) -> Bool {
   patch.moisture > other.moisture
@@ -40,16 +40,16 @@ pub fn first_scorched(cloth: Cloth) -> Patch? {
 }
 
 // The second in which any of a load's socks first scorched.
-pub fn first_scorch_in(batch: Toasting) -> Int? {
-  claim every cloth in batch.cloths {
+pub fn first_scorch_in(this_try: Try) -> Int? {
+  claim every cloth in this_try.cloths {
     every patch in cloth.patches {
       if patch.scorched_at is some(second) { result is some(first) and first <= second }
     }
   }
 
-  claim result is none or any cloth in batch.cloths {
+  claim result is none or any cloth in this_try.cloths {
     any patch in cloth.patches { patch.scorched_at == result }
   }
 
-  batch.cloths.filter_map(cloth => first_scorched(cloth)?.scorched_at).min()
+  this_try.cloths.filter_map(cloth => first_scorched(cloth)?.scorched_at).min()
 }

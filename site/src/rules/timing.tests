@@ -31,13 +31,13 @@ test "the first scorch needn't be the last patch to dry" {
 }
 
 test "a load's first scorch is the earliest on any of its socks" {
-  var go = begun(:dev, wire_for(:dev, "A1 C1 C5 G2 J2 J7 L8"))
-  while not go.has_scorch() {
-    expect first_scorch_in(go) is none
-    go.tick()
+  var this_try = begun(:dev, wire_for(:dev, "A1 C1 C5 G2 J2 J7 L8"))
+  while not this_try.has_scorch() {
+    expect first_scorch_in(this_try) is none
+    this_try.tick()
   }
 
-  (second, popped) = (go.seconds, run_to_pop(go))
+  (second, popped) = (this_try.seconds, run_to_pop(this_try))
   expect first_scorch_in(popped) == some(second)
   expect first_scorched(popped.cloths[0])?.scorched_at is some(later) and later > second
 }

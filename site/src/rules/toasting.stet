@@ -1,4 +1,4 @@
-// One go in the toaster, from when the lever goes down until the socks pop up.
+// A try, which lasts from when the lever goes down until the socks pop up.
 import ./cloth { Cloth, keeps_patch_rules }
 import ./heat
 import ./patch { Patch }
@@ -11,7 +11,7 @@ pub const timer_seconds = 180
 
 pub type Phase = wiring | toasting | popped
 
-pub type Toasting {
+pub type Try {
   pub readonly wire: Wire,
   pub readonly cloths: List<Cloth>,
   pub readonly seconds: Int = 0,
@@ -26,7 +26,7 @@ pub type Toasting {
     }
   }
 
-pub fn start(wire: Wire, rated_cm: Int, socks: [Sock]) -> Toasting? {
+pub fn start(wire: Wire, rated_cm: Int, socks: [Sock]) -> Try? {
   claim (result is not none) == wire.is_joined()
   claim if result is some(begun) {
     begun.wire == wire and begun.seconds == 0 and begun.cloths.size == socks.size
@@ -40,11 +40,11 @@ pub fn start(wire: Wire, rated_cm: Int, socks: [Sock]) -> Toasting? {
 
   if not wire.is_joined() { return none }
   embers = heat.embers_of(wire, rated_cm)
-  Toasting { wire, cloths: socks.map(sock => Cloth(sock, embers)) }
+  Try { wire, cloths: socks.map(sock => Cloth(sock, embers)) }
 }
 
 // The socks pop up as soon as the last drop has gone, or else when the timer runs out.
-pub fn Toasting.has_popped(self) -> Bool {
+pub fn Try.has_popped(self) -> Bool {
   spec is_dry = every cloth in @cloths {
     every patch in cloth.patches { patch.moisture == 0 }
   }
@@ -54,11 +54,11 @@ pub fn Toasting.has_popped(self) -> Bool {
   @seconds == timer_seconds or @cloths.all(cloth => cloth.moisture() == 0)
 }
 
-pub fn Toasting.has_scorch(self) -> Bool {
+pub fn Try.has_scorch(self) -> Bool {
   @cloths.any(cloth => cloth.patches.any(patch => patch.scorch > 0))
 }
 
-pub fn Toasting.tick(edit self) {
+pub fn Try.tick(edit self) {
   claim @wire == old @wire and @cloths.size == old @cloths.size
   claim every i in 0..@cloths.size { keeps_patch_rules((old @cloths)[i], @cloths[i]) }
   claim if old @has_popped() { identical(self, old self) } else { @seconds == old @seconds + 1 }
@@ -72,7 +72,7 @@ pub fn Toasting.tick(edit self) {
 
 // The seconds that a try's patches have noted say just which of them were dry, and which scorched,
 // at an earlier moment of it.
-pub spec fn recalls(later: Toasting, earlier: Toasting) -> Bool {
+pub spec fn recalls(later: Try, earlier: Try) -> Bool {
   later.seconds >= earlier.seconds
     and later.cloths.size == earlier.cloths.size
     and every i, cloth in later.cloths {
@@ -94,18 +94,18 @@ spec fn noted_by(second: Int, note: Int?) -> Int? {
 
 // This is a tick in a form that claims can call. It's optional so that they needn't assume it
 // returns.
-fn ticked(take toasting: Toasting) -> Toasting? {
-  toasting.tick()
-  toasting
+fn ticked(take this_try: Try) -> Try? {
+  this_try.tick()
+  this_try
 }
 
 // What a try really comes to, one second at a time. The map and the replay are held to this.
-pub spec fn after_ticks(begun: Toasting, ticks: Int) -> Toasting? {
+pub spec fn after_ticks(begun: Try, ticks: Int) -> Try? {
   if ticks <= 0 { begun } else { ticked(try after_ticks(begun, ticks - 1)) }
 }
 
 // Toasts on until the timer reads `second`, or the socks pop up.
-pub fn Toasting.run_to(edit self, second: Int) {
+pub fn Try.run_to(edit self, second: Int) {
   claim @has_popped() or @seconds >= second
   claim if second >= timer_seconds { @has_popped() }
   claim old @seconds <= @seconds <= max(second, old @seconds)
@@ -120,7 +120,7 @@ pub fn Toasting.run_to(edit self, second: Int) {
 
 // How a try with this wire stands when the timer reads `second`, or at its pop if that's sooner.
 // There's no chance in toasting, so this serves to foretell a try and to replay one.
-pub fn at_second(wire: Wire, rated_cm: Int, socks: [Sock], second: Int) -> Toasting? {
+pub fn at_second(wire: Wire, rated_cm: Int, socks: [Sock], second: Int) -> Try? {
   claim (result is not none) == wire.is_joined()
   claim if result is some(shown) and start(wire, rated_cm, socks) is some(begun) {
     identical(after_ticks(begun, shown.seconds), result)
@@ -128,7 +128,7 @@ pub fn at_second(wire: Wire, rated_cm: Int, socks: [Sock], second: Int) -> Toast
       and (shown.seconds >= second or shown.has_popped())
   }
 
-  var toasting = try start(wire, rated_cm, socks)
-  toasting.run_to(second)
-  toasting
+  var this_try = try start(wire, rated_cm, socks)
+  this_try.run_to(second)
+  this_try
 }

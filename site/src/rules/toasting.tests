@@ -7,17 +7,17 @@ import ./point { point }
 expect start(wire_along("K4"), 55, [plain_sock()]) is none
 
 test "a cool wire runs out the timer, with a dry toe and a wet heel" {
-  toasting = toasted_plain_sock(70)
-  patches = toasting.cloths[0].patches
-  expect toasting.seconds == 180
+  this_try = toasted_plain_sock(70)
+  patches = this_try.cloths[0].patches
+  expect this_try.seconds == 180
   expect patches.any(patch => patch.part == :toe and patch.moisture == 0)
   expect patches.all(patch => patch.part != :heel or patch.moisture > 0)
 }
 
 test "a hot wire pops the sock up early, with the route printed on it" {
-  toasting = toasted_plain_sock(165)
-  expect toasting.seconds < 180 and toasting.cloths[0].moisture() == 0
-  for patch in toasting.cloths[0].patches {
+  this_try = toasted_plain_sock(165)
+  expect this_try.seconds < 180 and this_try.cloths[0].moisture() == 0
+  for patch in this_try.cloths[0].patches {
     // Along the leg, the wire is 14 patches from the top.
     if patch.center.x < 28.0 { expect (patch.scorch > 0) == (13.0 < patch.center.y < 15.0) }
   }
@@ -84,15 +84,15 @@ test "any load toasts just as a plain grid would" (owner: Owner, pulls: Pulls) {
     seconds += 1
   }
 
-  toasting = run_to_pop(begun(owner, wire))
-  expect toasting.seconds == seconds
-  expect toasting.has_scorch() == grids.any(grid => grid.any((_, cell) => cell.scorch > 0))
+  this_try = run_to_pop(begun(owner, wire))
+  expect this_try.seconds == seconds
+  expect this_try.has_scorch() == grids.any(grid => grid.any((_, cell) => cell.scorch > 0))
   for i, grid in grids {
-    expect toasting.cloths[i].patches.map(it => (Int(it.moisture), Int(it.scorch), it.heat))
+    expect this_try.cloths[i].patches.map(it => (Int(it.moisture), Int(it.scorch), it.heat))
       == grid.map((_, cell) => (cell.water, cell.scorch, cell.heat))
-    expect toasting.cloths[i].patches.map(it => it.dried_at)
+    expect this_try.cloths[i].patches.map(it => it.dried_at)
       == grid.map((_, cell) => if cell.water == 0 { some(cell.seconds_wet) } else { none })
-    expect toasting.cloths[i].patches.map(it => it.scorched_at)
+    expect this_try.cloths[i].patches.map(it => it.scorched_at)
       == grid.map((_, cell) => if cell.scorch > 0 { some(cell.seconds_unmarked) } else { none })
   }
 }

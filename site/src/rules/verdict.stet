@@ -1,7 +1,7 @@
 // Judges each sock by its worst patch, and awards stars to the load.
 import ./cloth { Cloth }
 import ./patch { Patch }
-import ./toasting { Toasting }
+import ./toasting { Try }
 
 const soggy_drops = 10
 pub const burnt_scorch = 100
@@ -71,26 +71,26 @@ pub fn verdict_on(cloth: Cloth) -> Grade {
   grade_of(worst_patch(cloth) else return :toasty)
 }
 
-pub fn flaws_in(toasting: Toasting) -> List<Patch> {
-  toasting.cloths.flat_map(cloth => cloth.patches.filter(patch => grade_of(patch) != :toasty))
+pub fn flaws_in(this_try: Try) -> List<Patch> {
+  this_try.cloths.flat_map(cloth => cloth.patches.filter(patch => grade_of(patch) != :toasty))
 }
 
-spec fn is_flawless(toasting: Toasting) -> Bool {
-  every cloth in toasting.cloths {
+spec fn is_flawless(this_try: Try) -> Bool {
+  every cloth in this_try.cloths {
     every patch in cloth.patches { patch.moisture == 0 and patch.scorch == 0 }
   }
 }
 
 // One star is for socks that can be worn, two for perfect ones, and three for meeting par as well.
-pub fn stars_for(toasting: Toasting, par_seconds: Int) -> Stars {
+pub fn stars_for(this_try: Try, par_seconds: Int) -> Stars {
   // One wet or marked patch always costs the second star, and nothing else does.
-  claim (result >= 2) == is_flawless(toasting)
-  claim (result == 3) == (is_flawless(toasting) and toasting.seconds <= par_seconds)
-  claim (result == 0) == any cloth in toasting.cloths {
+  claim (result >= 2) == is_flawless(this_try)
+  claim (result == 3) == (is_flawless(this_try) and this_try.seconds <= par_seconds)
+  claim (result == 0) == any cloth in this_try.cloths {
     any patch in cloth.patches { patch.moisture >= 10 or patch.scorch >= 100 }
   }
 
-  if toasting.cloths.any(cloth => not verdict_on(cloth).is_wearable) { return 0 }
-  if toasting.cloths.any(cloth => verdict_on(cloth) != :toasty) { return 1 }
-  if toasting.seconds <= par_seconds { 3 } else { 2 }
+  if this_try.cloths.any(cloth => not verdict_on(cloth).is_wearable) { return 0 }
+  if this_try.cloths.any(cloth => verdict_on(cloth) != :toasty) { return 1 }
+  if this_try.seconds <= par_seconds { 3 } else { 2 }
 }

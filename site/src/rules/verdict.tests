@@ -30,10 +30,10 @@ test "a burn is worse than a wet heel" {
 
 // The kinds of flaw that a route leaves in Pip's sock, from A to Z, and then its verdict and stars.
 fn judged(route: Str) -> (Text, Text, Int) {
-  go = toasted(:pip, route)
-  found = Grade.all.filter(grade => flaws_in(go).any(patch => grade_of(patch) == grade))
+  this_try = toasted(:pip, route)
+  found = Grade.all.filter(grade => flaws_in(this_try).any(patch => grade_of(patch) == grade))
   names = found.map(grade => "{grade.name}").sorted()
-  (names.join(" "), verdict_on(go.cloths[0]).label, stars_for(go, 130))
+  (names.join(" "), verdict_on(this_try.cloths[0]).label, stars_for(this_try, 130))
 }
 
 test judged {
@@ -48,6 +48,6 @@ test judged {
 }
 
 test "a sock that pops up on the very second of par has met it" {
-  go = toasted(:pip, "C1 E1 E7 J7 J2")
-  expect (go.seconds, stars_for(go, 169), stars_for(go, 168)) == (169, 3, 2)
+  this_try = toasted(:pip, "C1 E1 E7 J7 J2")
+  expect (this_try.seconds, stars_for(this_try, 169), stars_for(this_try, 168)) == (169, 3, 2)
 }

@@ -1,7 +1,7 @@
 // The map, held against a real try with the same wire.
 part of drying_map
 
-import ../toasting { Toasting, after_ticks }
+import ../toasting { Try, after_ticks }
 
 // The spot is in the patch's place, and the patch is dry just if the second foretold has come.
 spec fn foretells(spot: Spot, patch: Patch, second: Int) -> Bool {
@@ -10,7 +10,7 @@ spec fn foretells(spot: Spot, patch: Patch, second: Int) -> Bool {
 }
 
 // `then` is the try at any second, up to its pop.
-pub proof fn the_map_never_lies(wire: Wire, load: Load, map: DryingMap, then: Toasting) {
+pub proof fn the_map_never_lies(wire: Wire, load: Load, map: DryingMap, then: Try) {
   require identical(map_of(wire, load), some(map))
   require toasting.start(wire, load.rated_cm, load.socks) is some(begun)
     and identical(after_ticks(begun, then.seconds), some(then))
