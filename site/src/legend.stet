@@ -60,7 +60,7 @@ fn paint(canvas: HTMLCanvasElement, band: Band) {
   pen = canvas.get_context("2d") else return
   pen.scale(2, 2)
   centers = List.filled_by(9, i => point(F64(i % 3) + 0.5, F64(i / 3) + 0.5) * patch_size)
-  bands.draw_patches(pen, band, centers)
+  bands.draw_band(pen, band, centers)
 }
 
 // This keeps its height without a map, so that the page can't jump in the middle of a drag.

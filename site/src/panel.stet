@@ -6,6 +6,7 @@ import ./legend { Legend }
 import ./logbook
 import ./replay { Replay }
 import ./rules/heat
+import ./rules/verdict { is_perfect }
 import ./words { clock }
 
 live advice = match game.phase {
@@ -100,7 +101,7 @@ view MirrorButton() {
 view Goal() {
   <p class="goal">
     <span>"Three stars: perfect by {clock(game.load.par_seconds)}"</span>
-    if logbook.saved.best(game.owner) is some(best) and best.stars >= 2 {
+    if logbook.saved.best(game.owner) is some(best) and is_perfect(best.stars) {
       <button class="link" on.click={game.lay_route(best.route)}>
         "Restore my best ({clock(best.seconds)})"
       </button>

@@ -7,6 +7,7 @@ import ./logbook
 import ./picture/colleague
 import ./rules/loads { Owner }
 import ./rules/point { point }
+import ./rules/verdict { is_perfect }
 
 pub view Queue(children: view()) {
   <tabs.Tabs
@@ -20,7 +21,7 @@ pub view Queue(children: view()) {
     view label(owner) {
       stars = logbook.saved.stars(owner)
       <span data-tip={name_of(owner)}>
-        <Portrait owner={owner} mood={if stars >= 2 { :delighted } else { :glum }}/>
+        <Portrait owner={owner} mood={if is_perfect(stars) { :delighted } else { :glum }}/>
       </span>
       <span class="stars" aria-hidden="true">
         for star in 1..=3 { <span class.won={star <= stars}>"★"</span> }
@@ -41,7 +42,7 @@ pub view Queue(children: view()) {
 view Finale() {
   stars = Owner.all.map(owner => Int(logbook.saved.stars(owner)))
 
-  if stars.all(count => count >= 2) {
+  if Owner.all.all(owner => is_perfect(logbook.saved.stars(owner))) {
     <p class="finale">
       "The whole office has dry feet! You've won {stars.sum()} of {3 * stars.size} stars."
     </p>

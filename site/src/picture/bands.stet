@@ -1,6 +1,6 @@
 // The drying map. Its bands get darker as they get later, and each has its own pattern.
 import browser
-import ../rules/drying_map { Band, DryingMap, Spot }
+import ../rules/drying_map { Band, DryingMap, MapPatch }
 import ../rules/point { Point }
 import ./layout { from_board, patch_size }
 import ./strokes { Pen, fill, ink, stroke, trace_circle }
@@ -14,9 +14,9 @@ table colors_of(band: Band) -> (Str, Str) {
 }
 
 // A path for each band is far quicker to paint than one for each patch, which matters in a drag.
-pub fn draw_spots(pen: Pen, spots: [Spot]) {
+pub fn draw_patches(pen: Pen, patches: [MapPatch]) {
   groups = Band.all.map(
-    band => (band, spots.filter(spot => spot.band == band).map(spot => from_board(spot.center)))
+    band => (band, patches.filter(it => it.band == band).map(it => from_board(it.center)))
   )
 
   // The outline is smooth and the grid isn't, so larger squares fill the slivers between.
@@ -24,7 +24,7 @@ pub fn draw_spots(pen: Pen, spots: [Spot]) {
     for (band, centers) in groups { fill_squares(pen, band, centers, size) }
   }
 
-  for (band, centers) in groups { draw_patches(pen, band, centers) }
+  for (band, centers) in groups { draw_band(pen, band, centers) }
 }
 
 fn fill_squares(pen: Pen, band: Band, centers: [Point], size: F64) {
@@ -36,7 +36,7 @@ fn fill_squares(pen: Pen, band: Band, centers: [Point], size: F64) {
   fill(pen, colors_of(band).0)
 }
 
-pub fn draw_patches(pen: Pen, band: Band, centers: [Point]) {
+pub fn draw_band(pen: Pen, band: Band, centers: [Point]) {
   fill_squares(pen, band, centers, patch_size)
   pen.begin_path()
   for center in centers { add_pattern(pen, band, center) }

@@ -67,8 +67,8 @@ pub fn draw_verdicts(pen: Pen, cloths: [Cloth], time: F64) {
 
 fn draw_ring(pen: Pen, tag: Tag) {
   end = tag.box.center()
-  trace_circle(pen, tag.spot, ring_radius)
-  edge = tag.spot + heading(tag.spot, end) * ring_radius
+  trace_circle(pen, tag.target, ring_radius)
+  edge = tag.target + heading(tag.target, end) * ring_radius
   pen.move_to(edge.x, edge.y)
   pen.line_to(end.x, end.y)
   stroke(pen, ink, 8)

@@ -43,7 +43,7 @@ pub fn Sheet.refresh(edit self, socks: [Sock], cloths: [Cloth], map: DryingMap?,
     pen.save()
     pen.clip()
     match map {
-      some(shown) => bands.draw_spots(pen, shown.socks[i].spots)
+      some(shown) => bands.draw_patches(pen, shown.socks[i].patches)
       none => draw_stitches(pen, sock, cloths[i])
     }
 
@@ -80,8 +80,8 @@ fn trace_outline(pen: Pen, sock: Sock) {
   for piece in sock.pieces {
     match piece.shape {
       :disc(center, radius) => add_disc(pen, from_board(center), radius * patch_size)
-      :band(from, to, radius) =>
-        add_band(pen, from_board(from), from_board(to), radius * patch_size)
+      :rectangle(from, to, radius) =>
+        add_rectangle(pen, from_board(from), from_board(to), radius * patch_size)
     }
   }
 }
@@ -91,7 +91,7 @@ fn add_disc(pen: Pen, center: Point, radius: F64) {
   pen.arc(center.x, center.y, radius, 0, tau)
 }
 
-fn add_band(pen: Pen, from: Point, to: Point, radius: F64) {
+fn add_rectangle(pen: Pen, from: Point, to: Point, radius: F64) {
   side = heading(from, to).perpendicular() * radius
   pen.move_to(from.x - side.x, from.y - side.y)
   for corner in [to - side, to + side, from + side] { pen.line_to(corner.x, corner.y) }

@@ -11,7 +11,7 @@ pub const ring_radius = 14.0
 const clearance = 8.0
 
 // A label in a box, which points to a ring around a sock's worst patch.
-pub data Tag { grade: Grade, spot: Point, box: Area }
+pub data Tag { grade: Grade, target: Point, box: Area }
 
 // A perfect sock has no tag.
 pub fn tags_for(cloths: [Cloth]) -> List<Tag> {
@@ -21,12 +21,12 @@ pub fn tags_for(cloths: [Cloth]) -> List<Tag> {
     if grade_of(worst) != :toasty { flaws.push((i, grade_of(worst), from_board(worst.center))) }
   }
 
-  var taken = flaws.map(((_, _, spot)) => Area(spot.x, spot.y, 0, 0).grown(ring_radius))
+  var taken = flaws.map(((_, _, target)) => Area(target.x, target.y, 0, 0).grown(ring_radius))
   var tags = List<Tag>()
-  for (i, grade, spot) in flaws {
-    box = box_beside(spot, cloths[i], taken) else box_further_off(spot, taken)
+  for (i, grade, target) in flaws {
+    box = box_beside(target, cloths[i], taken) else box_further_off(target, taken)
     taken.push(box)
-    tags.push(Tag { grade, spot, box })
+    tags.push(Tag { grade, target, box })
   }
 
   tags
@@ -38,13 +38,13 @@ fn is_free(box: Area, taken: [Area]) -> Bool {
   not taken.any(other => other.overlaps(box.grown(clearance)))
 }
 
-// Of some places around a spot, this is the free one where a tag hides the least cloth.
-fn box_beside(spot: Point, cloth: Cloth, taken: [Area]) -> Area? {
+// Of some places around a target, this is the free one where a tag hides the least cloth.
+fn box_beside(target: Point, cloth: Cloth, taken: [Area]) -> Area? {
   var boxes = List<Area>()
   for across in [-110.0, 110.0, -160.0, 160.0] {
     for down in [-30.0, 60.0, -90.0] {
-      y = (spot.y + down).clamp(board.y + 30.0, board.y + board.height - 30.0)
-      boxes.push(box_at(spot.x + across, y))
+      y = (target.y + down).clamp(board.y + 30.0, board.y + board.height - 30.0)
+      boxes.push(box_at(target.x + across, y))
     }
   }
 
@@ -56,14 +56,14 @@ fn box_beside(spot: Point, cloth: Cloth, taken: [Area]) -> Area? {
 
 // The nearest free place on either side that's level with a row of pegs. Of those sixteen, each
 // other sock's ring can take two, and so can its tag.
-fn box_further_off(spot: Point, taken: [Area]) -> Area {
+fn box_further_off(target: Point, taken: [Area]) -> Area {
   var boxes = List<Area>()
   for across in [-160.0, 160.0] {
     for row in 0..rows {
-      boxes.push(box_at(spot.x + across, from_board(Peg(0, row).center()).y))
+      boxes.push(box_at(target.x + across, from_board(Peg(0, row).center()).y))
     }
   }
 
-  boxes.filter(box => is_free(box, taken)).min_by(box => distance(box.center(), spot))
+  boxes.filter(box => is_free(box, taken)).min_by(box => distance(box.center(), target))
     else panic("there's always room for the tags of four socks")
 }

@@ -7,7 +7,7 @@ fn are_apart(a: Area, b: Area) -> Bool {
   a.x + a.width < b.x or b.x + b.width < a.x or a.y + a.height < b.y or b.y + b.height < a.y
 }
 
-// A tag's outline is painted 2 units outside its box, and a ring reaches 18 from its spot. The
+// A tag's outline is painted 2 units outside its box, and a ring reaches 18 from its target. The
 // socks bob about, but the picture above the toaster always shows all of `sky`.
 const sky = Area(-180, 145, 1270, 530)
 
@@ -18,7 +18,7 @@ fn expect_legible(tags: [Tag]) {
     expect sky.has(point(painted.x + painted.width, painted.y + painted.height))
     for other in tags[..i] { expect are_apart(painted, other.box.grown(2)) }
     for other in tags {
-      expect are_apart(painted, Area(other.spot.x, other.spot.y, 0, 0).grown(18))
+      expect are_apart(painted, Area(other.target.x, other.target.y, 0, 0).grown(18))
     }
   }
 }

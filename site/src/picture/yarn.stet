@@ -19,7 +19,7 @@ const sodden = Tint(0x2456eb)
 const toast = Tint(0xa85a1c)
 const charcoal = Tint(0x26130c)
 
-// How much darker a stripe or a spot is on wet cloth, out of 255.
+// How much darker a stripe or a dot is on wet cloth, out of 255.
 const pattern_shade = 28.0
 
 fn dry_tint(patch: Patch, yarn: Yarn) -> Tint {

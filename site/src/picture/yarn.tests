@@ -34,7 +34,7 @@ fn dark_stitches(yarn: Yarn, part: Part, drops: Size) -> List<Bool> {
   lights.map(light => light < lightest - 60.0)
 }
 
-test "wet cloth shows the same stripes or spots as dry cloth" {
+test "wet cloth shows the same stripes or dots as dry cloth" {
   (yarn, part, drops) = (each(Yarn.all), each(Part.leg, Part.foot), each(1, 19, 41))
   expect dark_stitches(yarn, part, drops).has(true)
   expect dark_stitches(yarn, part, drops) == dark_stitches(yarn, part, 0)

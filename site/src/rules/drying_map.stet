@@ -18,8 +18,8 @@ pub table Band | label: Str {
 }
 
 // All that the map knows of a patch. It has no scorch, so the map can't give one away.
-pub data Spot { center: Point, part: Part, dries_at: Int?, band: Band }
-pub data SockMap { spots: List<Spot>, slowest: Spot? }
+pub data MapPatch { center: Point, part: Part, dries_at: Int?, band: Band }
+pub data SockMap { patches: List<MapPatch>, slowest: MapPatch? }
 pub data DryingMap { socks: List<SockMap> }
 
 // The last second at which a patch can dry and be in this band.
@@ -42,8 +42,8 @@ fn band_of(dries_at: Int?, par_seconds: Int) -> Band {
   if second <= par_seconds / 2 { :early } else if second <= par_seconds { :in_time } else { :late }
 }
 
-fn spot_for(patch: Patch, par_seconds: Int) -> Spot {
-  Spot {
+fn map_patch_of(patch: Patch, par_seconds: Int) -> MapPatch {
+  MapPatch {
     center: patch.center,
     part: patch.part,
     dries_at: patch.dried_at,
@@ -53,8 +53,8 @@ fn spot_for(patch: Patch, par_seconds: Int) -> Spot {
 
 fn sock_map_of(popped: Cloth, par_seconds: Int) -> SockMap {
   SockMap {
-    spots: popped.patches.map(patch => spot_for(patch, par_seconds)),
-    slowest: timing.slowest_patch(popped).map(patch => spot_for(patch, par_seconds)),
+    patches: popped.patches.map(patch => map_patch_of(patch, par_seconds)),
+    slowest: timing.slowest_patch(popped).map(patch => map_patch_of(patch, par_seconds)),
   }
 }
 
@@ -62,7 +62,7 @@ pub fn map_of(wire: Wire, load: Load) -> DryingMap? {
   claim (result is not none) == wire.is_joined()
   claim if result is some(map) {
     every sock in map.socks {
-      every spot in sock.spots { spot.band == band_of(spot.dries_at, load.par_seconds) }
+      every mapped in sock.patches { mapped.band == band_of(mapped.dries_at, load.par_seconds) }
     }
   }
 
@@ -70,6 +70,6 @@ pub fn map_of(wire: Wire, load: Load) -> DryingMap? {
   DryingMap { socks: popped.cloths.map(cloth => sock_map_of(cloth, load.par_seconds)) }
 }
 
-pub fn SockMap.count(self, band: Band) -> Int { @spots.count(spot => spot.band == band) }
+pub fn SockMap.count(self, band: Band) -> Int { @patches.count(mapped => mapped.band == band) }
 
 pub fn DryingMap.count(self, band: Band) -> Int { @socks.sum(sock => sock.count(band)) }

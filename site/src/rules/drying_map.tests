@@ -8,8 +8,8 @@ fn map_along(owner: Owner, route: Str) -> DryingMap {
 // The patches in each band, and then each sock's slowest patch.
 fn summary(owner: Owner, route: Str) -> Text {
   map = map_along(owner, route)
-  slowest = map.socks.filter_map(sock => sock.slowest).map(spot => match spot.dries_at {
-    some(second) => "{spot.part.label} {second}"
+  slowest = map.socks.filter_map(sock => sock.slowest).map(patch => match patch.dries_at {
+    some(second) => "{patch.part.label} {second}"
     none => "wet"
   })
 
@@ -32,8 +32,8 @@ test "a band ends on the deadline that the legend gives it, even if par is odd" 
 }
 
 test "Pip's late patches are mostly down the right edge of the leg" {
-  late = map_along(:pip, "C1 E1 E7 J7 J2").socks[0].spots.filter(spot => spot.band == :late)
-  expect 2 * late.count(spot => 22.0 < spot.center.x < 24.0 and spot.center.y < 20.0) > late.size
+  late = map_along(:pip, "C1 E1 E7 J7 J2").socks[0].patches.filter(patch => patch.band == :late)
+  expect 2 * late.count(patch => 22.0 < patch.center.x < 24.0 and patch.center.y < 20.0) > late.size
 }
 
 // This watches the water itself, and not the seconds that the patches note.
@@ -45,7 +45,7 @@ test "each patch dries at just the second that was foretold" (owner: Owner, pull
   for second in 0..=180 {
     for i, sock in map.socks {
       expect this_try.cloths[i].patches.map(patch => patch.moisture == 0)
-        == sock.spots.map(spot => spot.dries_at is some(foretold) and foretold <= second)
+        == sock.patches.map(patch => patch.dries_at is some(foretold) and foretold <= second)
     }
 
     this_try.tick()

@@ -1,7 +1,7 @@
 // The puzzles. Each colleague brings one load of socks.
 import ./peg { Peg }
 import ./point { point }
-import ./sock { Piece, Sock, band, digit, disc, knit }
+import ./sock { Piece, Sock, digit, disc, knit }
 import ./wire { Wire }
 
 // They run from the easiest load to the hardest.

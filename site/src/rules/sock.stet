@@ -18,8 +18,8 @@ pub table Fabric | percent: Size {
   wool           | 130
 }
 
-// A band is a rectangle that reaches `radius` to each side of a line.
-pub type Shape = disc(center: Point, radius: F64) | band(from: Point, to: Point, radius: F64)
+// A rectangle reaches `radius` to each side of a line.
+pub type Shape = disc(center: Point, radius: F64) | rectangle(from: Point, to: Point, radius: F64)
 pub data Piece { part: Part, shape: Shape }
 
 // Where pieces overlap, the later one is on top.
@@ -29,7 +29,7 @@ pub type Yarn = candy | lemon | mint | lilac | peach | snow
 fn Shape.covers(self, place: Point) -> Bool {
   match self {
     :disc(center, radius) => distance(center, place) <= radius
-    :band(from, to, radius) => {
+    :rectangle(from, to, radius) => {
       direction = heading(from, to)
       0.0 <= direction.dot(place - from) <= distance(from, to)
         and direction.cross(place - from).abs() <= radius
@@ -52,8 +52,8 @@ pub fn disc(part: Part, center: Point, radius: F64) -> Piece {
   Piece { part, shape: :disc(center, radius) }
 }
 
-pub fn band(part: Part, from: Point, to: Point, radius: F64) -> Piece {
-  Piece { part, shape: :band(from, to, radius) }
+pub fn rectangle(part: Part, from: Point, to: Point, radius: F64) -> Piece {
+  Piece { part, shape: :rectangle(from, to, radius) }
 }
 
 // The pieces of a plain sock. Its leg winds through some points, from the cuff to the ankle.
@@ -64,18 +64,18 @@ pub fn knit(leg: [Point], toe: Point, radius: F64) -> List<Piece> {
   forward = heading(ankle, toe)
   outward = (heading(leg[leg.size - 2], ankle) - forward).normalize_or_zero()
   var pieces: List<Piece> = digit(ankle, toe, radius)
-  pieces.push(band(:foot, ankle, toe - forward, radius))
+  pieces.push(rectangle(:foot, ankle, toe - forward, radius))
   for i in 1..leg.size {
-    pieces.push(band(:leg, leg[i - 1], leg[i], radius))
+    pieces.push(rectangle(:leg, leg[i - 1], leg[i], radius))
     pieces.push(disc(:leg, leg[i], radius))
   }
 
   pieces.push(disc(:heel, ankle + outward * (radius * 0.36), radius * 0.8))
-  pieces.push(band(:cuff, top, top + heading(top, leg[1]) * (radius * 0.7), radius + 0.4))
+  pieces.push(rectangle(:cuff, top, top + heading(top, leg[1]) * (radius * 0.7), radius + 0.4))
   pieces
 }
 
 // A toe with a round end.
 pub fn digit(from: Point, to: Point, radius: F64) -> List<Piece> {
-  [band(:toe, from, to, radius), disc(:toe, to, radius)]
+  [rectangle(:toe, from, to, radius), disc(:toe, to, radius)]
 }

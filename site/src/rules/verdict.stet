@@ -81,10 +81,14 @@ spec fn is_flawless(this_try: Try) -> Bool {
   }
 }
 
+// Whether these stars are for a load that came out dry and without a mark.
+pub fn is_perfect(stars: Stars) -> Bool { stars >= 2 }
+
 // One star is for socks that can be worn, two for perfect ones, and three for meeting par as well.
 pub fn stars_for(this_try: Try, par_seconds: Int) -> Stars {
   // One wet or marked patch always costs the second star, and nothing else does.
   claim (result >= 2) == is_flawless(this_try)
+  claim is_perfect(result) == is_flawless(this_try)
   claim (result == 3) == (is_flawless(this_try) and this_try.seconds <= par_seconds)
   claim (result == 0) == any cloth in this_try.cloths {
     any patch in cloth.patches { patch.moisture >= 10 or patch.scorch >= 100 }

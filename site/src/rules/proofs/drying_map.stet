@@ -3,10 +3,10 @@ part of drying_map
 
 import ../toasting { Try, after_ticks }
 
-// The spot is in the patch's place, and the patch is dry just if the second foretold has come.
-spec fn foretells(spot: Spot, patch: Patch, second: Int) -> Bool {
-  identical((spot.center, spot.part), (patch.center, patch.part))
-    and (patch.moisture == 0) == (spot.dries_at is some(foretold) and foretold <= second)
+// The map has the patch in its place, and the patch is dry just if the second foretold has come.
+spec fn foretells(mapped: MapPatch, patch: Patch, second: Int) -> Bool {
+  identical((mapped.center, mapped.part), (patch.center, patch.part))
+    and (patch.moisture == 0) == (mapped.dries_at is some(foretold) and foretold <= second)
 }
 
 // `then` is the try at any second, up to its pop.
@@ -15,8 +15,9 @@ pub proof fn the_map_never_lies(wire: Wire, load: Load, map: DryingMap, then: Tr
   require toasting.start(wire, load.rated_cm, load.socks) is some(begun)
     and identical(after_ticks(begun, then.seconds), some(then))
   claim map.socks.size == then.cloths.size and every i, sock in map.socks {
-    sock.spots.size == then.cloths[i].patches.size
-      and every j, spot in sock.spots { foretells(spot, then.cloths[i].patches[j], then.seconds) }
+    sock.patches.size == then.cloths[i].patches.size and every j, mapped in sock.patches {
+      foretells(mapped, then.cloths[i].patches[j], then.seconds)
+    }
   }
 
   if toasting.start(wire, load.rated_cm, load.socks) is some(begun)
