@@ -10,8 +10,7 @@ import ./rules/point { Point }
 import ./rules/routing
 import ./rules/toasting { Phase, Try }
 import ./rules/verdict
-import ./rules/wire { Wire }
-import ./rules/wiring { Wiring, fits }
+import ./rules/wiring { Wiring }
 import ./sound
 
 // This many of the toaster's seconds pass in each real one.
@@ -19,9 +18,6 @@ const toaster_speed = 30.0
 
 var wiring = logbook.wiring_for(logbook.last_served)
 var history = undo.History<Wiring>()
-
-// Whether the last thing that was asked of the wire would have made it touch itself.
-pub var is_blocked = false
 
 // This is none while the player is working on the wire.
 var current_try: Try? = none
@@ -36,7 +32,7 @@ pub var shows_hint = false
 
 // The wire on show is the one that's toasting, and a verdict is never shown for another load.
 tested claim if @current_try is some(current_try) {
-  current_try.wire == @wiring.laid and @wiring.drag is none
+  current_try.wire == @wiring.laid and @wiring.drag() is none
 }
 
 tested claim if @last_try is some(last_try) {
@@ -80,18 +76,19 @@ pub live water_percent =
 
 pub live wire = @wiring.wire()
 pub live heat_percent = heat.heat_of(@wire, @load.rated_cm)
-pub live is_dragging = @wiring.drag is not none
-pub live pinched_peg = @wiring.drag?.pinched_peg()
+pub live has_span = @wire.pegs.size > 1
+pub live has_warning = @wiring.has_warning()
+pub live is_dragging = @wiring.drag() is not none
+pub live pinched_peg = @wiring.drag()?.pinched_peg()
 pub live can_undo = @phase == :wiring and @history.can_undo()
 pub live can_redo = @phase == :wiring and @history.can_redo()
-pub live can_clear = @phase == :wiring and @wire.pegs.size > 1
+pub live can_clear = @phase == :wiring and @has_span
 pub live has_mirror = mirror.is_offered_to(@owner)
-pub live can_mirror = @has_mirror and @can_clear and not @wire.is_joined()
+pub live can_mirror = @has_mirror and @has_span and not @wire.is_joined()
 
 // Puts another colleague's socks in the toaster.
 pub fn serve(next: Owner) {
   if next == @owner { return }
-  cancel_drag()
   @current_try = none
   @last_try = none
   @shows_hint = false
@@ -101,7 +98,7 @@ pub fn serve(next: Owner) {
 }
 
 // This is only for a wire that has just changed, since another tab may have saved a newer one.
-fn save_wire() { logbook.note_wire(@owner, @wiring.laid) }
+fn save() { logbook.note_wire(@owner, @wiring.laid) }
 
 task follow_other_tabs {
   restart on logbook.saved
@@ -115,109 +112,95 @@ fn catch_up() {
 
   saved = logbook.wiring_for(@owner)
   if @phase != :wiring or saved.laid == @wiring.laid { return }
-  cancel_drag()
   if not saved.laid.has_same_spans(@wiring.laid) { @history.clear() }
   @wiring = saved
 }
 
+// Every change that the player makes to the wire comes through here, apart from Undo and Redo. It
+// becomes a step to undo, unless the wire has only been turned round, and it's saved.
+fn commit(take changed: Wiring) {
+  proved require changed.owner == @wiring.owner
+  claim if @wiring.laid.has_same_spans(old @wiring.laid) { identical(@history, old @history) }
+
+  before = @wiring.with_wire(@wiring.laid)
+  @wiring = changed
+  if @wiring.laid == before.laid { return }
+  if not @wiring.laid.has_same_spans(before.laid) { @history.record(before) }
+  sound.twang(@wiring.laid.length_cm())
+  save()
+}
+
 pub fn begin_drag(place: Point) {
-  if @phase != :wiring { return }
-  @wiring.begin_drag(place)
-  @is_blocked = @wiring.drag?.is_blocked else false
+  if @phase == :wiring { @wiring.begin_drag(place) }
 }
 
 pub fn continue_drag(place: Point) {
   length_before = @wire.length_cm()
   @wiring.continue_drag(place)
   if @wire.length_cm() != length_before { sound.twang(@wire.length_cm()) }
-  @is_blocked = @wiring.drag?.is_blocked else false
 }
 
-pub fn finish_drag() {
-  finished = @wiring.drag else return
-  lay(finished.released())
-  @is_blocked = finished.is_blocked
-}
+pub fn finish_drag() { commit(@wiring.released()) }
 
-pub fn cancel_drag() {
-  @wiring.cancel_drag()
-  @is_blocked = false
-}
+pub fn cancel_drag() { @wiring.cancel_drag() }
 
-// Keeps what a drag has drawn so far, when something else needs the wire. A press that
-// hasn't let go isn't yet a click, so it doesn't snip.
-fn settle() { lay(@wiring.wire()) }
-
-fn lay(new_wire: Wire) {
-  proved require fits(new_wire, @wiring.owner)
-
-  cancel_drag()
-  if new_wire == @wiring.laid { return }
-  replace_wire(new_wire)
-  sound.twang(new_wire.length_cm())
-  save_wire()
-}
-
-// This is the only place that adds a step to undo. A wire that's just turned round isn't one.
-fn replace_wire(new_wire: Wire) {
-  proved require fits(new_wire, @wiring.owner)
-  claim if @wiring.laid.has_same_spans(old @wiring.laid) { identical(@history, old @history) }
-
-  if not new_wire.has_same_spans(@wiring.laid) { @history.record(@wiring) }
-  @wiring.lay(new_wire)
-}
+// Keeps what a drag has drawn so far, when something else needs the wire. A press that hasn't let
+// go isn't yet a click, so it doesn't snip. This also takes away any warning.
+fn interrupt_drag() { commit(@wiring.with_wire(@wiring.wire())) }
 
 // Leads the wire's end to the next peg in some direction, or back to the one that it came from.
 pub fn step(across: Int, down: Int) {
   if @phase != :wiring or @is_dragging { return }
   target = @wiring.laid.tip().moved(across, down) else return
   match routing.stepped_to(@wiring.laid, target) {
-    some(stepped) => lay(stepped)
-    none => @is_blocked = not @wiring.laid.is_joined()
+    some(stepped) => commit(@wiring.with_wire(stepped))
+    // A joined wire has nowhere to go on to, and that's no mistake.
+    none if @wiring.laid.is_joined() => @wiring.dismiss_warning()
+    none => @wiring.refuse()
   }
 }
 
 pub fn lay_route(route: Str) {
   found = routing.led_along(@load.bare_wire(), route) else return
   rewire()
-  lay(found)
+  commit(@wiring.with_wire(found))
 }
 
 pub fn clear() {
-  if @can_clear { lay(@load.bare_wire()) }
+  if @can_clear { commit(@wiring.with_wire(@load.bare_wire())) }
 }
 
 // What a drag has drawn becomes a step of its own, so that Undo takes back only the mirroring.
 pub fn mirror_wire() {
   if not @can_mirror { return }
-  settle()
+  interrupt_drag()
   match mirror.mirrored(@wiring.laid) {
-    some(whole) => lay(whole)
-    none => @is_blocked = true
+    some(whole) => commit(@wiring.with_wire(whole))
+    none => @wiring.refuse()
   }
 }
 
 pub fn undo_change() {
   if @phase != :wiring { return }
-  settle()
-  if @history.undo(edit @wiring) { save_wire() }
+  interrupt_drag()
+  if @history.undo(edit @wiring) { save() }
 }
 
 pub fn redo_change() {
   if @phase != :wiring { return }
-  settle()
-  if @history.redo(edit @wiring) { save_wire() }
+  interrupt_drag()
+  if @history.redo(edit @wiring) { save() }
 }
 
 pub fn toggle_hint() {
   @shows_hint = not @shows_hint
-  @is_blocked = false
+  @wiring.dismiss_warning()
   if @phase == :popped { rewire() }
 }
 
 pub fn push_lever() {
   if @phase != :wiring { return }
-  settle()
+  interrupt_drag()
   @current_try = toasting.start(@wiring.laid, @load.rated_cm, @load.socks)
   if @current_try is none { return }
   @last_try = none

@@ -12,15 +12,15 @@ import ./words { clock }
 live advice = match game.phase {
   :toasting => "Toasting… The socks pop up when they're dry, or at 3:00."
   :popped => game.last_try.map(it => words.outcome(it, game.load.par_seconds)) else ""
-  :wiring if game.is_blocked => "The wire can't touch itself. Find another way round."
+  :wiring if game.has_warning => "The wire can't touch itself. Find another way round."
   :wiring if game.shows_hint => "Trace the dashes for two stars. The third is up to you."
   :wiring if game.wire.is_joined() => "Joined! Drag the wire to bend it, or click it to snip it."
-  :wiring if game.wire.pegs.size == 1 => "Drag a wire from + to −, past every bit of sock."
+  :wiring if not game.has_span => "Drag a wire from + to −, past every bit of sock."
   :wiring => "Keep going, from the loose end to the other terminal."
 }
 
 pub view Workbench() {
-  <p role="status" class="advice" class.danger={game.is_blocked}>{@advice}</p>
+  <p role="status" class="advice" class.danger={game.has_warning}>{@advice}</p>
   <Readings/>
   <div class="main-buttons">
     <MainButton/>

@@ -82,7 +82,7 @@ fn paint(pen: CanvasRenderingContext2D, edit sheet: Sheet, time: F64) {
     stars: game.stars,
     pointer: @pointer,
     aim: @aim,
-    is_blocked: game.is_dragging and game.is_blocked,
+    is_blocked: game.is_dragging and game.has_warning,
     lift: @lift,
     time,
   })
