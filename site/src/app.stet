@@ -1,6 +1,5 @@
 import icons { Icon }
 import widgets/tooltips
-import ./game
 import ./help { Help, StickyNote }
 import ./keys
 import ./panel { Workbench }
@@ -8,6 +7,7 @@ import ./queue { Queue }
 import ./report { Report }
 import ./sound
 import ./stage { Stage }
+import ./tries
 
 view Page() {
   <main on.keydown={keys.press(event, keys.anywhere)}>
@@ -26,7 +26,7 @@ view Page() {
     <Stage/>
     <div class="panel">
       <Queue>
-        <Workbench/>if game.last_try is none { <StickyNote/> } else { <Report/> }
+        <Workbench/>if tries.last_try is none { <StickyNote/> } else { <Report/> }
       </Queue>
     </div>
     <tooltips.Tooltips/>

@@ -1,5 +1,6 @@
 // The keyboard's commands.
 import widgets/shortcuts { Command }
+import ./editor
 import ./forecast
 import ./game
 
@@ -35,11 +36,11 @@ var listener = shortcuts.Listener()
 pub fn press(event: KeyEvent, commands: [Command<Move>]) {
   move = @listener.press(event, commands) else return
   match move {
-    :step(across, down) => game.step(across, down)
+    :step(across, down) => editor.step(across, down)
     :advance => if not event.repeat { game.advance() }
-    :undo => game.undo_change()
-    :redo => game.redo_change()
-    :mirror => game.mirror_wire()
+    :undo => editor.undo_change()
+    :redo => editor.redo_change()
+    :mirror => editor.mirror_wire()
     :toggle_map => if not event.repeat { forecast.toggle() }
   }
 }

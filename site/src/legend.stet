@@ -1,8 +1,8 @@
 // The drying map's switch and legend.
 import browser
 import widgets/shortcuts
+import ./editor
 import ./forecast
-import ./game
 import ./keys
 import ./picture/bands
 import ./picture/layout { patch_size }
@@ -44,7 +44,7 @@ view Bands() {
         </b>
         <span class="band">{band.label}</span>
         <small>
-          if band.deadline(game.load.par_seconds) is some(second) {
+          if band.deadline(editor.load.par_seconds) is some(second) {
             "by {clock(second)}"
           } else {
             "at 3:00"
@@ -65,10 +65,10 @@ fn paint(canvas: HTMLCanvasElement, band: Band) {
 
 // This keeps its height without a map, so that the page can't jump in the middle of a drag.
 view SlowestPatches() {
-  <div class="slowest" style.min-height="{game.load.socks.size}lh">
+  <div class="slowest" style.min-height="{editor.load.socks.size}lh">
     if forecast.map is some(map) {
       for i, sock in map.socks key i {
-        <p><b>"{game.load.socks[i].name}: "</b>{words.outlook(sock)}</p>
+        <p><b>"{editor.load.socks[i].name}: "</b>{words.outlook(sock)}</p>
       }
     } else {
       <span class="no-map">"Join the wire to both terminals to see its map."</span>

@@ -1,26 +1,29 @@
 // The words and buttons beside the toaster.
 import icons { Icon }
+import ./editor
 import ./game
 import ./keys
 import ./legend { Legend }
 import ./logbook
+import ./playback
 import ./replay { Replay }
 import ./rules/heat
 import ./rules/verdict { is_perfect }
+import ./tries
 import ./words { clock }
 
-live advice = match game.phase {
+live advice = match tries.phase {
   :toasting => "Toasting… The socks pop up when they're dry, or at 3:00."
-  :popped => game.last_try.map(it => words.outcome(it, game.load.par_seconds)) else ""
-  :wiring if game.has_warning => "The wire can't touch itself. Find another way round."
+  :popped => tries.last_try.map(it => words.outcome(it, editor.load.par_seconds)) else ""
+  :wiring if editor.has_warning => "The wire can't touch itself. Find another way round."
   :wiring if game.shows_hint => "Trace the dashes for two stars. The third is up to you."
-  :wiring if game.wire.is_joined() => "Joined! Drag the wire to bend it, or click it to snip it."
-  :wiring if not game.has_span => "Drag a wire from + to −, past every bit of sock."
+  :wiring if editor.wire.is_joined() => "Joined! Drag the wire to bend it, or click it to snip it."
+  :wiring if not editor.has_span => "Drag a wire from + to −, past every bit of sock."
   :wiring => "Keep going, from the loose end to the other terminal."
 }
 
 pub view Workbench() {
-  <p role="status" class="advice" class.danger={game.has_warning}>{@advice}</p>
+  <p role="status" class="advice" class.danger={editor.has_warning}>{@advice}</p>
   <Readings/>
   <div class="main-buttons">
     <MainButton/>
@@ -30,21 +33,21 @@ pub view Workbench() {
   </div>
   <Tools/>
   <Goal/>
-  if game.phase == :popped { <Replay/> }
+  if tries.phase == :popped { <Replay/> }
   <Legend/>
 }
 
 view Readings() {
   <dl class="readings">
-    <div><dt>"Wire"</dt><dd>"{game.wire.length_cm()} cm"</dd></div>
+    <div><dt>"Wire"</dt><dd>"{editor.wire.length_cm()} cm"</dd></div>
     <div>
       <dt>"Heat"</dt>
       <dd>
-        if game.wire.is_joined() { "{heat.celsius(game.heat_percent)} °C" } else { "Off" }
+        if editor.wire.is_joined() { "{heat.celsius(editor.heat_percent)} °C" } else { "Off" }
       </dd>
     </div>
-    <div><dt>"Water"</dt><dd>"{game.water_percent}%"</dd></div>
-    <div><dt>"Time"</dt><dd>{clock(game.seconds)}</dd></div>
+    <div><dt>"Water"</dt><dd>"{playback.water_percent}%"</dd></div>
+    <div><dt>"Time"</dt><dd>{clock(playback.seconds)}</dd></div>
   </dl>
 }
 
@@ -53,10 +56,10 @@ view Readings() {
 view MainButton() {
   <button
     class="primary big"
-    disabled={not game.wire.is_joined()}
+    disabled={not editor.wire.is_joined()}
     on.click={if event.click_count <= 1 { game.advance() }}
   >
-    match game.phase {
+    match tries.phase {
       :wiring => "Toast!"
       :toasting => "Skip to the pop"
       :popped => "Rewire"
@@ -65,20 +68,20 @@ view MainButton() {
 }
 
 view Tools() {
-  <div class="tools" class.crowded={game.has_mirror}>
-    <button disabled={not game.can_undo} on.click={game.undo_change()}>
+  <div class="tools" class.crowded={editor.has_mirror}>
+    <button disabled={not editor.can_undo} on.click={editor.undo_change()}>
       <Icon name={icons.undo_2}/>"Undo"
     </button>
-    <button disabled={not game.can_redo} on.click={game.redo_change()}>
+    <button disabled={not editor.can_redo} on.click={editor.redo_change()}>
       <Icon name={icons.redo_2}/>"Redo"
     </button>
-    <button disabled={not game.can_clear} on.click={game.clear()}>
+    <button disabled={not editor.can_clear} on.click={editor.clear()}>
       <Icon name={icons.eraser}/>"Clear"
     </button>
-    if game.has_mirror { <MirrorButton/> }
+    if editor.has_mirror { <MirrorButton/> }
     <button
       aria-pressed={game.shows_hint}
-      disabled={game.phase == :toasting}
+      disabled={tries.phase == :toasting}
       on.click={game.toggle_hint()}
     >
       <Icon name={icons.lightbulb}/>"Hint"
@@ -90,9 +93,9 @@ view Tools() {
 view MirrorButton() {
   <button
     aria-keyshortcuts={keys.mirror_key}
-    disabled={not game.can_mirror}
-    on.pointerdown={if game.is_dragging { game.mirror_wire() }}
-    on.click={game.mirror_wire()}
+    disabled={not editor.can_mirror}
+    on.pointerdown={if editor.is_dragging { editor.mirror_wire() }}
+    on.click={editor.mirror_wire()}
   >
     <Icon name={icons.flip_vertical_2}/>"Mirror"
   </button>
@@ -100,9 +103,9 @@ view MirrorButton() {
 
 view Goal() {
   <p class="goal">
-    <span>"Three stars: perfect by {clock(game.load.par_seconds)}"</span>
-    if logbook.saved.best(game.owner) is some(best) and is_perfect(best.stars) {
-      <button class="link" on.click={game.lay_route(best.route)}>
+    <span>"Three stars: perfect by {clock(editor.load.par_seconds)}"</span>
+    if logbook.saved.best(editor.owner) is some(best) and is_perfect(best.stars) {
+      <button class="link" on.click={game.restore(best.route)}>
         "Restore my best ({clock(best.seconds)})"
       </button>
     }

@@ -2,6 +2,7 @@
 import browser
 import widgets/tabs
 import ./cast { Mood, name_of, remark }
+import ./editor
 import ./game
 import ./logbook
 import ./picture/colleague
@@ -15,7 +16,7 @@ pub view Queue(children: view()) {
     class="queue"
     aria-label="Whose socks"
     items={Owner.all}
-    selected={game.owner}
+    selected={editor.owner}
     on.select={game.serve(value)}
   >
     view label(owner) {
@@ -32,8 +33,8 @@ pub view Queue(children: view()) {
   <Finale/>
   <tabs.Panel id="queue" class="turn">
     <div class="speaker">
-      <Portrait owner={game.owner} mood={game.mood}/>
-      <div><h2>{name_of(game.owner)}</h2><p>{remark(game.owner, game.mood)}</p></div>
+      <Portrait owner={editor.owner} mood={game.mood}/>
+      <div><h2>{name_of(editor.owner)}</h2><p>{remark(editor.owner, game.mood)}</p></div>
     </div>
     children()
   </tabs.Panel>

@@ -1,11 +1,13 @@
 // The slider that replays a try, once its socks have popped up.
-import ./game
+import ./editor
+import ./playback
 import ./rules/timing
+import ./tries
 import ./words { clock }
 
 pub view Replay() {
-  last_try = game.last_try else return
-  (pop, par) = (last_try.seconds, game.load.par_seconds)
+  last_try = tries.last_try else return
+  (pop, par) = (last_try.seconds, editor.load.par_seconds)
 
   <div class="replay">
     <label for="replay">"Replay"</label>
@@ -18,15 +20,15 @@ pub view Replay() {
         type="range"
         min="0"
         max={pop}
-        value={game.seconds}
-        aria-valuetext="{clock(game.seconds)} of {clock(pop)}"
-        on.input={game.replay(value)}
+        value={playback.seconds}
+        aria-valuetext="{clock(playback.seconds)} of {clock(pop)}"
+        on.input={playback.slide_to(value)}
       />
       if par <= pop {
         <div class="par"><Mark label="Par" second={par} pop={pop}/></div>
       }
     </div>
-    <span class="position">{clock(game.seconds)}</span>
+    <span class="position">{clock(playback.seconds)}</span>
   </div>
 }
 

@@ -1,17 +1,19 @@
 // The verdict on each sock.
 import browser
+import ./editor
 import ./game
 import ./picture/marks
 import ./rules/point { point }
 import ./rules/verdict { Grade, grade_of, worst_patch }
+import ./tries
 import ./words
 
 pub view Report() {
-  last_try = game.last_try else return
+  last_try = tries.last_try else return
 
   <section class="report">
     <h2>
-      if game.phase == :popped { "The verdict" } else { "Last try, marked on the socks" }
+      if tries.phase == :popped { "The verdict" } else { "Last try, marked on the socks" }
     </h2>
     <ul>
       for i, cloth in last_try.cloths key i {
@@ -19,12 +21,12 @@ pub view Report() {
         grade = grade_of(worst)
         <li>
           <span class="grade grade-{grade.name}">{grade.label}</span>
-          <span class="finding"><b>"{game.load.socks[i].name}: "</b>{words.finding(worst)}</span>
+          <span class="finding"><b>"{editor.load.socks[i].name}: "</b>{words.finding(worst)}</span>
           <span class="timings">{words.timings(cloth)}</span>
         </li>
       }
     </ul>
-    if game.phase == :wiring { <KeyToMarks/> }
+    if tries.phase == :wiring { <KeyToMarks/> }
   </section>
 }
 

@@ -1,14 +1,17 @@
 // The canvas, which is painted afresh for every frame.
 import browser
+import ./editor
 import ./forecast
 import ./game
 import ./keys
 import ./picture/layout
 import ./picture/scene { Scene }
 import ./picture/socks { Sheet }
+import ./playback
 import ./rules/gesture
 import ./rules/peg { Peg, nearest_peg }
 import ./rules/point { Point, point }
+import ./tries
 
 const pop_ms = 700.0
 const double_click_ms = 500.0
@@ -24,24 +27,24 @@ var lift = 0.0
 var rewired_at = -double_click_ms
 
 live aim = peg_in_aim()
-live is_on_lever = game.phase == :wiring and @pointer is some(place) and layout.lever.has(place)
+live is_on_lever = tries.phase == :wiring and @pointer is some(place) and layout.lever.has(place)
 
 fn peg_in_aim() -> Peg? {
-  if game.phase != :wiring { return none }
+  if tries.phase != :wiring { return none }
   place = layout.to_board(try @pointer)
-  if not game.is_dragging { return gesture.peg_under(game.wire, place) }
-  game.pinched_peg else nearest_peg(place)
+  if not editor.is_dragging { return gesture.peg_under(editor.wire, place) }
+  editor.pinched_peg else nearest_peg(place)
 }
 
 fn place_of(event: PointerEvent) -> Point { point(event.x, event.y) * (layout.width / event.width) }
 
-fn is_part_of_drag(event: PointerEvent) -> Bool { game.is_dragging and event.id == @dragging_id }
+fn is_part_of_drag(event: PointerEvent) -> Bool { editor.is_dragging and event.id == @dragging_id }
 
 fn press(event: PointerEvent) {
-  if event.button != 0 or (game.is_dragging and event.id != @dragging_id) { return }
+  if event.button != 0 or (editor.is_dragging and event.id != @dragging_id) { return }
   @dragging_id = event.id
   @pointer = place_of(event)
-  if game.phase == :popped {
+  if tries.phase == :popped {
     game.rewire()
     @rewired_at = event.time_stamp
   } else if event.time_stamp - @rewired_at < double_click_ms {
@@ -53,36 +56,41 @@ fn press(event: PointerEvent) {
   } else if layout.lever.has(place_of(event)) {
     game.push_lever()
   } else {
-    game.begin_drag(layout.to_board(place_of(event)))
+    editor.begin_drag(layout.to_board(place_of(event)))
   }
 }
 
 fn move(event: PointerEvent) {
-  if game.is_dragging and event.id != @dragging_id { return }
+  if editor.is_dragging and event.id != @dragging_id { return }
   @pointer = place_of(event)
-  if game.is_dragging { game.continue_drag(layout.to_board(place_of(event))) }
+  if editor.is_dragging { editor.continue_drag(layout.to_board(place_of(event))) }
 }
 
 fn paint(pen: CanvasRenderingContext2D, edit sheet: Sheet, time: F64) {
-  sheet.refresh(game.load.socks, game.cloths, forecast.map, F64(pen.canvas.width) / layout.width)
+  sheet.refresh(
+    editor.load.socks,
+    playback.cloths,
+    forecast.map,
+    F64(pen.canvas.width) / layout.width,
+  )
   scene.draw(pen, Scene {
-    owner: game.owner,
+    owner: editor.owner,
     mood: game.mood,
-    load: game.load,
-    cloths: game.cloths,
+    load: editor.load,
+    cloths: playback.cloths,
     sheet,
     flaws: game.flaws,
     map: forecast.map,
-    wire: game.wire,
+    wire: editor.wire,
     hint: game.hint,
-    heat_percent: game.heat_percent,
-    phase: game.phase,
-    is_rewound: game.is_rewound,
-    seconds: game.seconds,
+    heat_percent: editor.heat_percent,
+    phase: tries.phase,
+    is_rewound: playback.is_rewound,
+    seconds: playback.seconds,
     stars: game.stars,
     pointer: @pointer,
     aim: @aim,
-    is_blocked: game.is_dragging and game.has_warning,
+    is_blocked: editor.is_dragging and editor.has_warning,
     lift: @lift,
     time,
   })
@@ -96,7 +104,7 @@ fn animate(canvas: HTMLCanvasElement) {
     is_calm = Window.matches_media("(prefers-reduced-motion: reduce)")
     step = if is_calm { 1.0 } else { (now - last_frame) / pop_ms }
     last_frame = now
-    @lift = (if game.phase == :popped { @lift + step } else { @lift - step }).clamp(0.0, 1.0)
+    @lift = (if tries.phase == :popped { @lift + step } else { @lift - step }).clamp(0.0, 1.0)
     fit_to_screen(canvas)
     paint(pen, edit sheet, if is_calm { 0.0 } else { now / 1000.0 })
   }
@@ -115,14 +123,14 @@ pub view Stage() {
     id="toaster"
     role="application"
     tabindex="0"
-    aria-label="The toaster. The wire ends at {game.wire.tip().name()}, and has to reach {game.wire.finish.name()}."
+    aria-label="The toaster. The wire ends at {editor.wire.tip().name()}, and has to reach {editor.wire.finish.name()}."
     class.aiming={@aim is not none or @is_on_lever}
     on.mount={await animate(element)}
     on.keydown={keys.press(event, keys.at_toaster)}
     on.pointerdown={press(event)}
     on.pointermove={move(event)}
-    on.pointerup={if is_part_of_drag(event) { game.finish_drag() }}
-    on.pointercancel={if is_part_of_drag(event) { game.cancel_drag() }}
+    on.pointerup={if is_part_of_drag(event) { editor.finish_drag() }}
+    on.pointercancel={if is_part_of_drag(event) { editor.cancel_drag() }}
     on.pointerleave={@pointer = none}
   ></canvas>
 }
