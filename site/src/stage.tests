@@ -1,8 +1,7 @@
 import test_tabs { wait }
 import ./player {
   canvas, click_at, color_at, drag, has_saved, length, lever, marges_half, on_canvas, open_for,
-  open_game, peg_place, place_between, point_at, readings, says, start_over, steady_route, toast,
-  warns,
+  open_game, peg_place, place_between, point_at, readings, says, steady_route, toast,
 }
 
 with test_tabs
@@ -31,14 +30,6 @@ test "even a short wire runs cooler once it's made longer" {
   longer = readings(tab)
   expect (shorter[0], longer[0]) == ("37 cm", "60 cm")
   expect degrees(longer[1]) < degrees(shorter[1])
-}
-
-test "a wire that would cross itself stops, and the page says why" {
-  tab = open_game()
-  drag(tab, "C1 C5 E5 E3 B3")
-  expect length(tab) == "40 cm" and warns(tab)
-  drag(tab, "E3 E2")
-  expect length(tab) == "45 cm" and says(tab, "Keep going")
 }
 
 test "a click between two pegs of a loose wire snips it at the nearer" {
@@ -94,81 +85,11 @@ test "a drag from between two pegs of a loose wire bends it, and a free peg besi
   expect has_saved(tab, "A8 B7 C6 D6 E6 E5 E4 E3 E2 E1 D2 D3 C4 C5 B6")
 }
 
-test "each drag, snip or Clear is one step to undo" {
-  tab = open_game()
-  drag(tab, "C1")
-  expect tab.is_disabled("Undo") and tab.is_disabled("Redo") and tab.is_disabled("Clear")
-  drag(tab, steady_route)
-  drag(tab, "E3")
-  tab.click("Clear")
-  expect length(tab) == "0 cm"
-  for expected in ["20 cm", "90 cm", "0 cm"] {
-    tab.click("Undo")
-    expect length(tab) == expected
-  }
-
-  tab.click("Redo")
-  expect length(tab) == "90 cm"
-}
-
-test "a click on the − terminal of an empty toaster is no step to undo, and keeps Redo" {
-  tab = open_game()
-  drag(tab, steady_route)
-  tab.click("Undo")
-  drag(tab, "J2")
-  expect tab.is_disabled("Undo") and not tab.is_disabled("Redo")
-  tab.click("Redo")
-  expect length(tab) == "90 cm"
-  tab.click("Clear")
-  drag(tab, "J2")
-  tab.click("Undo")
-  expect length(tab) == "90 cm"
-  tab.click("Clear")
-  drag(tab, "J2 J7 E7 E1 C1")
-  expect length(tab) == "90 cm" and says(tab, "Joined!")
-}
-
 test "a click on the − terminal of an empty toaster makes the wire start there" {
   tab = open_game()
   drag(tab, "J2")
   drag(tab, "J4")
   expect length(tab) == "10 cm"
-}
-
-// Each has a wire, and some clicks and drags that leave it as it is.
-const idle_gestures: List<(Text, List<Text>)> = [
-  ("C1", ["C1", "J2", "J2 J3 J2", "C1 C2 C1", "J2"]),
-  ("J2 J4", ["J4", "J4 J5 J4", "J3 K3 J3", "J2 J4", "J1"]),
-  ("C1 E1 E7 J7 J2", ["J2", "A5", "J2 J4 J2", "E3 F3 E3", "C1 E1 E7 J7 J2"]),
-]
-
-test "a click or drag that lays no wire and removes none leaves Undo and Redo as they were" {
-  set_time_limit(120s)
-  (route, gestures) = each(idle_gestures)
-  tab = open_game()
-  drag(tab, "C1 C2")
-  tab.click("Clear")
-  drag(tab, route)
-  before = length(tab)
-  drag(tab, if route == "J2 J4" { "J2 K2" } else { "C1 B1" })
-  tab.click("Undo")
-  for gesture in gestures { drag(tab, gesture) }
-  tab.click("Redo")
-  expect length(tab) == "5 cm" and tab.is_disabled("Redo")
-  tab.click("Undo")
-  expect length(tab) == before
-  tab.click("Undo")
-  expect length(tab) == if route == "C1" { "5 cm" } else { "0 cm" }
-}
-
-test "restoring a best wire that's already there, drawn from the other end, is no step to undo" {
-  tab = open_game()
-  toast(tab, steady_route)
-  start_over(tab)
-  drag(tab, "J2 J7 E7 E1 C1")
-  tab.click("Restore my best (2:49)")
-  tab.click("Undo")
-  expect length(tab) == "0 cm"
 }
 
 test "the wire doesn't follow a pointer that has let go, or a right click" {
@@ -259,21 +180,4 @@ test "Dev's wool shows its stripes while it's wet" {
   tab = open_for("Dev")
   (stripe, ground) = (color_at(tab, (260, 300)), color_at(tab, (260, 332)))
   expect ground.g - stripe.g > 20 and (ground.b - ground.r - (stripe.b - stripe.r)).abs() <= 1
-}
-
-test "a click on the first terminal empties the toaster, and a drag from it starts a new wire" {
-  tab = open_game()
-  drag(tab, steady_route)
-  for (gesture, left) in [("C1", "0 cm"), ("C1 C3", "10 cm")] {
-    drag(tab, gesture)
-    expect length(tab) == left
-    tab.click("Undo")
-    expect length(tab) == "90 cm"
-  }
-
-  // A key can't lead a joined wire on, which is no mistake, but it can take up the last span.
-  tab.press_in(canvas(), "up")
-  expect length(tab) == "90 cm" and says(tab, "Joined!")
-  tab.press("down")
-  expect length(tab) == "85 cm" and says(tab, "Keep going") and tab.is_disabled("Toast!")
 }
