@@ -2,7 +2,7 @@
 import browser
 import ./editor
 import ./game
-import ./picture/marks
+import ./picture/flaws
 import ./rules/point { point }
 import ./rules/verdict { Grade, grade_of, worst_patch }
 import ./tries
@@ -46,5 +46,5 @@ fn paint(canvas: HTMLCanvasElement, grade: Grade) {
   pen = canvas.get_context("2d") else return
   pen.scale(2.4, 2.4)
   pen.line_cap = :round
-  marks.draw_flaw(pen, grade, point(10, 10))
+  flaws.draw_flaw(pen, grade, point(10, 10))
 }

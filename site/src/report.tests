@@ -1,6 +1,9 @@
 import test_tabs { BrowserTab, css, wait }
 import ./picture/tags
-import ./player { burning_route, color_at, drag, grades, length, lopsided_route, open_for, open_game, quick_route, readings, says, serve, start_over, steady_route, timings, toast, verdicts }
+import ./player {
+  burning_route, color_at, drag, grades, length, lopsided_route, open_for, open_game, quick_route,
+  readings, says, serve, start_over, steady_route, timings, toast, verdicts,
+}
 import ./rules/helpers { route_within_par, toasted }
 
 with test_tabs

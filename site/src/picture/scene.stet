@@ -8,18 +8,21 @@ import ../rules/patch { Patch }
 import ../rules/peg { Peg }
 import ../rules/point { Point, heading, point }
 import ../rules/toasting { Phase }
+import ../rules/verdict { verdict_on }
 import ../rules/wire { Wire }
 import ./bands
 import ./colleague
 import ./controls
 import ./element
 import ./face
+import ./flaws
 import ./layout { board }
-import ./marks
 import ./office
+import ./rewards
 import ./socks
 import ./steam
 import ./strokes { Pen, fill, trace_box }
+import ./tags
 import ./toaster
 
 // When the socks pop, the camera pulls back from the toaster, and they fly up and toward it.
@@ -70,7 +73,7 @@ pub fn draw(pen: Pen, scene: Scene) {
   draw_toaster_face(pen, scene)
   draw_controls(pen, scene)
   draw_inside(pen, scene)
-  if scene.phase == :popped { marks.draw_stars(pen, scene.stars, springy(scene.lift)) }
+  if scene.phase == :popped { rewards.draw_stars(pen, scene.stars, springy(scene.lift)) }
 }
 
 fn zoom(pen: Pen, center: Point, scale: F64) {
@@ -94,11 +97,18 @@ fn draw_socks(pen: Pen, scene: Scene) {
 
   scene.sheet.draw(pen)
   for cloth in scene.cloths { steam.draw(pen, cloth, scene.time) }
-  if scene.phase == :popped and not scene.is_rewound {
-    marks.draw_verdicts(pen, scene.cloths, scene.time)
+  if scene.phase == :popped and not scene.is_rewound { draw_verdicts(pen, scene) }
+  pen.restore()
+}
+
+// A perfect sock sparkles, and any other gets a tag.
+fn draw_verdicts(pen: Pen, scene: Scene) {
+  for cloth in scene.cloths {
+    flaws.draw_drops(pen, cloth.patches)
+    if verdict_on(cloth) == :toasty { rewards.draw_sparkles(pen, cloth, scene.time) }
   }
 
-  pen.restore()
+  tags.draw(pen, scene.cloths)
 }
 
 fn draw_owner(pen: Pen, scene: Scene) {
@@ -146,7 +156,7 @@ fn draw_inside(pen: Pen, scene: Scene) {
 
   // At their full size, the drops would hide the map.
   if scene.lift == 0.0 {
-    marks.draw_drops(pen, scene.flaws, scale: if scene.map is none { 1.0 } else { 0.6 })
+    flaws.draw_drops(pen, scene.flaws, scale: if scene.map is none { 1.0 } else { 0.6 })
   }
 
   element.draw_pegs(pen, is_bold: scene.map is not none)
@@ -154,7 +164,7 @@ fn draw_inside(pen: Pen, scene: Scene) {
   element.draw_coil(pen, scene.wire, scene.heat_percent, power)
 
   // A scorch lies right along the wire, which would hide a cross that went under it.
-  if scene.lift == 0.0 { marks.draw_crosses(pen, scene.flaws) }
+  if scene.lift == 0.0 { flaws.draw_crosses(pen, scene.flaws) }
   if scene.phase == :wiring and scene.hint is some(hint) {
     element.draw_hint(pen, hint, scene.wire)
   }

@@ -2,9 +2,10 @@
 import browser
 import ../rules/cloth { Cloth }
 import ../rules/patch { boiling_heat }
-import ../rules/point { Point, point }
+import ../rules/point { point }
+import ./flaws { draw_drop }
 import ./layout { from_board }
-import ./strokes { Pen, fill, scatter, stroke, trace_circle }
+import ./strokes { Pen, scatter, trace_circle }
 
 // Only a few of the patches give off a puff, each in its own rhythm.
 pub fn draw(pen: Pen, cloth: Cloth, time: F64) {
@@ -32,13 +33,4 @@ pub fn draw_drips(pen: Pen, cloth: Cloth, time: F64) {
   }
 
   pen.global_alpha = 1
-}
-
-pub fn draw_drop(pen: Pen, center: Point, radius: F64) {
-  pen.begin_path()
-  pen.move_to(center.x, center.y - 1.9 * radius)
-  pen.arc(center.x, center.y, radius, -0.55, 3.69)
-  pen.close_path()
-  stroke(pen, "#eaf6ff", 2)
-  fill(pen, "#1f7bf0")
 }
