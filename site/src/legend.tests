@@ -1,5 +1,9 @@
 import test_tabs { BrowserTab, css }
-import ./player { band_counts, burning_route, color_at, drag, grades, hold, length, lopsided_route, open_for, open_game, peg_place, point_at, readings, save_key, says, serve, slowest_lines, stars_won, steady_route }
+import ./player {
+  band_counts, burning_route, color_at, drag, grades, hold, length, lopsided_route, open_for,
+  open_game, peg_place, point_at, readings, save_key, says, serve, slowest_lines, stars_won,
+  steady_route,
+}
 
 with test_tabs
 

@@ -1,6 +1,6 @@
 // The drying map. Its bands get darker as they get later, and each has its own pattern.
 import browser
-import ../rules/drying_map { Band, DryingMap, MapPatch }
+import ../rules/drying_map { Band, MapPatch }
 import ../rules/point { Point }
 import ./layout { from_board, patch_size }
 import ./strokes { Pen, fill, ink, stroke, trace_circle }
@@ -63,11 +63,10 @@ fn add_pattern(pen: Pen, band: Band, center: Point) {
   }
 }
 
-// Rings each sock's slowest patch.
-pub fn draw_rings(pen: Pen, map: DryingMap) {
-  for sock in map.socks {
-    slowest = sock.slowest else continue
-    trace_circle(pen, from_board(slowest.center), 17)
+// Rings the patches that are at these places on the board.
+pub fn draw_rings(pen: Pen, places: [Point]) {
+  for place in places {
+    trace_circle(pen, from_board(place), 17)
     stroke(pen, ink, 11)
     stroke(pen, "#ffe600", 6)
   }

@@ -30,6 +30,11 @@ const popped_zoom = 0.48
 const popped_rise = 830.0
 const popped_growth = 1.62
 
+const seconds_to_light_up = 15.0
+
+// At their full size, the last try's drops would hide the map.
+const drop_scale_on_map = 0.6
+
 // All that one frame shows. `flaws` are from the last try, and `is_rewound` says that the replay
 // is showing a second before the pop. `lift` runs from 0, with the socks in the toaster, to 1, with
 // them in the air. `time` is in seconds, and moves only what's there for decoration.
@@ -145,33 +150,54 @@ fn draw_controls(pen: Pen, scene: Scene) {
   )
 }
 
-// What shows through the toaster's window.
+// What's marked on the socks: the last try's flaws, and the patches that the map rings.
+data Marks { flaws: [Patch], ringed: List<Point> }
+
+// Marks don't follow the socks, so there are none unless those are resting in the toaster.
+fn marks_in(scene: Scene) -> Marks {
+  if scene.lift > 0.0 { return Marks { flaws: [], ringed: [] } }
+  ringed = scene.map.map(map => map.socks.filter_map(sock => sock.slowest?.center)) else []
+  Marks { flaws: scene.flaws, ringed }
+}
+
+// What shows through the toaster's window, from the back to the front. The crosses go over the
+// wire, which would hide them, since a scorch lies right along it.
 fn draw_inside(pen: Pen, scene: Scene) {
-  power = if scene.phase == :toasting { min(F64(scene.seconds) / 15.0, 1.0) } else { 0.0 }
+  marks = marks_in(scene)
   pen.save()
   trace_box(pen, board.grown(6), 23)
-  fill(pen, "rgb(190 50 20 / {(0.4 * power).to_fixed(2)})")
+  fill(pen, "rgb(190 50 20 / {(0.4 * power_of(scene)).to_fixed(2)})")
   pen.clip()
   if scene.lift < 1.0 { draw_socks(pen, scene) }
+  flaws.draw_drops(pen, marks.flaws, scale: if scene.map is none { 1.0 } else { drop_scale_on_map })
+  draw_pegs_and_wire(pen, scene)
+  flaws.draw_crosses(pen, marks.flaws)
+  draw_hint_and_terminals(pen, scene)
+  bands.draw_rings(pen, marks.ringed)
+  draw_loose_end_and_aim(pen, scene)
+  pen.restore()
+}
 
-  // At their full size, the drops would hide the map.
-  if scene.lift == 0.0 {
-    flaws.draw_drops(pen, scene.flaws, scale: if scene.map is none { 1.0 } else { 0.6 })
-  }
+// This runs from 0, while the lever is up, to 1 when the wire is fully lit.
+fn power_of(scene: Scene) -> F64 {
+  if scene.phase == :toasting { min(F64(scene.seconds) / seconds_to_light_up, 1.0) } else { 0.0 }
+}
 
+fn draw_pegs_and_wire(pen: Pen, scene: Scene) {
   element.draw_pegs(pen, is_bold: scene.map is not none)
-  element.draw_glow(pen, scene.wire, scene.heat_percent, power)
-  element.draw_coil(pen, scene.wire, scene.heat_percent, power)
+  element.draw_glow(pen, scene.wire, scene.heat_percent, power_of(scene))
+  element.draw_coil(pen, scene.wire, scene.heat_percent, power_of(scene))
+}
 
-  // A scorch lies right along the wire, which would hide a cross that went under it.
-  if scene.lift == 0.0 { flaws.draw_crosses(pen, scene.flaws) }
+fn draw_hint_and_terminals(pen: Pen, scene: Scene) {
   if scene.phase == :wiring and scene.hint is some(hint) {
     element.draw_hint(pen, hint, scene.wire)
   }
 
   element.draw_terminals(pen, scene.load.start, scene.load.finish)
-  if scene.lift == 0.0 and scene.map is some(map) { bands.draw_rings(pen, map) }
+}
+
+fn draw_loose_end_and_aim(pen: Pen, scene: Scene) {
   if not scene.wire.is_joined() { element.draw_loose_end(pen, scene.wire, scene.time) }
   if scene.aim is some(target) { element.draw_aim(pen, target, scene.is_blocked) }
-  pen.restore()
 }
