@@ -5,7 +5,9 @@
 :root {
   color-scheme: light;
   --ink: #2d2438;
+  --faded-ink: #65566b;
   --paper: #fffaf0;
+  --tile: #f1dfba;
   --radius: 12px;
   --font-sans: ui-rounded, "Trebuchet MS", "Liberation Sans", system-ui, sans-serif;
   --font-heading: var(--font-sans);
@@ -58,16 +60,6 @@ h1 {
   z-index: 2;
   grid-area: stage;
   align-self: start;
-  width: 100%;
-  aspect-ratio: 5 / 4;
-  border-radius: 18px;
-  box-shadow: 0 0 0 3px var(--ink);
-  touch-action: none;
-  user-select: none;
-}
-
-#toaster.aiming {
-  cursor: pointer;
 }
 
 .panel {
@@ -75,102 +67,6 @@ h1 {
   display: flex;
   flex-direction: column;
   gap: 0.75rem;
-}
-
-/* There's always room for two lines, so that the buttons stay put while a wire is drawn. */
-.advice {
-  min-height: 2lh;
-  font-size: 1.05rem;
-  font-weight: 700;
-  line-height: 1.3;
-}
-
-.readings,
-.main-buttons,
-.tools {
-  display: flex;
-  gap: 0.4rem;
-  margin: 0;
-}
-
-.readings > div {
-  flex: 1;
-  padding: 0.35rem 0.2rem;
-  border-radius: var(--radius);
-  background: #f1dfba;
-  text-align: center;
-}
-
-.readings dt {
-  color: #65566b;
-  font-size: 0.8rem;
-}
-
-.readings dd {
-  margin: 0;
-  font-size: 1.2rem;
-  font-weight: 800;
-  font-variant-numeric: tabular-nums;
-  white-space: nowrap;
-}
-
-button.big {
-  flex: 1;
-  min-height: 3.1rem;
-  border: 3px solid var(--ink);
-  box-shadow: 0 4px 0 var(--ink);
-  font-size: 1.25rem;
-  font-weight: 800;
-}
-
-button.next {
-  background: #84dc8a;
-}
-
-button.big:active {
-  box-shadow: 0 1px 0 var(--ink);
-  translate: 0 3px;
-}
-
-.tools {
-  container-type: inline-size;
-}
-
-.tools button {
-  border: 2px solid var(--ink);
-  background: var(--paper);
-  font-weight: 700;
-  flex: 1;
-  padding-inline: 0.4rem;
-}
-
-/* Five buttons fit in a row only with their icons above their words. */
-.tools.crowded button {
-  flex-direction: column;
-  gap: 0.1rem;
-  padding: 0.25rem 0.1rem;
-}
-
-/* So do four, in the narrowest panel. */
-@container (width < 21rem) {
-  .tools button {
-    flex-direction: column;
-    gap: 0.1rem;
-    padding: 0.25rem 0.1rem;
-  }
-}
-
-.tools button[aria-pressed="true"] {
-  background: #8dffb0;
-}
-
-.goal {
-  display: flex;
-  flex-wrap: wrap;
-  align-items: baseline;
-  justify-content: space-between;
-  color: #65566b;
-  font-size: 0.85rem;
 }
 
 @media (min-width: 1700px) and (min-height: 900px) {
@@ -222,17 +118,9 @@ button.big:active {
 
 /* The browser doesn't force its colors on a button that's pressed, so ours would show through. */
 @media (forced-colors: active) {
-  main > header > button[aria-pressed="true"],
-  .tools button[aria-pressed="true"] {
+  main > header > button[aria-pressed="true"] {
     border-color: ButtonText;
     background: Highlight;
     color: HighlightText;
-  }
-
-  /* Dashes mark a disabled button, since fading would make it hard to read. */
-  button.big:disabled,
-  .tools button:disabled {
-    border-style: dashed;
-    opacity: 1;
   }
 }

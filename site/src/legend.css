@@ -14,7 +14,7 @@
 }
 
 .no-map {
-  color: #65566b;
+  color: var(--faded-ink);
   font-size: 0.85rem;
 }
 
@@ -42,7 +42,7 @@
   margin: 0;
   padding: 0.3rem 0.1rem;
   border-radius: var(--radius);
-  background: #f1dfba;
+  background: var(--tile);
   white-space: nowrap;
 }
 
@@ -64,5 +64,5 @@
 }
 
 .bands small {
-  color: #65566b;
+  color: var(--faded-ink);
 }

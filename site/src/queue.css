@@ -21,7 +21,7 @@
 }
 
 .queue :global([role="tab"]:hover) {
-  background: #f1dfba;
+  background: var(--tile);
 }
 
 .queue :global([role="tab"][aria-selected="true"]) {

@@ -4,7 +4,7 @@
   align-items: center;
   padding: 0.15rem 0.7rem;
   border-radius: var(--radius);
-  background: #f1dfba;
+  background: var(--tile);
 }
 
 .replay label,

@@ -1,6 +1,6 @@
 .report h2 {
   margin-bottom: 0.3rem;
-  color: #65566b;
+  color: var(--faded-ink);
   font-size: 0.85rem;
 }
 
@@ -22,7 +22,7 @@
 
 .timings {
   grid-column: 2;
-  color: #65566b;
+  color: var(--faded-ink);
   font-size: 0.85rem;
 }
 
@@ -49,7 +49,7 @@
   flex-wrap: wrap;
   gap: 0.25rem 0.75rem;
   margin: 0.4rem 0 0;
-  color: #65566b;
+  color: var(--faded-ink);
   font-size: 0.85rem;
 }
 
