@@ -19,15 +19,23 @@ body {
   color: var(--ink);
 }
 
-/* The toaster is as large as the window allows, and everything else goes in a column beside it. */
+h1,
+p {
+  margin: 0;
+}
+
+h1 {
+  flex: 1;
+  font-size: 1.55rem;
+  font-weight: 800;
+  letter-spacing: -0.03em;
+}
+
 main {
-  display: grid;
-  grid-template: "stage header" auto "stage panel" 1fr / minmax(0, calc((100dvh - 2rem) * 1.25)) 22.5rem;
-  gap: 0.75rem 1.25rem;
+  gap: 0.75rem;
   justify-content: center;
-  max-width: 100rem;
   margin-inline: auto;
-  padding: 1rem;
+  padding: 0.6rem 0.5rem;
 }
 
 main > header {
@@ -41,22 +49,10 @@ main > header > button {
   color: inherit;
 }
 
-h1,
-p {
-  margin: 0;
-}
-
-h1 {
-  flex: 1;
-  font-size: 1.55rem;
-  font-weight: 800;
-  letter-spacing: -0.03em;
-}
-
-/* It stays in view while the page scrolls down to the map's legend or the replay's slider. */
+/* A finger on the toaster draws and can't scroll, so above the panel it leaves 8rem of the window's
+   height to swipe on. */
 #toaster {
-  position: sticky;
-  top: 0.4rem;
+  --widest-above-panel: calc((100dvh - 8rem) * 1.25);
   z-index: 2;
   grid-area: stage;
   align-self: start;
@@ -69,38 +65,47 @@ h1 {
   gap: 0.75rem;
 }
 
-@media (min-width: 1700px) and (min-height: 900px) {
-  :root {
-    font-size: 120%;
-  }
-}
+/* There are three layouts, and every window gets just one of them.
 
-/* On a small phone held sideways, the panel is as narrow as on an upright one. */
-@media (max-width: 640px) {
-  main {
-    grid-template-columns: minmax(0, calc((100dvh - 2rem) * 1.25)) 19rem;
-    column-gap: 0.75rem;
-    padding: 0.6rem 0.5rem;
-  }
-}
+   Layout         Window                                   As the page scrolls, the toaster
+   Side by side   wider than 6:5, from 560 pixels wide     stays in view, left of the panel
+   Upright        3:4 or taller                            stays in view, above the panel
+   Scrolling      any other                                goes out of view, above the panel
+*/
 
-/* With no room beside the toaster, the panel goes under it. A finger on the toaster draws and can't
-   scroll, so the toaster always leaves some of the window to swipe on. */
-@media (max-aspect-ratio: 6 / 5), (width < 560px) {
+/* Side by side. The toaster is as large as the window allows. On a small phone held sideways, the
+   panel is as narrow as on an upright one. */
+@media (aspect-ratio > 6 / 5) and (width >= 560px) {
   main {
-    grid-template: "header" "stage" "panel" / minmax(0, 48rem);
-    padding: 0.6rem 0.5rem;
+    display: grid;
+    grid-template:
+      "stage header" auto
+      "stage panel" 1fr / minmax(0, calc((100dvh - 2rem) * 1.25)) var(--panel-width);
+    max-width: 100rem;
   }
 
   #toaster {
-    position: static;
-    justify-self: center;
-    max-width: calc((100dvh - 8rem) * 1.25);
+    position: sticky;
+    top: 0.4rem;
+  }
+
+  @media (width <= 640px) {
+    main {
+      --panel-width: 19rem;
+    }
+  }
+
+  @media (width > 640px) {
+    main {
+      --panel-width: 22.5rem;
+      column-gap: 1.25rem;
+      padding: 1rem;
+    }
   }
 }
 
-/* Above the panel, the toaster can follow the scroll only on a screen with room left under it. */
-@media (max-aspect-ratio: 3 / 4) {
+/* Upright. There's room under the toaster for the map's legend or the replay's slider. */
+@media (aspect-ratio <= 3 / 4) {
   html {
     scroll-padding-top: calc(min(80vw, 38.4rem) + 1rem);
   }
@@ -113,6 +118,29 @@ h1 {
 
   #toaster {
     position: sticky;
+    top: 0.4rem;
+    max-width: var(--widest-above-panel);
+  }
+}
+
+/* Scrolling. A toaster that stayed in view would cover the panel. */
+@media (3 / 4 < aspect-ratio <= 6 / 5), (aspect-ratio > 6 / 5) and (width < 560px) {
+  main {
+    display: grid;
+    grid-template: "header" "stage" "panel" / minmax(0, 48rem);
+    max-width: 100rem;
+  }
+
+  #toaster {
+    justify-self: center;
+    max-width: var(--widest-above-panel);
+  }
+}
+
+/* On a large screen, everything is larger. */
+@media (min-width: 1700px) and (min-height: 900px) {
+  :root {
+    font-size: 120%;
   }
 }
 

@@ -1,7 +1,10 @@
 // Where the toaster and the controls are, in windows of every shape.
 import random
 import test_tabs { BoundingBox, BrowserTab, css, open_blank_tab, wait }
-import ./player { biscuits_route, burning_route, canvas, color_at, face, length, on_canvas, open_for, open_game, peg_place, readings, says, serve, slowest_lines, steady_route, toast }
+import ./player {
+  biscuits_route, burning_route, canvas, color_at, face, length, on_canvas, open_for, open_game,
+  peg_place, readings, says, serve, slowest_lines, steady_route, toast,
+}
 
 with test_tabs
 
