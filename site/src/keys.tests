@@ -1,5 +1,8 @@
 import test_tabs
-import ./player { canvas, drag, hold, length, open_game, peg_place, point_at, says, says_wire_ends, steady_route, warns }
+import ./player {
+  canvas, drag, hold, length, open_game, peg_place, point_at, says, says_wire_ends, steady_route,
+  warns,
+}
 
 with test_tabs
 

@@ -1,6 +1,9 @@
 // The Mirror button and its key. The mirroring itself is tested in rules/mirror.tests.
 import test_tabs { BrowserTab }
-import ./player { band_counts, canvas, drag, has_saved, hold, length, marges_half, on_canvas, open_for, open_game, peg_place, point_at, readings, says, serve, slowest_lines, timings, warns }
+import ./player {
+  band_counts, canvas, drag, has_saved, hold, length, marges_half, on_canvas, open_for, open_game,
+  peg_place, point_at, readings, says, serve, slowest_lines, timings, warns,
+}
 
 with test_tabs
 

@@ -1,6 +1,9 @@
 import json
 import test_tabs { css, wait }
-import ./player { drag, face, hold, length, open_for, open_game, peg_place, point_at, quick_route, readings, save_key, says, says_wire_ends, serve, stars_won, start_over, steady_route, timings, toast }
+import ./player {
+  drag, face, hold, length, open_for, open_game, peg_place, point_at, quick_route, readings,
+  save_key, says, says_wire_ends, serve, stars_won, start_over, steady_route, timings, toast,
+}
 import ./rules/progress { Progress, Score }
 
 with test_tabs

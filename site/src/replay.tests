@@ -1,5 +1,8 @@
 import test_tabs { BrowserTab, css, wait }
-import ./player { burning_route, color_at, drag, length, open_game, quick_route, readings, save_key, says, serve, stars_won, steady_route, timings, toast }
+import ./player {
+  burning_route, color_at, drag, length, open_game, quick_route, readings, save_key, says, serve,
+  stars_won, steady_route, timings, toast,
+}
 
 with test_tabs
 
