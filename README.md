@@ -1,253 +1,240 @@
 # The Office Sock Dryer
 
-Everyone got soaked on the way to work, and the only thing to dry socks in is the toaster. Bend one
-heating wire past eight colleagues' odd socks, so that every patch dries and none scorches.
+Everyone got soaked on the way to work, and the only thing to dry socks in is the toaster. In this
+puzzle for the browser, you bend one heating wire past eight colleagues' odd socks, so that every
+patch of cloth dries and none scorches.
 
-    stet run --watch    # serves it at http://127.0.0.1:8080
-    stet prove          # proves its claims
-    stet test           # runs its tests, some of them in Chromium
-    stet release        # writes the site to site/dist
+## Start it
 
-It's written in Stet, and those commands need Node 22.15 or later. Stet's pages are experimental,
-and this one has been tried only in Chromium.
+The game is written in Stet, and these commands need Node 22.15 or later. Stet's pages are
+experimental, and this one has been tried only in Chromium.
 
-## How to play
+    stet run --watch        # serves the game at http://127.0.0.1:8080
+    stet prove              # proves its claims
+    stet test --scripts     # runs its tests, many of them in Chromium
+    stet release            # writes the site to site/dist
 
-Drag a wire from one terminal to the other. Drag its middle to bend it, or click it to snip it. Then
-push the lever. The socks pop up when they're dry, or after three minutes on the toaster's timer,
-which is six real seconds. The keyboard works too, and the **?** button lists its keys.
+## Dry your first sock
 
-Joined or not, a press on the wire takes hold of it at the nearer peg of that span. Until it's
-joined, a press on a free peg draws to that peg, even right beside the wire. A drag from the first
-terminal starts a new wire. A tap that slides more than a few pixels is a drag, and doesn't snip. In
-an empty toaster, a click on either terminal makes the wire start there.
+The wire runs from peg to peg. The page shows no names for the pegs, but this file and the tests
+name them like the cells of a spreadsheet. The columns run from A on the left to L, and the rows
+from 1 at the top to 8. The game opens on Pip's sock, with the + terminal at C1 and the − at J2.
 
-A longer wire runs cooler, and a turn of a right angle or more is a hot spot. Heels hold much more
-water than toes. Each sock is judged by its worst patch:
+        A B C D E F G H I J K L
+    1   . . + o o . . . . . . .
+    2   . . . . o . . . . − . .
+    3   . . . . o . . . . o . .
+    4   . . . . o . . . . o . .
+    5   . . . . o . . . . o . .
+    6   . . . . o . . . . o . .
+    7   . . . . o o o o o o . .
+    8   . . . . . . . . . . . .
+
+1. Drag along C1 E1 E7 J7 J2, as drawn above. **Hint** shows the same route in dashes. The wire
+   reads 90 cm and 450 °C, and the button **Toast!** lights up.
+2. Press **Toast!**, or push the lever. The sock pops up at 2:49 on the toaster's timer, which is
+   under six real seconds.
+3. The page says "Two stars: perfectly dry! Do it within 2:10 for the third." The verdict is Toasty,
+   with "Only sock: dry, without a mark".
+4. Press **Rewire** to try for the third star, or **Next socks** to help Marge.
+
+## The rules
+
+A *load* is one colleague's socks, and its *par* is the time to beat. A *span* is the wire between
+one peg and the next. A *try* lasts from the lever to the pop.
+
+### The wire
+
+Drag the wire from either terminal to the other. Drag its middle to bend it, or click it to snip it.
+The keyboard works too, and the **?** button lists its keys.
+
+A press is on the wire if it's no further from a span than a quarter of the gap between pegs. Joined
+or not, it then takes hold of that span's nearer peg. Until the wire is joined, a press on a free
+peg draws to that peg, even right beside the wire. A tap that slides more than a few pixels is a
+drag, and doesn't snip. A drag from the first terminal starts a new wire, and in an empty toaster a
+click on either terminal makes the wire start there.
+
+A longer wire runs cooler, and a turn of a right angle or more is a hot spot. **Hint** shows a route
+that earns two stars.
+
+Marge's and Biscuit's loads are the same on both sides, so they have a **Mirror** button, with the
+key R. It's enabled while you wire, from the first span until the wire is joined. It adds the
+left-to-right image of what you've drawn from either terminal, so that column A becomes L, and joins
+the two loose ends with a level run. The result is an ordinary wire, which can be bent or snipped on
+one side alone. In the middle of a drag, Mirror ends the drag and mirrors what's drawn.
+
+Mirror is refused with "The wire can't touch itself" if the wire is in the way of its level run, or
+has crossed the middle other than by drawing some or all of that run. The wire then stays as it was
+drawn.
+
+### A try and its verdict
+
+Each try starts with soaked socks, whose heels hold much more water than their toes. The bluer the
+cloth, the wetter it is. A sock's stripes or dots show while it's wet, and its yarn's colors once
+it's dry. The socks pop up when they're all dry, or at 3:00, which is six real seconds. Each sock is
+then judged by its worst patch.
 
 | Verdict, from best to worst | The patch has | Stars for a load with no worse sock |
 |-|-|-|
-| Toasty | no water and no scorch | 2, or 3 within the load's par time |
+| Toasty, which is perfect | no water and no scorch | 2, or 3 within par |
 | Damp | 1 to 9 drops | 1 |
 | Singed | a scorch of 1 to 99 | 1 |
 | Soggy | 10 drops or more | 0 |
 | Burnt | a scorch of 100 or more | 0 |
 
+Each verdict also tells when and where the sock dried last, or how many patches stayed wet, and when
+and where it first scorched. Here and on the map, ties go to the top patch, and then the leftmost.
+
 A popped sock that isn't toasty has a tag, which points to a ring around its worst patch. Each tag
-is whole, in the picture, and clear of the other tags and of every ring.
+is whole, in the picture, and clear of the other tags and of every ring. Once you rewire, drops and
+crosses mark where the last try went wrong. A singe's cross is white and upright, and a burn's is
+black and slanted.
 
-Each try starts over with soaked socks, on which drops and crosses mark where the last try went
-wrong. A singe's cross is white and upright, and a burn's is black and slanted. The bluer the cloth,
-the wetter it is. A sock's stripes or spots show while it's wet, and its yarn's colors once it's
-dry. **Hint** shows a two-star route. Your wires and best results are kept in the browser, and its
-tabs share them. When another tab changes a wire, this one takes it up and forgets its Undo steps,
-though a try that's under way keeps its own wire until you rewire. **Restore my best** brings back
-your best wire for a load, once that has won at least two stars.
-
-A finger on the toaster draws, so swipe anywhere else to scroll. On a phone held sideways, the whole
-toaster fits in the window. In high contrast, light or dark, a star that you've won is solid and any
-other is an outline, and every button is easy to see. A disabled one has a dashed border.
-
-These must always hold:
-
-- The toaster never keeps a player from a control, in any window from 320 pixels each way.
-- A click on the wire never makes it longer.
-- A click or drag that lays no wire and removes none leaves Undo and Redo as they were.
-
-### Mirror
-
-Marge's and Biscuit's loads are the same on both sides, so they have a **Mirror** button, with the
-key R. It takes the wire drawn so far, from either terminal, and adds its left-to-right image from
-the other: column A becomes L, B becomes K, and so on. A level run joins the two loose ends. The
-result is an ordinary wire, which can be bent or snipped on one side alone.
-
-It's enabled while you wire, from the first span until the wire is joined. In the middle of a drag,
-it ends the drag and mirrors what's drawn, and Undo then gives that half back.
-
-If the result would touch itself, Mirror is refused with "The wire can't touch itself", and the wire
-stays as it was drawn. That's when the wire is in the way of its own level run, or has crossed the
-middle. A wire that has crossed only by drawing some or all of the level run is mirrored as usual.
-
-These must always hold:
-
-- A mirrored wire is the same on the left as on the right, and keeps every span that you drew.
-- Like any wire, it never touches itself.
-- It toasts just as that wire does when it's drawn by hand.
-- One Undo takes a mirroring back.
+After the pop, the replay's slider runs from 0:00 to the pop, and marks par and the first scorch if
+the try reached them. The socks, the timer, Water and Time show the slider's second. The verdict,
+the stars and the faces stay those of the pop, and tags and sparkles show only there. Rewiring or
+changing colleague ends the replay. A double click on the popped socks only rewires.
 
 ### The drying map
 
 The **Drying map** switch, or the M key, shows when each patch would dry with the wire as it is,
 even in the middle of a drag. It starts off, and is remembered across colleagues, reloads and tabs.
+A wire that isn't joined has no map. The map foretells no scorch and no stars, and the lever hides
+it until you rewire.
 
 | Band | The patch dries | It looks |
 |-|-|-|
-| Early | by half the par time, rounded down to a second | plain cream |
+| Early | by half of par, rounded down to a second | plain cream |
 | In time | later, but by par | green, with upright lines |
 | Late | later still, but by 3:00 | purple, with slanting stripes |
 | Stays wet | not even at 3:00 | deep blue, with waves |
 
 A legend counts the load's patches in each band. Each sock's slowest patch is ringed, and a line
 gives its part and time. If any stay wet, the one with the most water left is ringed, and the line
-gives their number. Ties go to the top patch, and then the leftmost. A wire that isn't joined has no
-map. The map foretells no scorch and no stars, and the lever hides it until you rewire.
+gives their number.
 
-### The replay
+### Saves and screens
 
-After the pop, a slider runs from 0:00 to the pop, and marks par and the first scorch if the try
-reached them. The socks, the timer, Water and Time show that second of that try. The verdict, the
-stars and the faces stay those of the pop, and tags and sparkles show only there. Rewiring or
-changing colleague ends the replay. On a phone, the toaster stays in view while you scroll down to
-the slider or the legend.
+Your wires and best results are kept in the browser, and its tabs share them. When another tab
+changes a wire, this one takes it up and forgets its Undo steps, though a try keeps its own wire
+until you rewire. **Restore my best** brings back your best wire for a load, once that has won at
+least two stars.
 
-Map or no map, each sock's verdict tells when and where it dried last, or how many patches stayed
-wet, and when and where it first scorched. Ties are as on the map.
+The picture keeps its shape on any screen, and the buttons fit on a phone. There the toaster stays
+in view while you scroll down to the slider or the legend, and on a phone held sideways, all of it
+fits in the window. A finger on the toaster draws, so swipe anywhere else to scroll.
 
-These must always hold:
+In high contrast, light or dark, a star that you've won is solid and any other is an outline. Every
+button is easy to see, and a disabled one has a dashed border.
 
-- The map never lies: each patch dries at just the second that it foretold, or stays wet if it said
-  so.
-- The replay shows each patch exactly as it was at that second, however the slider got there.
-- Looking changes nothing: neither map nor replay alters a wire, Undo, a verdict, stars or a best
-  time.
+### What must always hold
+
+1. No wire, drawn or mirrored, ever touches itself, and only one that joins both terminals toasts.
+2. A patch never gains water, and scorches only once it has none.
+3. A click on the wire never makes it longer.
+4. A click or drag that lays no wire and removes none leaves Undo and Redo as they were.
+5. A mirrored wire is the same on the left as on the right, and keeps every span that you drew. It
+   toasts just as it would if it were drawn by hand, and one Undo gives back the half.
+6. The map never lies. Each patch dries at just the second that it foretold, or stays wet if it said
+   so.
+7. The replay shows each patch exactly as it was at that second, however the slider got there.
+8. Looking changes nothing. Neither map nor replay alters a wire, Undo, a verdict, stars or a best
+   time.
+9. The toaster never keeps a player from a control, in any window from 320 pixels each way.
 
 ## Limits
 
-- **A bend doesn't search for a way round.** It's made of two straight runs, and if those would
-  touch, it's refused with "The wire can't touch itself", even where a roundabout wire would fit.
-  That's common when the terminals are close together: Noor's straight wire can't be pulled five
-  pegs straight up. A wire of one span has no middle to bend at all.
+- **A bend doesn't search for a way round.** It's made of two straight runs, and is refused if those
+  would touch, even where a roundabout wire would fit. For instance, Noor's straight wire can't be
+  pulled five pegs straight up. A wire of one span has no middle to bend at all.
 - **Heat is counted in whole percents,** so past 150 cm two wires that are nearly as long can run
   equally hot.
 - **Leaving a try drops it.** Choosing another colleague, restoring your best wire or reloading in
   the middle of toasting drops that try, though its wire isn't lost. Choosing a colleague or
   reloading also forgets the Undo steps.
-- **In a nearly square window, the toaster scrolls out of view** as you go down to the legend or the
-  slider. From about 3:4 to 6:5, there's no room to keep it either beside them or above them. Nor is
-  there in a sideways window that's under 560 pixels wide.
-- **If the browser's graphics restart,** the socks and the faces can vanish. A reload brings them
-  back.
+- **The toaster scrolls out of view in some windows,** which have no room to keep it beside the
+  panel or above it. They're the nearly square ones, from 3:4 to 6:5, and sideways ones that are
+  under 560 pixels wide.
+- **High contrast hides the replay's ticks,** though their words still show.
+- **A damaged save starts the game over,** with no stars.
+- **If the browser's graphics restart,** the socks and the faces can vanish until a reload.
 
 ## What's proved
 
-These are proved of the game's rules. That the page hands the rules the right wire, load and second,
-and then shows and saves their answers, is only tested.
+The proofs cover the game's rules for every input, but not how the page calls them or shows and
+saves their answers. Rules 1, 2, 6 and 7 above are proved, and so is the following.
 
-The wire:
+- **Drawing.** The wire has no gaps, and always keeps its load's terminals. Until it's joined, a
+  step to the next peg is refused only if it would touch. A key's step lays one span, or takes up
+  the last if it goes back along it.
+- **Bending.** A joined wire stays joined, and passes through the peg that it was pulled to. A pull
+  of two pegs moves at most two pegs on each side of the one that you hold, and so on.
+- **Snipping (rule 3).** A click on the wire leaves exactly the wire up to one of its pegs, even if
+  it wobbles. Measuring the click's place and its wobble is only tested.
+- **Undo (rule 4).** A wire with the same spans as the last, from this tab or another, leaves Undo
+  and Redo alone. Comparing the spans is only tested, and so is that nothing else touches Undo.
+- **Mirror (rule 5).** Its wire is joined and symmetric, and is just your spans, a level run and
+  their image. It never refuses a wire that keeps to its own half and leaves that run clear.
+- **Heat.** Of two wires for a load, the longer never runs hotter, and the cooler gives off less
+  from each like span or turn. A wire of up to 150 cm runs hotter than any longer one. From 30 °C to
+  just under 820 °C, a tenth more length is always cooler. Below 820 °C, twice the length gives a
+  quarter of the heat, apart from rounding and the room's 20 °C.
+- **Hot spots.** They're just the turns of a right angle or more, and a hairpin is the hotter kind.
+- **A try.** Any joined wire starts one, and the heat that it casts on a patch is the same from
+  start to pop. The socks start soaked and unmarked, with more water in a heel than in a toe, and
+  pop up just when all are dry, or at 3:00. A patch's water is a whole number that's never negative.
+  It scorches only in a second that it began dry, and a scorch never fades.
+- **Verdicts and bands.** Verdicts, stars and the map's bands are just as their tables give them,
+  and every joined wire has a map. The slowest patch and the first scorch are the right ones.
+- **The slider (rule 8).** It changes no wire, Undo step or try, saves nothing and plays none of the
+  toaster's sounds.
+- **Your best.** A try never costs you a star, or changes another load's result. It counts only once
+  it has popped up, and replaces your best just when it has more stars, or as many in less time.
 
-- **It never touches itself,** at a peg or between pegs, and it has no gaps. Until it's joined, a
-  step to the next peg is refused only if it would touch.
-- **A key's step lays one span, or takes up the last** if it goes back along it, and does no more.
-- **Its terminals stay those of its load,** through any drag, key, Undo or saved route. That Undo
-  never goes back to another load is only tested.
-- **Bending keeps a joined wire joined to the same terminals,** however long the drag goes on. The
-  bend passes through the peg that it was pulled to. A pull of two pegs moves at most two pegs on
-  each side of the one that you hold, and so on. Which pulls succeed is only tested, and some that
-  have room don't.
-- **A click on the wire never makes it longer,** even if it wobbles. It leaves exactly the wire up
-  to one of its pegs. Measuring how near a click is to a span is only tested, and so are which peg
-  it counts for and how far it may wobble before it's a drag.
-- **Laying a wire with the same spans as the last leaves Undo and Redo as they were,** and so does
-  taking one up from another tab. Telling that two wires have the same spans is only tested, and so
-  is that nothing else in a click or drag touches Undo.
-- **A mirrored wire is joined, and the same on the left as on the right.** It's the spans that you
-  drew, a level run, and their image. Mirror never refuses a wire that keeps to its own half and
-  has nothing between its loose end and the middle. Which other wires it refuses is only tested.
-
-Its heat:
-
-- **Of two wires for a load, the longer never runs hotter.** A cooler wire gives off less heat from
-  each span and turn than a hotter one does from the same kind of span or turn.
-- **A wire of up to 150 cm runs hotter than any longer one,** even by a centimeter. For any wire
-  from 30 °C to just under 820 °C, a tenth more length is always cooler.
-- **Below 820 °C, twice the length gives a quarter of the heat,** apart from rounding. The reading
-  adds the room's 20 °C to that.
-- **The hot spots are just the turns of a right angle or more,** and a hairpin adds more heat than a
-  right angle does.
-- **The heat that falls on a patch comes from that try's wire,** and is the same from start to pop.
-
-The rest of the heat is only tested: that it goes by the wire's exact length, its reading in °C,
-where along the wire it's given off, how much reaches each patch, and that it dries or scorches
-cloth at all.
-
-Toasting:
-
-- **It starts if, and only if, the wire joins both its terminals.** The socks start soaked and
-  unmarked, with more water in a heel than in a toe. They pop up just when all are dry, or at 3:00.
-  Cutting a sock's shape into patches is only tested.
-- **A patch never gains water** in any second of toasting. Its moisture is a whole number, and is
-  never negative.
-- **A patch scorches only if its moisture was already zero** when that second began. A scorch never
-  fades, and no wet patch ever has one.
-
-The verdict:
-
-- **A sock's verdict is the grade of its worst patch,** by the order and the numbers in the table of
-  verdicts, and a load gets just the stars that the table gives it.
-- **A try never costs you a star,** or changes another load's result. It counts only once it has
-  popped up, and replaces your best wire just when it has more stars, or as many in less time. This
-  doesn't protect the browser's save: if that's damaged, the game starts over with no stars.
-
-The map and the replay:
-
-- **The map never lies.** In a try with the same wire and load, each patch dries at just the second
-  that the map foretold, and one that it calls wet never dries. Each patch is in the band that the
-  table of bands gives it, and there's a map just when the wire is joined.
-- **The replay is exact.** For any second, it gives every patch just as it was at that second of the
-  try, however fast or slowly your screen drew it.
-- **Moving the slider changes no wire, Undo step or try,** saves nothing and plays none of the
-  toaster's sounds. That the map's switch changes nothing either is only tested.
-- **A sock's slowest patch and its first scorch are the right ones,** with ties going to the top and
-  then the left, and a load's first scorch is the earliest on any sock. That the map rings that
-  patch, and the counts of patches, are only tested.
-
-No proof here rules out the page stopping an action with an error: what Stet can't prove safe, such
-as an index or a sum, is checked as the game runs. The proofs about the terminals, Undo, the slider
-and when a try counts also rely on Stet's model of a page's state, which is experimental.
+No proof rules out the page stopping an action with an error, since an index or a sum that Stet
+can't prove safe is checked as the game runs. The proofs about the terminals, Undo, the slider and
+when a try counts also rely on Stet's model of a page's state, which is experimental.
 
 ## What's only tested
 
-- Every load can be dried for three stars, every hint earns two when it's traced from either end,
-  and a straight wire earns none.
-- Heat spreads between patches, water boils off, and scorches follow the wire. Whole toastings, with
-  wires that are bent at random, are compared patch by patch with a plain model.
-- How the mouse, a finger and the keys draw, bend, snip and undo, and interrupted drags.
-- That a mirrored wire is the very one that a hand would draw, and toasts alike, and that one Undo
-  takes it back.
-- Who has Mirror, when it's enabled, and that the buttons fit on a phone.
-- That every control can be reached, by a finger in 15 sizes of window and by the wheel in 40, and
-  when the toaster stays in view or scrolls away.
-- That a double click on the popped socks only rewires, and that the picture keeps its shape on
-  screens of several sizes.
-- That the page hands the rules the right wire, socks, rated length and par, and shows their
-  answers. Tests read back its figures and verdicts, and sample the canvas for the wire, scorches,
-  marks, dials, stars, the map's bands and its rings.
-- That the tags keep clear of each other and of the rings, with the worst patches drawn at random.
-- That wetter cloth is bluer, in every yarn and part, and shows the same pattern as dry cloth. Bluer
-  means that blue stands further above red and green, which a stripe's shading doesn't change.
-- That the map follows a drag, Undo and another tab, that the mouse, a finger and the keys move the
-  slider, and that a phone shows it together with the socks.
-- That the wire on show is the one that's toasting, or else the one that's saved, and that the last
-  verdict is this load's. The page tests check these after every event.
-- High contrast, by the pixels of each star and button in both of Chromium's themes. A page test
-  can't turn it on, so this is test/high-contrast.mjs, which `stet test --scripts` runs.
-- Saving, reloading, two tabs at once, storage that's full, and saves that are damaged or from
-  before the map.
+- Tests find that every load can be dried for three stars, that every hint earns two from either
+  end, and that a straight wire earns none.
+- They check the cutting of socks into patches, that the heat goes by the wire's exact length, its
+  reading in °C, and where it falls. A plain model checks how it spreads, dries and scorches.
+- They cover which pulls succeed, which other wires Mirror refuses, the rest of rules 5 and 8, and
+  that Undo never goes back to another load.
+- Page tests play with the mouse, a finger and the keys, and read back the words, the figures and
+  the canvas, with the map's counts and rings. After every event, they check that the wire on show
+  is the one that's toasting or else the saved one, and that the last verdict is this load's.
+- Rule 9 is tried with a finger in 15 sizes of window, and with the wheel in 40.
+- Tags are tried with worst patches drawn at random, and the blue of wet cloth in every yarn.
+- Saving is tried with reloads, two tabs at once, full storage, and saves that are damaged or old.
+- High contrast is judged by its pixels in test/high-contrast.mjs, since a page test can't turn it
+  on.
 
-Nothing checks how the sounds sound, and the rest of the art has only been checked by eye.
-Speed was measured by hand, in Chromium with no GPU: for the largest load and a long wire, a map
-takes about 13 ms to work out and as long to paint, once for each change of wire.
+Nothing checks how the sounds sound, and the rest of the art has only been checked by eye. Speed was
+measured by hand, in Chromium with no GPU. For the largest load and a long wire, a map takes about
+13 ms to work out and as long to paint, once for each change of wire.
 
 ## The code
 
-In site/src, rules/ has the wire, its mirroring, the heat, the cloth, the verdict, the map and the
-loads, with no vars or views. game.stet has the state, forecast.stet the map's switch, picture/
-paints the canvas, and the other files are mostly views. The map and the replay have no physics of
-their own: both call `toasting.at_second`, which toasts a spare load.
+The code is in site/src, with most tests and styles beside what they're for.
+
+- rules/ has the wire, the heat, the cloth, a try, the verdict, the map and the loads, with no vars
+  or views.
+- game.stet runs the course of a game. editor.stet holds the wire and Undo, tries.stet the tries,
+  timer.stet their clock, playback.stet the replay's second and forecast.stet the map's switch.
+  logbook.stet saves, and other_tabs.stet follows what other tabs save.
+- picture/ paints the canvas, and the other files are mostly views, starting from app.stet. The
+  page's three layouts are in site/style.css, and are tested in window.tests.
+- player.tests and rules/helpers.tests have the helpers that tests share.
+
+The map and the replay have no physics of their own. Both call `toasting.at_second`, which toasts a
+spare load.
 
 A change to a constant in rules/ can spoil a load's hint or par, and rules/loads.tests will say so.
-The claims and the model in rules/toasting.tests repeat many of those numbers on purpose, so that a
-slip in one is noticed. To retune the game, change both.
+The claims, the spec functions and the tests' plain models repeat the code and its numbers on
+purpose, so that a slip in one is noticed. To retune the game, change both, and don't merge them.
 
 The page uses Stet's look, tabs, dialog, tooltips, shortcuts, icons and extra/undo. It leaves out
 toasts, since its messages belong in one line that stays by the toaster, and extra/gestures, which

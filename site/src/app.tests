@@ -1,5 +1,7 @@
-import test_tabs
-import ./player { color_at, drag, open_game, steady_route, toast }
+import test_tabs { wait }
+import ./player {
+  color_at, drag, open_game, readings, says, says_wire_ends, steady_route, toast, verdicts,
+}
 
 with test_tabs
 
@@ -17,4 +19,18 @@ test "clicking about at random breaks nothing" {
   tab = open_game()
   drag(tab, steady_route)
   tab.run_random_steps(40)
+}
+
+test "the first try in README.md goes as it says" {
+  tab = open_game()
+  expect says_wire_ends(tab, "C1", "J2") and tab.is_disabled("Toast!")
+  drag(tab, "C1 E1 E7 J7 J2")
+  expect readings(tab)[..2] == ["90 cm", "450 °C"]
+  tab.click("Toast!")
+  wait(6s)
+  expect readings(tab)[3] == "2:49" and tab.is_visible("Rewire")
+  expect says(tab, "Two stars: perfectly dry! Do it within 2:10 for the third.")
+  expect verdicts(tab) == ["Toasty", "Only sock: dry, without a mark"]
+  tab.click("Next socks")
+  expect tab.is_visible("Marge, from Accounts")
 }
