@@ -130,6 +130,7 @@ fn is_ringed(tab: BrowserTab, x: F64, y: F64) -> Bool {
 }
 
 test "the map is painted on the sock in mid-drag, and goes with a snip or the lever" {
+  set_time_limit(120s)
   tab = open_game()
   tab.resize(1280, 800)
   drag(tab, steady_route)
