@@ -38,6 +38,8 @@ pub fn open(next: Owner) {
 
 // Goes on with a wire that another tab has saved for this load.
 pub fn take_up(saved: Wiring) {
+  proved require saved.owner == @wiring.owner
+  claim @wiring.owner == old @wiring.owner
   claim if @wiring.laid.has_same_spans(old @wiring.laid) { identical(@history, old @history) }
 
   if saved.laid == @wiring.laid { return }

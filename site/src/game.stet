@@ -58,6 +58,8 @@ pub fn push_lever() {
 }
 
 pub fn rewire() {
+  claim editor.wiring.owner == old editor.wiring.owner
+
   tries.drop_current()
   other_tabs.catch_up()
 }
